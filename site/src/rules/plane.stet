@@ -26,18 +26,20 @@ pub fn Vector.with_length(self, length: F64) -> Vector {
 pub fn Vector.blend(self, other: Vector, share: F64) -> Vector { self + (other - self) * share }
 
 pub const grains_per_mm = 100
+const farthest = 1_000_000 * grains_per_mm  // A kilometer is far beyond any tray.
+
+pub type Grains = Int where -farthest <= it <= farthest
 
 // A position in whole grains. The stem and the handles lie on these, so that "it hasn't moved" and
 // "it's inside" are exact, and don't depend on rounding.
-pub data Spot { x: Int, y: Int }
+pub data Spot { x: Grains, y: Grains }
 
 pub fn Vector.spot(self) -> Spot { Spot { x: grains(@x), y: grains(@y) } }
 
 pub fn Spot.vector(self) -> Vector { Vector { x: F64(@x), y: F64(@y) } / F64(grains_per_mm) }
 
-// A kilometer is far beyond any tray.
-fn grains(mm: F64) -> Int {
-  (mm * F64(grains_per_mm)).round().to_int_clamped(-100_000_000, 100_000_000)
+fn grains(mm: F64) -> Grains {
+  (mm * F64(grains_per_mm)).round().to_int_clamped(-farthest, farthest)
 }
 
 test "bearings run clockwise from the top" {

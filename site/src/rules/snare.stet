@@ -1,0 +1,128 @@
+// Whether a stem encloses a handle. A stretch of stem does if it goes round the handle without
+// touching it, and its two ends come so close that the handle can't slip out between them. That
+// covers a loop, whose ends cross, and a hook with a narrow enough mouth.
+import ./plane { Spot }
+
+// A round handle. Its radius is in grains.
+pub data Handle { center: Spot, radius: Int }
+
+// The part of a stem from one joint to another.
+pub data Stretch { first: Int, last: Int }
+
+// The rule itself. A point is inside a ring if a ray from it crosses the ring an odd number of
+// times, and here the ring is the stretch and then a line across its mouth.
+pub spec fn encloses(joints: [Spot], first: Int, last: Int, handle: Handle) -> Bool {
+  0 <= first < last < joints.size
+    and is_too_narrow(joints[last], joints[first], handle)
+    and (every i in first..last { is_clear(joints[i], joints[i + 1], handle) })
+    and has_odd_crossings(joints, first, last, handle.center)
+      != crosses_ray(joints[last], joints[first], handle.center)
+}
+
+spec fn has_odd_crossings(joints: [Spot], first: Int, last: Int, center: Spot) -> Bool {
+  if not (0 <= first < last < joints.size) { return false }
+  has_odd_crossings(joints, first, last - 1, center)
+    != crosses_ray(joints[last - 1], joints[last], center)
+}
+
+// Finds a stretch that encloses the handle, if there is one. It prefers the one that starts nearest
+// the tip, which leaves out any stem that only leads up to the loop.
+pub fn find(joints: [Spot], handle: Handle) -> Stretch? {
+  claim if result is some(found) { encloses(joints, found.first, found.last, handle) }
+  claim if result is none {
+    every first in 0..joints.size {
+      every last in 0..joints.size { not encloses(joints, first, last, handle) }
+    }
+  }
+
+  for first in reverse 0..joints.size {
+    if find_from(joints, first, handle) is some(last) { return Stretch { first, last } }
+  }
+
+  none
+}
+
+fn find_from(joints: [Spot], first: Int, handle: Handle) -> Int? {
+  require 0 <= first < joints.size
+  claim if result is some(last) { encloses(joints, first, last, handle) }
+  claim if result is none {
+    every last in 0..joints.size { not encloses(joints, first, last, handle) }
+  }
+
+  var is_odd = false
+  for last in first + 1..joints.size {
+    invariant is_odd == has_odd_crossings(joints, first, last - 1, handle.center)
+
+    if not is_clear(joints[last - 1], joints[last], handle) { return none }
+    is_odd = is_odd != crosses_ray(joints[last - 1], joints[last], handle.center)
+    is_inside = is_odd != crosses_ray(joints[last], joints[first], handle.center)
+    if is_inside and is_too_narrow(joints[last], joints[first], handle) { return last }
+  }
+
+  none
+}
+
+// Whether the line from `a` to `b` crosses the ray that runs to the right from `center`.
+fn crosses_ray(a: Spot, b: Spot, center: Spot) -> Bool {
+  if (a.y > center.y) == (b.y > center.y) { return false }
+  if b.y > a.y { cross(center, a, b) > 0 } else { cross(center, a, b) < 0 }
+}
+
+fn is_too_narrow(a: Spot, b: Spot, handle: Handle) -> Bool {
+  dot(a, b, b) < 4 * handle.radius * handle.radius
+}
+
+// Whether the line from `a` to `b` stays out of the handle.
+fn is_clear(a: Spot, b: Spot, handle: Handle) -> Bool {
+  center = handle.center
+  radius_squared = handle.radius * handle.radius
+  if dot(a, b, center) <= 0 { return dot(center, a, a) >= radius_squared }
+  if dot(b, a, center) <= 0 { return dot(center, b, b) >= radius_squared }
+  cross(a, b, center) * cross(a, b, center) >= radius_squared * dot(a, b, b)
+}
+
+// These two multiply the vectors that run from `origin` to `a` and to `b`.
+fn dot(origin: Spot, a: Spot, b: Spot) -> Int {
+  (a.x - origin.x) * (b.x - origin.x) + (a.y - origin.y) * (b.y - origin.y)
+}
+
+fn cross(origin: Spot, a: Spot, b: Spot) -> Int {
+  (a.x - origin.x) * (b.y - origin.y) - (a.y - origin.y) * (b.x - origin.x)
+}
+
+// Whatever the rule says, a stem that only passes by mustn't win a tool. So a stretch that encloses
+// a handle has stem above its center, below it, to its left and to its right.
+pub proof fn surrounds(joints: [Spot], first: Int, last: Int, handle: Handle) {
+  require encloses(joints, first, last, handle)
+  claim any i in first..=last { joints[i].y <= handle.center.y }
+  claim any i in first..=last { joints[i].y > handle.center.y }
+  claim any i in first..=last { joints[i].x <= handle.center.x }
+  claim any i in first..=last { joints[i].x > handle.center.x }
+
+  one_sided_path(joints, first, last, handle.center)
+  one_sided_line(joints[last], joints[first], handle.center)
+}
+
+// A path that's wholly to the left of a point never crosses its ray. One that's wholly to the right
+// does each time that it passes the point's level.
+proof fn one_sided_path(joints: [Spot], first: Int, last: Int, center: Spot) {
+  require 0 <= first <= last < joints.size
+
+  spec is_odd = has_odd_crossings(joints, first, last, center)
+  claim if every i in first..=last { joints[i].x <= center.x } { not is_odd }
+  claim if every i in first..=last { joints[i].x > center.x } {
+    is_odd == ((joints[first].y > center.y) != (joints[last].y > center.y))
+  }
+
+  if first < last {
+    one_sided_path(joints, first, last - 1, center)
+    one_sided_line(joints[last - 1], joints[last], center)
+  }
+}
+
+proof fn one_sided_line(a: Spot, b: Spot, center: Spot) {
+  claim if a.x <= center.x and b.x <= center.x { not crosses_ray(a, b, center) }
+  claim if a.x > center.x and b.x > center.x {
+    crosses_ray(a, b, center) == ((a.y > center.y) != (b.y > center.y))
+  }
+}
