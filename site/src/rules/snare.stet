@@ -1,10 +1,9 @@
 // Whether a stem encloses a handle. A stretch of stem does if it goes round the handle without
 // touching it, and its two ends come so close that the handle can't slip out between them. That
 // covers a loop, whose ends cross, and a hook with a narrow enough mouth.
-import ./plane { Spot }
+import ./plane { Grains, Spot }
 
-// A round handle. Its radius is in grains.
-pub data Handle { center: Spot, radius: Int }
+pub data Handle { center: Spot, radius: Grains }
 
 // The part of a stem from one joint to another.
 pub data Stretch { first: Int, last: Int }
@@ -19,6 +18,12 @@ pub spec fn encloses(joints: [Spot], first: Int, last: Int, handle: Handle) -> B
       != crosses_ray(joints[last], joints[first], handle.center)
 }
 
+pub spec fn is_loose(joints: [Spot], handle: Handle) -> Bool {
+  every first in 0..joints.size {
+    every last in 0..joints.size { not encloses(joints, first, last, handle) }
+  }
+}
+
 spec fn has_odd_crossings(joints: [Spot], first: Int, last: Int, center: Spot) -> Bool {
   if not (0 <= first < last < joints.size) { return false }
   has_odd_crossings(joints, first, last - 1, center)
@@ -29,11 +34,7 @@ spec fn has_odd_crossings(joints: [Spot], first: Int, last: Int, center: Spot) -
 // the tip, which leaves out any stem that only leads up to the loop.
 pub fn find(joints: [Spot], handle: Handle) -> Stretch? {
   claim if result is some(found) { encloses(joints, found.first, found.last, handle) }
-  claim if result is none {
-    every first in 0..joints.size {
-      every last in 0..joints.size { not encloses(joints, first, last, handle) }
-    }
-  }
+  claim if result is none { is_loose(joints, handle) }
 
   for first in reverse 0..joints.size {
     if find_from(joints, first, handle) is some(last) { return Stretch { first, last } }
@@ -74,11 +75,15 @@ fn is_too_narrow(a: Spot, b: Spot, handle: Handle) -> Bool {
 
 // Whether the line from `a` to `b` stays out of the handle.
 fn is_clear(a: Spot, b: Spot, handle: Handle) -> Bool {
+  claim never panics
+
   center = handle.center
   radius_squared = handle.radius * handle.radius
   if dot(a, b, center) <= 0 { return dot(center, a, a) >= radius_squared }
   if dot(b, a, center) <= 0 { return dot(center, b, b) >= radius_squared }
-  cross(a, b, center) * cross(a, b, center) >= radius_squared * dot(a, b, b)
+
+  area = i128(cross(a, b, center))
+  area * area >= i128(radius_squared) * dot(a, b, b)
 }
 
 // These two multiply the vectors that run from `origin` to `a` and to `b`.
