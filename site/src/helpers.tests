@@ -1,0 +1,25 @@
+// What the page tests share.
+import test_tabs { BrowserTab, TestColor, css, open_blank_tab, wait }
+
+// In a window of this size the canvas is 732 pixels square, so a pixel is a millimeter.
+pub fn open_game() -> BrowserTab {
+  tab = open_blank_tab()
+  tab.resize(1104, 732)
+  tab.set_frame_rate(4)
+  tab.visit("/")
+  wait(1s)
+  tab
+}
+
+// The color at a place on the tray, in millimeters from the hub.
+pub fn color_on_tray(tab: BrowserTab, x: F64, y: F64) -> TestColor {
+  tab.color_at(css("canvas"), 366.0 + x, 366.0 + y)
+}
+
+pub fn is_young_green(color: TestColor) -> Bool {
+  color.g > 220 and color.r < 200 and color.b < 150
+}
+
+pub fn is_woody(color: TestColor) -> Bool {
+  165 < color.r < 200 and 120 < color.g < 155 and color.b < 100
+}
