@@ -13,12 +13,17 @@
   --edge: #26334d;
 }
 
-body { background: var(--panel) }
-
-.station { display: grid; grid-template-columns: minmax(0, 1fr) 372px; height: 100dvh; padding: 0 }
+.station {
+  display: grid;
+  grid-template-columns: minmax(0, 1fr) 372px;
+  height: 100dvh;
+  padding: 0;
+  background: var(--panel);
+}
 
 .stage { position: relative; min-height: 0; background: #050814 }
-.stage canvas { position: absolute; inset: 0; width: 100%; height: 100% }
+.stage canvas { position: absolute; inset: 0; width: 100%; height: 100%; touch-action: none; cursor: grab }
+.stage canvas.dragging { cursor: grabbing }
 
 .console {
   display: flex;
@@ -28,6 +33,20 @@ body { background: var(--panel) }
   overflow-y: auto;
   border-left: 1px solid var(--edge);
 }
+
+.controls { display: grid; gap: 10px }
+.slider { display: grid; grid-template-columns: 1fr auto; gap: 2px; --primary: var(--lamp) }
+.slider.spin { --primary: var(--pull) }
+.slider input { grid-column: 1 / -1; width: 100%; accent-color: var(--primary) }
+.slider .reading { color: var(--primary); font-variant-numeric: tabular-nums }
+.slider:has(:disabled) { opacity: 0.55 }
+
+.felt { font-size: 0.85rem; color: var(--muted-foreground) }
+.felt b { font-weight: 500; font-variant-numeric: tabular-nums }
+.felt .light { color: var(--lamp) }
+.felt .pull { color: var(--pull) }
+
+button.grow { min-height: 46px; font-size: 1.05rem }
 
 @media (max-width: 760px) {
   .station { display: block; height: auto }

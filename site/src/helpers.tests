@@ -23,3 +23,21 @@ pub fn is_young_green(color: TestColor) -> Bool {
 pub fn is_woody(color: TestColor) -> Bool {
   165 < color.r < 200 and 120 < color.g < 155 and color.b < 100
 }
+
+pub fn point_on_tray(tab: BrowserTab, x: F64, y: F64) {
+  tab.point_at(css("canvas"), 366.0 + x, 366.0 + y)
+}
+
+pub fn grow_day(tab: BrowserTab) {
+  tab.click("Grow a day")
+  wait(1.5s)
+}
+
+pub fn grow_toward(tab: BrowserTab, lamps: [Int]) {
+  for lamp in lamps {
+    tab.type("Lamp position", "{lamp}")
+    grow_day(tab)
+  }
+}
+
+pub fn readings(tab: BrowserTab) -> List<Text> { tab.texts(css(".reading")) }

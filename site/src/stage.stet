@@ -1,23 +1,58 @@
-// The canvas.
+// The canvas, and what the pointer does on it.
 import browser
+import ./controls { notch }
+import ./game
 import ./paint/camera { Camera }
 import ./paint/scene { Ambience, Scene }
-import ./rules/attempt { Attempt }
-import ./rules/roster { Job }
-import ./rules/seed
-import ./rules/tray { Settings }
+import ./reel
+import ./rules/plane { Vector }
+
+// So near the hub, a tiny slip of the hand would throw the lamp across the tray.
+const dead_zone = 20.0
+
+// This is the pointer that's dragging the lamp, if any is.
+var dragging: Int? = none
+
+fn place_of(event: PointerEvent) -> Vector {
+  Camera { width: event.width, height: event.height }.place_at(event.x, event.y)
+}
+
+fn aim_lamp(place: Vector) {
+  if place.length() < dead_zone { return }
+  game.adjust(lamp: (place.bearing() / F64(notch)).round().to_int_clamped(0, 360) * notch)
+}
+
+fn press(event: PointerEvent) {
+  if event.button != 0 { return }
+  @dragging = event.id
+  aim_lamp(place_of(event))
+}
+
+fn move(event: PointerEvent) {
+  if @dragging == event.id { aim_lamp(place_of(event)) }
+}
+
+fn release(event: PointerEvent) {
+  if @dragging == event.id { @dragging = none }
+}
+
+fn current_scene() -> Scene {
+  Scene {
+    plant: game.shown,
+    upcoming: reel.upcoming,
+    blend: reel.blend,
+    settings: game.settings,
+    forecast: if game.can_grow { game.forecast } else { none },
+  }
+}
 
 fn animate(canvas: HTMLCanvasElement) {
   pen = canvas.get_context("2d") else return
-  picture = Scene {
-    plant: Attempt(Job.first_light.mission(0), seed.station_stock),
-    settings: Settings { brightness: 100 },
-  }
-
   var ambience = Ambience {}
   var last_frame = await Window.next_frame()
   loop {
     now = await Window.next_frame()
+    picture = current_scene()
     if not Window.matches_media("(prefers-reduced-motion: reduce)") {
       ambience.advance(min(now - last_frame, 100.0) / 1000.0, picture.settings.spin)
     }
@@ -43,6 +78,15 @@ fn fit(canvas: HTMLCanvasElement, pen: CanvasRenderingContext2D) -> Camera {
 
 pub view Stage() {
   <div class="stage">
-    <canvas role="img" aria-label="The tray" on.mount={await animate(element)}></canvas>
+    <canvas
+      role="img"
+      aria-label="The tray"
+      class.dragging={@dragging is not none}
+      on.mount={await animate(element)}
+      on.pointerdown={press(event)}
+      on.pointermove={move(event)}
+      on.pointerup={release(event)}
+      on.pointercancel={release(event)}
+    ></canvas>
   </div>
 }

@@ -1,0 +1,73 @@
+// The lamp's and the tray's sliders, and the button that grows a day.
+import icons { Icon }
+import ./game
+
+// The sliders and the pointer all move in steps of this many degrees, percent or rpm.
+pub const notch = 5
+
+pub view Controls() {
+  live gear = game.shown.mission.gear
+  live felt = game.shown.conditions(game.settings)
+  live tip = game.shown.stem.tip().middle()
+  live light = (@felt.light_at(@tip).length() * 100.0).to_fixed(0)
+
+  <section class="controls" aria-label="Today's settings">
+    <Slider
+      label="Lamp position"
+      reading={if @gear.brightest == 0 { "Out of order" } else { "{game.settings.lamp}°" }}
+      level={(game.settings.lamp - @gear.rail_start).floor_mod(360)}
+      most={if @gear.brightest == 0 { 0 } else { @gear.rail_span }}
+      on.slide={game.adjust(lamp: @gear.rail_start + value)}
+    />
+    <Slider
+      label="Brightness"
+      reading="{game.settings.brightness}%"
+      level={game.settings.brightness}
+      most={@gear.brightest}
+      on.slide={game.adjust(brightness: value)}
+    />
+    <Slider
+      class="spin"
+      label="Spin"
+      reading={if @gear.fastest == 0 { "Locked" } else { "{game.settings.spin} rpm" }}
+      level={game.settings.spin}
+      most={@gear.fastest}
+      on.slide={game.adjust(spin: value)}
+    />
+    <p class="felt">
+      "The tip feels " <b class="light">"{@light}% light"</b> " and "
+      <b class="pull">"{@felt.pull_at(@tip).length().to_fixed(2)} g"</b>
+    </p>
+    <button class="primary grow" aria-disabled={not game.can_grow} on.click={game.grow()}>
+      <Icon name={icons.sprout}/>
+      "Grow a day"
+    </button>
+  </section>
+}
+
+pub view Slider(
+  label: Str,
+  reading: Str,
+  level: Int,
+  most: Int,
+  on.slide: Int,
+  least: Int = 0,
+  step: Int = notch,
+  ...div,
+) {
+  <div class="slider" ...>
+    <span aria-hidden="true">{label}</span>
+    <span class="reading" aria-hidden="true">{reading}</span>
+    <input
+      type="range"
+      aria-label={label}
+      aria-valuetext={reading}
+      min={least}
+      max={most}
+      step={step}
+      disabled={most <= least}
+      value={level}
+      on.input={on.slide(value)}
+    />
+  </div>
+}

@@ -1,0 +1,39 @@
+// What's drawn over the tray to help the player to steer.
+import browser
+import ../rules/attempt { Attempt }
+import ../rules/plane { Vector }
+import ../rules/tray { Conditions }
+import ./deck
+import ./foliage { Shape }
+import ./ink { Pen }
+
+// Where the stem will lie tomorrow. The part that will have hardened by then is solid.
+pub fn paint_forecast(pen: Pen, plant: Attempt, forecast: Attempt, seconds: F64) {
+  joints = forecast.stem.joints().map(joint => joint.vector())
+  ink.line(pen, joints[plant.stem.hardened..=forecast.stem.hardened], "rgb(240 255 235 / 0.6)", 2.4)
+
+  pen.save()
+  pen.set_line_dash([1.0, 6.0])
+  pen.line_dash_offset = -seconds * 8.0
+  ink.line(pen, joints[forecast.stem.hardened..], "rgb(240 255 235 / 0.9)", 2.6)
+  pen.restore()
+  ink.circle(pen, joints[joints.size - 1], 4.0, "rgb(240 255 235 / 0.9)", 1.5)
+}
+
+// Arrows along the young stem show which way each cue draws it there, and how strongly.
+pub fn paint_cues(pen: Pen, shape: Shape, conditions: Conditions) {
+  for at in shape.hardened + 2..shape.joints.size by 4 {
+    place = shape.joints[at]
+    paint_arrow(pen, place, conditions.light_at(place), deck.lamplight)
+    paint_arrow(pen, place, -conditions.pull_at(place), deck.pull_blue)
+  }
+}
+
+fn paint_arrow(pen: Pen, from: Vector, cue: Vector, rgb: Str) {
+  if cue.length() < 0.02 { return }
+
+  length = 8.0 + cue.length() * 30.0
+  ink.placed(pen, from, cue.bearing(), 1.0, () => {
+    ink.stroke_path(pen, "M0-4V{-length}m-3 4l3-4l3 4", "rgb({rgb} / 0.75)", 1.2)
+  })
+}
