@@ -35,15 +35,15 @@
 }
 
 .controls { display: grid; gap: 10px }
-.slider { display: grid; grid-template-columns: 1fr auto; gap: 2px; --primary: var(--lamp) }
-.slider.spin { --primary: var(--pull) }
-.slider input { grid-column: 1 / -1; width: 100%; accent-color: var(--primary) }
-.slider .reading { color: var(--primary); font-variant-numeric: tabular-nums }
+.slider { display: grid; grid-template-columns: 1fr auto; gap: 2px; --primary-text: var(--lamp) }
+.slider.spin { --primary-text: var(--pull) }
+.slider input { grid-column: 1 / -1; width: 100% }
+.slider .reading { color: var(--primary-text); font-variant-numeric: tabular-nums }
 .slider:has(:disabled) { opacity: 0.55 }
 
 .felt { font-size: 0.85rem; color: var(--muted-foreground) }
 .felt b { font-weight: 500; font-variant-numeric: tabular-nums }
-.felt .light { color: var(--lamp) }
+.felt .lit { color: var(--lamp) }
 .felt .pull { color: var(--pull) }
 
 button.grow { min-height: 46px; font-size: 1.05rem }

@@ -1,5 +1,5 @@
-import test_tabs
-import ./helpers { color_on_tray, is_young_green, open_game }
+import test_tabs { wait }
+import ./helpers { color_on_tray, grow_day, grow_toward, is_young_green, open_game, round_the_mug }
 
 with test_tabs
 
@@ -8,4 +8,25 @@ test "the first screen shows a sprout, lit from the top" {
   expect is_young_green(color_on_tray(tab, -40.0, 160.0))
   expect not is_young_green(color_on_tray(tab, -40.0, 100.0))
   expect color_on_tray(tab, 20.0, -250.0).r > color_on_tray(tab, 20.0, 250.0).r + 40
+}
+
+test "the mug's loop turns gold a day ahead, and then the mug leaves the tray" {
+  tab = open_game()
+
+  // The handle starts at (35, 5), and the middle of its ring is 16 mm out from there.
+  expect color_on_tray(tab, 19.0, 5.0).b > 200
+
+  grow_toward(tab, round_the_mug[..7])
+  tab.type("Lamp position", "150")
+  wait(1s)
+  plain = color_on_tray(tab, 5.0, -30.0)
+  tab.type("Lamp position", "300")
+  wait(1s)
+  expect color_on_tray(tab, 5.0, -30.0).r > plain.r + 35
+
+  // After nearly eight days it has drifted to (26, 7).
+  expect color_on_tray(tab, 10.0, 7.0).b > 200
+  grow_day(tab)
+  wait(3s)
+  expect color_on_tray(tab, 10.0, 7.0).b < 120
 }

@@ -35,7 +35,7 @@ pub view Controls() {
       on.slide={game.adjust(spin: value)}
     />
     <p class="felt">
-      "The tip feels " <b class="light">"{@light}% light"</b> " and "
+      "The tip feels " <b class="lit">"{@light}% light"</b> " and "
       <b class="pull">"{@felt.pull_at(@tip).length().to_fixed(2)} g"</b>
     </p>
     <button class="primary grow" aria-disabled={not game.can_grow} on.click={game.grow()}>

@@ -59,5 +59,5 @@ test "the light at the tip is read out" {
   // The tip is 456 mm from the lamp, which gives 1 / (1 + (456 / 450)²) of its light.
   expect tab.texts(css(".felt")) == ["The tip feels 49% light and 0.00 g"]
   tab.type("Brightness", "50")
-  expect tab.texts(css(".felt .light")) == ["25% light"]
+  expect tab.texts(css(".felt .lit")) == ["25% light"]
 }

@@ -41,3 +41,6 @@ pub fn grow_toward(tab: BrowserTab, lamps: [Int]) {
 }
 
 pub fn readings(tab: BrowserTab) -> List<Text> { tab.texts(css(".reading")) }
+
+// The lamp's bearing on each day, for a loop round the first mission's mug.
+pub const round_the_mug = [0, 0, 0, 60, 120, 180, 240, 300]

@@ -53,10 +53,8 @@ fn animate(canvas: HTMLCanvasElement) {
   loop {
     now = await Window.next_frame()
     picture = current_scene()
-    if not Window.matches_media("(prefers-reduced-motion: reduce)") {
-      ambience.advance(min(now - last_frame, 100.0) / 1000.0, picture.settings.spin)
-    }
-
+    is_still = Window.matches_media("(prefers-reduced-motion: reduce)")
+    ambience.advance(min(now - last_frame, 250.0) / 1000.0, picture, is_still)
     last_frame = now
     scene.paint(pen, fit(canvas, pen), picture, ambience)
   }

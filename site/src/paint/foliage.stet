@@ -63,6 +63,18 @@ fn paint_bud(pen: Pen, shape: Shape) {
   })
 }
 
+// `opened` goes from 0 to 1.
+pub fn paint_flower(pen: Pen, shape: Shape, opened: F64) {
+  tip = shape.joints[shape.joints.size - 1]
+  for petal in 0..12 {
+    (color, size) = if petal < 6 { ("#f48fc0", 0.85) } else { ("#ffe0f0", 0.6) }
+    bearing = F64(petal) * 60.0 + F64(petal / 6) * 30.0 + opened * 40.0
+    ink.placed(pen, tip, bearing, size * opened, () => ink.fill_path(pen, leaf_outline, color))
+  }
+
+  ink.disc(pen, tip, 4.5 * opened, "#ffd866")
+}
+
 fn paint_pot(pen: Pen, root: Vector, bearing: F64) {
   ink.placed(pen, root, bearing, 1.0, () => {
     ink.fill_path(pen, "M-17 6H17L13 31Q12 34 9 34H-9Q-12 34-13 31Z", "#c8663f")

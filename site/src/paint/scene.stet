@@ -2,12 +2,16 @@
 import browser
 import ../rules/attempt { Attempt }
 import ../rules/tray { Settings }
+import ./astronaut { Astronaut }
 import ./camera { Camera }
 import ./deck
+import ./drifters
 import ./foliage { Shape }
 import ./guides
 import ./ink { Pen }
 import ./space
+
+const haul_seconds = 2.4
 
 pub data Scene {
   plant: Attempt,
@@ -18,26 +22,82 @@ pub data Scene {
   forecast: Attempt?,
 }
 
-// The clock for what moves only for show, and how far the sky has turned, in degrees.
-pub data Ambience { seconds: F64 = 0.0, sky_turn: F64 = 0.0 }
+// What moves only for show.
+pub data Ambience {
+  seconds: F64 = 0.0,
+  sky_turn: F64 = 0.0,
+  // For each tool, how much of its trip to the astronaut is over.
+  hauls: List<F64> = [],
+}
 
-// The real rate would make anyone dizzy, so the sky turns at a fiftieth of it.
-pub fn Ambience.advance(edit self, seconds: F64, spin: tray.Rpm) {
+// If `is_still`, nothing moves, and a retrieved tool is home at once.
+pub fn Ambience.advance(edit self, seconds: F64, scene: Scene, is_still: Bool) {
+  hauled = if is_still { 1.0 } else { seconds / haul_seconds }
+  @hauls = List.filled_by(scene.plant.catches.size, i => {
+    if scene.plant.catches[i] is none { 0.0 } else { min((@hauls.get(i) else 1.0) + hauled, 1.0) }
+  })
+
+  if is_still { return }
+
+  // The real rate would make anyone dizzy, so the sky turns at a fiftieth of it.
+  @sky_turn -= seconds * F64(scene.settings.spin) * 6.0 / 50.0
   @seconds += seconds
-  @sky_turn -= seconds * F64(spin) * 6.0 / 50.0
 }
 
 pub fn paint(pen: Pen, camera: Camera, scene: Scene, ambience: Ambience) {
   (plant, shape, seconds) = (scene.plant, scene.shape(), ambience.seconds)
+  conditions = plant.conditions(scene.settings)
   pen.line_cap = :round
   pen.line_join = :round
   space.paint(pen, camera, ambience.sky_turn, seconds)
-  deck.paint_floor(pen, plant.conditions(scene.settings), seconds)
+  deck.paint_floor(pen, conditions, seconds)
   deck.paint_rim(pen, plant.mission.gear)
+  paint_loops(pen, scene, ambience)
   if scene.forecast is some(forecast) { guides.paint_forecast(pen, plant, forecast, seconds) }
-  guides.paint_cues(pen, shape, plant.conditions(scene.settings))
+  guides.paint_cues(pen, shape, conditions)
   foliage.paint(pen, shape, seconds)
+  if plant.status() == :complete {
+    foliage.paint_flower(pen, shape, ambience.hauls.min() else 1.0)
+  }
+
+  keeper = Astronaut(camera, seconds)
+  keeper.paint(pen, plant.status() == :complete, seconds)
+  paint_tools(pen, scene, ambience, keeper)
   deck.paint_lamp(pen, scene.settings)
+}
+
+// A loop is filled with gold the day before it takes a tool, and again as it does.
+fn paint_loops(pen: Pen, scene: Scene, ambience: Ambience) {
+  for i, outcome in scene.plant.catches {
+    if outcome is some(caught) {
+      drifters.paint_loop(pen, caught, 0.5 * (1.0 - ambience.hauls[i]))
+    } else if scene.forecast is some(forecast) and forecast.catches[i] is some(coming) {
+      drifters.paint_loop(pen, coming, 0.3 + 0.06 * (ambience.seconds * 4.0).sin())
+    }
+  }
+}
+
+fn paint_tools(pen: Pen, scene: Scene, ambience: Ambience, keeper: Astronaut) {
+  days = attempt.days_in(scene.plant.step) + scene.blend * attempt.days_in(1)
+  for i, tool in scene.plant.mission.tools {
+    if scene.plant.catches[i] is some(caught) {
+      drifters.paint_retrieved(
+        pen,
+        tool,
+        caught,
+        keeper.pocket(i),
+        ambience.hauls[i],
+        ambience.seconds,
+      )
+      continue
+    }
+
+    drifters.paint_track(pen, tool, days)
+    drifters.paint_adrift(pen, tool, days, ambience.seconds)
+    if scene.forecast is some(forecast) {
+      drifters.paint_tomorrow(pen, tool, attempt.days_in(forecast.step))
+    }
+  }
 }
 
 // A new segment slides out of the old tip.
