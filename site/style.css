@@ -25,6 +25,10 @@
 .stage canvas { position: absolute; inset: 0; width: 100%; height: 100%; touch-action: none; cursor: grab }
 .stage canvas.dragging { cursor: grabbing }
 
+.day { position: absolute; top: 16px; left: 20px; display: grid; pointer-events: none }
+.day strong { font: 600 2rem/1.2 var(--font-heading) }
+.day span:not(.warning) { color: #aab8d0 }
+
 .console {
   display: flex;
   flex-direction: column;
@@ -33,6 +37,41 @@
   overflow-y: auto;
   border-left: 1px solid var(--edge);
 }
+
+.console > header { display: flex; align-items: center; justify-content: space-between }
+.console h1 { font-size: 1.2rem; color: var(--leaf) }
+
+.briefing { display: grid; gap: 6px }
+.briefing h2 { font-size: 1.6rem }
+.eyebrow { font-size: 0.72rem; letter-spacing: 0.1em; text-transform: uppercase; color: var(--muted-foreground) }
+
+.checklist { display: flex; flex-wrap: wrap; gap: 6px; margin: 4px 0 0; padding: 0; list-style: none }
+.checklist li {
+  display: flex;
+  align-items: center;
+  gap: 6px;
+  margin: 0;
+  padding: 3px 12px 3px 6px;
+  border: 1px solid var(--edge);
+  border-radius: 99px;
+  font-size: 0.85rem;
+}
+.checklist li.retrieved { border-color: var(--lamp); color: var(--lamp) }
+.checklist svg { width: 24px; height: 24px }
+
+/* It keeps its height as the words change, so that a slider never moves under the hand. */
+.advice {
+  flex: none;
+  display: flex;
+  align-items: center;
+  min-height: 5.4em;
+  padding: 8px 14px;
+  border-left: 3px solid #f2803c;
+  border-radius: 4px var(--radius) var(--radius) 4px;
+  background: var(--raised);
+  line-height: 1.4;
+}
+.advice.promising { border-color: var(--lamp); color: var(--lamp) }
 
 .controls { display: grid; gap: 10px }
 .slider { display: grid; grid-template-columns: 1fr auto; gap: 2px; --primary-text: var(--lamp) }
@@ -51,5 +90,9 @@ button.grow { min-height: 46px; font-size: 1.05rem }
 @media (max-width: 760px) {
   .station { display: block; height: auto }
   .stage { aspect-ratio: 1 }
-  .console { border-left: 0 }
+  .console { border-left: 0; padding-top: 12px }
+  .console > .controls { order: -2 }
+  .console > .advice { order: -1 }
+  .day { top: 6px; left: 8px; font-size: 0.7rem; line-height: 1.25 }
+  .day strong { font-size: 1.1rem }
 }

@@ -1,3 +1,4 @@
+import ./briefing { Advice, Briefing }
 import ./controls { Controls }
 import ./stage { Stage }
 
@@ -5,7 +6,9 @@ view Page() {
   <main class="station dark">
     <Stage/>
     <div class="console">
-      <h1>"A Seedling in Orbit"</h1>
+      <header><h1>"A Seedling in Orbit"</h1></header>
+      <Briefing/>
+      <Advice/>
       <Controls/>
     </div>
   </main>

@@ -1,4 +1,4 @@
-import test_tabs { wait }
+import test_tabs { css, role, wait }
 import ./helpers { color_on_tray, grow_day, grow_toward, is_young_green, open_game, round_the_mug }
 
 with test_tabs
@@ -29,4 +29,17 @@ test "the mug's loop turns gold a day ahead, and then the mug leaves the tray" {
   grow_day(tab)
   wait(3s)
   expect color_on_tray(tab, 10.0, 7.0).b < 120
+}
+
+test "the days, the water and the checklist follow the plant" {
+  tab = open_game()
+  expect tab.texts(css(".day > *")) == ["Day 0", "Par 9", "Water 20"]
+  expect tab.texts(css(".checklist li")) == ["mug: adrift"]
+
+  grow_toward(tab, round_the_mug[..7])
+  expect tab.texts(css(".day > *")) == ["Day 7", "Par 9", "Water 13"]
+  tab.type("Lamp position", "300")
+  expect tab.texts(css(".advice")) == ["That's it! Grow now, and the stem encloses the mug."]
+  grow_day(tab)
+  expect tab.texts(css(".checklist li")) == ["mug: day 8"]
 }

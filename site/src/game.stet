@@ -7,6 +7,7 @@ import ./rules/tray { Settings }
 
 const day_length = 900ms
 
+pub var job = Job.first_light
 pub var plant = Attempt(Job.first_light.mission(0), seed.station_stock)
 pub var settings = Settings { brightness: 100 }
 

@@ -6,6 +6,7 @@ import ./paint/camera { Camera }
 import ./paint/scene { Ambience, Scene }
 import ./reel
 import ./rules/plane { Vector }
+import ./words
 
 // So near the hub, a tiny slip of the hand would throw the lamp across the tray.
 const dead_zone = 20.0
@@ -78,7 +79,7 @@ pub view Stage() {
   <div class="stage">
     <canvas
       role="img"
-      aria-label="The tray"
+      aria-label={words.description(game.plant)}
       class.dragging={@dragging is not none}
       on.mount={await animate(element)}
       on.pointerdown={press(event)}
@@ -86,5 +87,16 @@ pub view Stage() {
       on.pointerup={release(event)}
       on.pointercancel={release(event)}
     ></canvas>
+    <DayCounter/>
   </div>
+}
+
+view DayCounter() {
+  live water_left = game.shown.mission.water_days - game.shown.days_used()
+
+  <p class="day">
+    <strong>"Day {game.shown.days_used()}"</strong>
+    <span>"Par {game.shown.mission.par_days}"</span>
+    <span class.warning={@water_left <= 3}>"Water {@water_left}"</span>
+  </p>
 }

@@ -1,0 +1,60 @@
+// The mission, its checklist, and the astronaut's advice.
+import ./game
+import ./paint/artwork
+import ./rules/attempt
+import ./rules/roster { Job }
+import ./rules/tool { Kind }
+import ./words
+
+pub view Briefing() {
+  <section class="briefing" aria-label="Mission">
+    <p class="eyebrow">
+      if game.job == :open_tray {
+        "Free play"
+      } else {
+        "Mission {Int(game.job) + 1} of {Job.all.size - 1}"
+      }
+    </p>
+    <h2>{game.job.title}</h2>
+    <p>{words.briefing(game.job)}</p>
+    <ul class="checklist">
+      for i, tool in game.shown.mission.tools key i {
+        day = game.shown.catches.get(i)?.map(caught => caught.step.ceil_div(attempt.steps_a_day))
+        <li class.retrieved={day is not none}>
+          <ToolIcon kind={tool.kind}/>
+          if day is some(number) {
+            "{tool.kind.name}: day {number}"
+          } else {
+            "{tool.kind.name}: adrift"
+          }
+        </li>
+      }
+    </ul>
+  </section>
+}
+
+view ToolIcon(kind: Kind) {
+  <svg viewBox={if kind == :mug { "-24 -42 84 84" } else { "-34 -14 82 82" }} aria-hidden="true">
+    for i, layer in artwork.layers(kind) key i {
+      if layer.width > 0.0 {
+        <path d={layer.path} fill="none" stroke={layer.color} stroke-width={layer.width}/>
+      } else {
+        <path d={layer.path} fill={layer.color}/>
+      }
+    }
+  </svg>
+}
+
+pub view Advice() {
+  <p
+    class="advice"
+    role="status"
+    class.promising={game.can_grow and game.forecast.retrieved() > game.plant.retrieved()}
+  >
+    if game.can_grow {
+      {words.advice(game.job, game.plant, game.forecast, game.settings)}
+    } else {
+      "Growing…"
+    }
+  </p>
+}

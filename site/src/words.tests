@@ -1,0 +1,48 @@
+import ./rules/demonstration
+import ./rules/plane { Vector }
+import ./rules/seed
+
+fn after(start: Attempt, days: [Settings]) -> Attempt {
+  var plant = copy start
+  for settings in days { plant = attempt.after_day(plant, settings) }
+
+  plant
+}
+
+fn sown(job: Job) -> Attempt { Attempt(job.mission(0), seed.station_stock) }
+
+fn said(plant: Attempt, settings: Settings) -> Text {
+  advice(:cargo_day, plant, attempt.after_day(plant, settings), settings)
+}
+
+const lit = Settings { brightness: 100 }
+
+test "she foretells each catch, and gives thanks for it just once" {
+  plan = demonstration.plan(:two_at_once)
+  lines = List.filled_by(plan.size, day => said(after(sown(:two_at_once), plan[..day]), plan[day]))
+  expect lines.filter(line => not line.starts_with("The dotted line")) == [
+    "That's it! Grow now, and the stem encloses the scissors.",
+    "I've got the scissors, thank you! On to the next.",
+    "That's it! Grow now, and the stem encloses the mug.",
+  ]
+}
+
+test "she says why a shoot isn't turning or growing" {
+  expect said(sown(:cargo_day), Settings { lamp: 45, brightness: 100 }).contains("in shade")
+  expect said(sown(:cargo_day), Settings { lamp: 180, brightness: 100 }).contains("dotted line")
+  expect said(sown(:cargo_day), Settings {}).contains("just straightens")
+  expect said(after(sown(:first_light), List.filled(9, lit)), lit).contains("against the rim")
+}
+
+test "she explains a loop that closes across a handle" {
+  var layout = Job.first_light.mission(0)
+  layout.tools[0].center = Vector { x: -10.0 }
+  plan = demonstration.plan(:first_light) + [Settings { lamp: 270, brightness: 100 }]
+  plant = after(Attempt(layout, seed.station_stock), plan)
+  expect plant.retrieved() == 0 and said(plant, lit).starts_with("So close. The handle of the mug")
+}
+
+test "the tray is described" {
+  expect description(sown(:first_light))
+    == "The tray. The tip is 131 mm from the hub at 198°, and heads toward 0°. The mug is 35 mm from the hub at 98°."
+}
