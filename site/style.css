@@ -25,6 +25,8 @@
 .stage canvas { position: absolute; inset: 0; width: 100%; height: 100%; touch-action: none; cursor: grab }
 .stage canvas.dragging { cursor: grabbing }
 
+.stage canvas.pruning { cursor: crosshair }
+
 .day { position: absolute; top: 16px; left: 20px; display: grid; pointer-events: none }
 .day strong { font: 600 2rem/1.2 var(--font-heading) }
 .day span:not(.warning) { color: #aab8d0 }
@@ -76,6 +78,7 @@
 .controls { display: grid; gap: 10px }
 .slider { display: grid; grid-template-columns: 1fr auto; gap: 2px; --primary-text: var(--lamp) }
 .slider.spin { --primary-text: var(--pull) }
+.slider.shears { --primary-text: #ff8a80 }
 .slider input { grid-column: 1 / -1; width: 100% }
 .slider .reading { color: var(--primary-text); font-variant-numeric: tabular-nums }
 .slider:has(:disabled) { opacity: 0.55 }
@@ -84,6 +87,9 @@
 .felt b { font-weight: 500; font-variant-numeric: tabular-nums }
 .felt .lit { color: var(--lamp) }
 .felt .pull { color: var(--pull) }
+
+.choices { display: flex; gap: 8px }
+.choices > button { flex: auto }
 
 button.grow { min-height: 46px; font-size: 1.05rem }
 

@@ -1,5 +1,8 @@
+import icons { Icon }
 import ./briefing { Advice, Briefing }
 import ./controls { Controls }
+import ./game
+import ./pruning { Pruning }
 import ./stage { Stage }
 
 view Page() {
@@ -9,7 +12,17 @@ view Page() {
       <header><h1>"A Seedling in Orbit"</h1></header>
       <Briefing/>
       <Advice/>
-      <Controls/>
+      if game.shears is some(keep) {
+        <Pruning keep={keep}/>
+      } else {
+        <Controls/>
+      }
+      <div class="choices">
+        <button aria-disabled={not game.can_prune} on.click={game.pick_up_shears()}>
+          <Icon name={icons.scissors}/>
+          "Prune"
+        </button>
+      </div>
     </div>
   </main>
 }

@@ -45,16 +45,17 @@ view ToolIcon(kind: Kind) {
   </svg>
 }
 
+fn advice() -> Text {
+  if game.shears is not none {
+    return "Touch the stem where you want to cut. It will grow on from there, but the days that you've spent are gone."
+  }
+
+  if not game.can_grow { return "Growing…" }
+  words.advice(game.job, game.plant, game.forecast, game.settings)
+}
+
 pub view Advice() {
-  <p
-    class="advice"
-    role="status"
-    class.promising={game.can_grow and game.forecast.retrieved() > game.plant.retrieved()}
-  >
-    if game.can_grow {
-      {words.advice(game.job, game.plant, game.forecast, game.settings)}
-    } else {
-      "Growing…"
-    }
-  </p>
+  live is_promising = game.can_grow and game.forecast.retrieved() > game.plant.retrieved()
+
+  <p class="advice" role="status" class.promising={@is_promising}>{advice()}</p>
 }

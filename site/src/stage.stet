@@ -11,11 +11,21 @@ import ./words
 // So near the hub, a tiny slip of the hand would throw the lamp across the tray.
 const dead_zone = 20.0
 
-// This is the pointer that's dragging the lamp, if any is.
+// This is the pointer that's dragging the lamp or the shears, if any is.
 var dragging: Int? = none
 
 fn place_of(event: PointerEvent) -> Vector {
   Camera { width: event.width, height: event.height }.place_at(event.x, event.y)
+}
+
+fn aim(place: Vector) {
+  if game.shears is none { aim_lamp(place) } else { aim_shears(place) }
+}
+
+fn aim_shears(place: Vector) {
+  joints = game.plant.stem.joints()
+  nearest = joints.min_by(joint => (joint.vector() - place).length()) else return
+  game.aim_shears(joints.find(nearest) else return)
 }
 
 fn aim_lamp(place: Vector) {
@@ -26,11 +36,11 @@ fn aim_lamp(place: Vector) {
 fn press(event: PointerEvent) {
   if event.button != 0 { return }
   @dragging = event.id
-  aim_lamp(place_of(event))
+  aim(place_of(event))
 }
 
 fn move(event: PointerEvent) {
-  if @dragging == event.id { aim_lamp(place_of(event)) }
+  if @dragging == event.id { aim(place_of(event)) }
 }
 
 fn release(event: PointerEvent) {
@@ -43,6 +53,7 @@ fn current_scene() -> Scene {
     upcoming: reel.upcoming,
     blend: reel.blend,
     settings: game.settings,
+    shears: game.shears,
     forecast: if game.can_grow { game.forecast } else { none },
   }
 }
@@ -81,6 +92,7 @@ pub view Stage() {
       role="img"
       aria-label={words.description(game.plant)}
       class.dragging={@dragging is not none}
+      class.pruning={game.shears is not none}
       on.mount={await animate(element)}
       on.pointerdown={press(event)}
       on.pointermove={move(event)}

@@ -18,7 +18,7 @@ pub fn paint(pen: Pen, shape: Shape, seconds: F64) {
   if shape.hardened < shape.joints.size - 1 { paint_bud(pen, shape) }
 }
 
-fn Shape.bearing_at(self, joint: Int) -> F64 {
+pub fn Shape.bearing_at(self, joint: Int) -> F64 {
   (@joints[joint] - @joints[max(joint - 2, 0)]).bearing()
 }
 

@@ -37,3 +37,14 @@ fn paint_arrow(pen: Pen, from: Vector, cue: Vector, rgb: Str) {
     ink.stroke_path(pen, "M0-4V{-length}m-3 4l3-4l3 4", "rgb({rgb} / 0.75)", 1.2)
   })
 }
+
+// The part that a cut would take is red, and the shears lie across the stem where it starts.
+pub fn paint_cut(pen: Pen, shape: Shape, keep: Int) {
+  ink.line(pen, shape.joints[keep..], "#f2564d", 6.5)
+  ink.placed(pen, shape.joints[keep], shape.bearing_at(keep), 1.0, () => {
+    ink.stroke_path(pen, "M-10-7L22 6M-10 7L22-6", "white", 2.6)
+    for side in [-1.0, 1.0] {
+      ink.circle(pen, Vector { x: 26.5, y: side * 8.0 }, 5.0, "white", 2.2)
+    }
+  })
+}

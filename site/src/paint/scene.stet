@@ -20,6 +20,7 @@ pub data Scene {
   blend: F64,
   settings: Settings,
   forecast: Attempt?,
+  shears: Int?,
 }
 
 // What moves only for show.
@@ -63,6 +64,7 @@ pub fn paint(pen: Pen, camera: Camera, scene: Scene, ambience: Ambience) {
   keeper = Astronaut(camera, seconds)
   keeper.paint(pen, plant.status() == :complete, seconds)
   paint_tools(pen, scene, ambience, keeper)
+  if scene.shears is some(keep) { guides.paint_cut(pen, shape, keep) }
   deck.paint_lamp(pen, scene.settings)
 }
 

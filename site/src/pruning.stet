@@ -1,0 +1,31 @@
+// The controls that take the sliders' place while the player chooses where to cut.
+import icons { Icon }
+import ./controls { Slider }
+import ./game
+import ./rules/segment
+
+fn millimeters(segments: Int) -> Text { "{(F64(segments) * segment.length).to_fixed(0)} mm" }
+
+pub view Pruning(keep: Int) {
+  live size = game.plant.stem.segments.size
+
+  <section class="controls" aria-label="Pruning">
+    <Slider
+      class="shears"
+      label="Stem to keep"
+      reading={millimeters(keep)}
+      level={keep}
+      least={1}
+      most={@size - 1}
+      step={1}
+      on.slide={game.aim_shears(value)}
+    />
+    <div class="choices">
+      <button class="danger" autofocus on.click={game.prune()}>
+        <Icon name={icons.scissors}/>
+        "Cut off {millimeters(@size - keep)}"
+      </button>
+      <button on.click={game.put_down_shears()}>"Cancel"</button>
+    </div>
+  </section>
+}
