@@ -1,15 +1,16 @@
 // The plant that's being grown, and what the player can do to it.
 import ./reel
 import ./rules/attempt { Attempt }
-import ./rules/roster { Job }
-import ./rules/seed
+import ./rules/diary { Diary, Move }
 import ./rules/tray { Settings }
+import ./saved
 
 const day_length = 900ms
 
-pub var job = Job.first_light
-pub var plant = Attempt(Job.first_light.mission(0), seed.station_stock)
-pub var settings = Settings { brightness: 100 }
+// This is always what the saved diary leads to. It's kept because replaying a long one is slow.
+pub var plant = saved.book.diary.replay()
+pub var settings = saved.book.diary.settings()
+pub live job = saved.book.diary.job
 
 // While the shears are out, this is how many segments their cut would keep.
 pub var shears: Int? = none
@@ -35,7 +36,7 @@ pub action grow() {
 
   if not @can_grow { return }
   steps = attempt.day_ahead(@plant, @settings)
-  @plant = steps[steps.size - 1]
+  log(:grow(@settings), steps[steps.size - 1])
   await reel.play(steps, day_length)
 }
 
@@ -50,5 +51,19 @@ pub fn put_down_shears() { @shears = none }
 pub fn prune() {
   keep = @shears else return
   @shears = none
-  @plant.prune(keep)
+  log(:prune(keep), diary.after_move(@plant, :prune(keep)))
+}
+
+fn log(move: Move, outcome: Attempt) {
+  @plant = outcome
+  saved.record(Diary { ..saved.book.diary, moves: saved.book.diary.moves + [move] }, outcome)
+}
+
+// Drops whatever was going on, and takes up the plant in the saved diary.
+pub fn resume() {
+  grow.stop()
+  reel.clear()
+  @shears = none
+  @plant = saved.book.diary.replay()
+  @settings = saved.book.diary.settings()
 }

@@ -1,5 +1,6 @@
 // Positions on the tray, seen from above. The hub is at (0, 0), and y points down the screen. A
 // bearing is in degrees, clockwise from the top.
+import json { Json }
 
 // A position or a direction, in millimeters.
 pub data Vector { x: F64 = 0.0, y: F64 = 0.0 }
@@ -33,6 +34,7 @@ pub type Grains = Int where -farthest <= it <= farthest
 // A position in whole grains. The stem and the handles lie on these, so that "it hasn't moved" and
 // "it's inside" are exact, and don't depend on rounding.
 pub data Spot { x: Grains, y: Grains }
+pub Spot is Json
 
 pub fn Vector.spot(self) -> Spot { Spot { x: grains(@x), y: grains(@y) } }
 

@@ -1,0 +1,51 @@
+// Everything that has been done to one plant. This is what's saved, and the stem is grown again
+// from it, so no saved text can give a stem or a catch that the rules wouldn't have.
+import json { Json }
+import ./attempt { Attempt }
+import ./roster { Job }
+import ./seed { Seed }
+import ./stem
+import ./tray { Settings }
+
+pub type Move = grow(Settings) | prune(keep: Int)
+pub Move is Json
+
+pub data Diary {
+  job: Job = :first_light,
+  luck: u32 = 0,
+  seed: Seed = seed.station_stock,
+  moves: List<Move> = [],
+}
+
+pub Diary is Json
+
+// A move that isn't possible changes nothing.
+pub fn after_move(plant: Attempt, move: Move) -> Attempt {
+  claim move is :prune(_) or stem.keeps_hardened(plant.stem, result.stem)
+
+  match move {
+    :grow(settings) => attempt.after_day(plant, settings)
+    :prune(keep) => {
+      var pruned = copy plant
+      if pruned.can_prune(keep) { pruned.prune(keep) }
+      pruned
+    }
+  }
+}
+
+pub fn Diary.replay(self) -> Attempt {
+  var plant = Attempt(@job.mission(@luck), @seed)
+  for move in @moves { plant = after_move(plant, move) }
+
+  plant
+}
+
+// The settings of the latest day. Before the first, the lamp is at the top and the tray is still.
+pub fn Diary.settings(self) -> Settings {
+  gear = @job.mission(@luck).gear
+  for move in reverse @moves {
+    if move is :grow(settings) { return gear.limit(settings) }
+  }
+
+  gear.limit(Settings { brightness: 100 })
+}

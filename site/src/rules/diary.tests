@@ -1,0 +1,20 @@
+test "a diary replays its days and cuts, and skips a cut that's impossible" {
+  dark = Move.grow(Settings { lamp: 40 })
+  diary = Diary { moves: [dark, dark, :prune(7), :prune(900), :prune(-1), dark, :prune(16)] }
+  plant = diary.replay()
+  expect plant.stem.segments.size == 16 and plant.stem.hardened == 7 and plant.days_used() == 3
+  expect diary.settings() == Settings { lamp: 40 }
+}
+
+test "a new plant's settings are within its gear" {
+  expect Diary {}.settings() == Settings { brightness: 100 }
+  expect Diary { job: :brownout }.settings() == Settings { brightness: 35 }
+}
+
+test "any diary can be replayed, and its stem stays near the tray" (diary: Diary) {
+  set_time_limit(120s)
+
+  plant = diary.replay()
+  expect plant.days_used() <= plant.mission.water_days
+  expect plant.stem.joints().all(joint => joint.vector().length() < tray.radius + 90.0)
+}
