@@ -93,11 +93,45 @@
 
 button.grow { min-height: 46px; font-size: 1.05rem }
 
+.actions { margin-top: auto }
+
+.outcome { display: grid; gap: 10px; padding-top: 14px; border-top: 1px solid var(--edge) }
+.outcome [role=status] { display: flex; align-items: baseline; justify-content: space-between }
+.outcome h3 { font-size: 1.25rem }
+.outcome .stars { font-size: 1.4rem }
+.stars { color: var(--lamp); letter-spacing: 0.08em; white-space: nowrap }
+.stars span { color: #6d7b96 }
+
+dialog { background: var(--panel); border: 1px solid var(--edge) }
+dialog.roomy { width: min(840px, 100vw - 24px); max-width: none }
+dialog > header { display: flex; align-items: start; justify-content: space-between; gap: 16px }
+
+.tiles { display: grid; grid-template-columns: repeat(auto-fill, minmax(136px, 1fr)); gap: 10px }
+.tile {
+  display: grid;
+  justify-items: center;
+  align-content: start;
+  gap: 3px;
+  padding: 10px;
+  border: 1px solid var(--edge);
+  border-radius: var(--radius);
+  background: var(--raised);
+  text-align: center;
+}
+.tile:hover, .tile[aria-current=true] { border-color: var(--leaf) }
+.tile small { color: var(--muted-foreground) }
+
+.tile .pressing { width: 100%; height: auto; margin-bottom: 4px }
+.pressing .floor { fill: #0b1730; stroke: #3a4a66; stroke-width: 10 }
+.pressing .bag { fill: #414a59 }
+.pressing .handle { fill: none; stroke: #dfe6ef; stroke-width: 9 }
+.pressing polyline { fill: none; stroke: var(--leaf); stroke-width: 12; stroke-linecap: round }
+
 @media (max-width: 760px) {
   .station { display: block; height: auto }
   .stage { aspect-ratio: 1 }
   .console { border-left: 0; padding-top: 12px }
-  .console > .controls { order: -2 }
+  .console > :is(.controls, .outcome) { order: -2 }
   .console > .advice { order: -1 }
   .day { top: 6px; left: 8px; font-size: 0.7rem; line-height: 1.25 }
   .day strong { font-size: 1.1rem }

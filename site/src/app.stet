@@ -1,28 +1,53 @@
+// A game in which the player steers a plant with light and spin, to retrieve drifting tools.
 import icons { Icon }
+import widgets/dialog
 import ./briefing { Advice, Briefing }
 import ./controls { Controls }
 import ./game
+import ./missions { Missions }
+import ./outcome { Outcome }
 import ./pruning { Pruning }
 import ./stage { Stage }
+
+type Overlay = missions
+
+var overlay: Overlay? = none
 
 view Page() {
   <main class="station dark">
     <Stage/>
     <div class="console">
       <header><h1>"A Seedling in Orbit"</h1></header>
+      <nav class="choices">
+        <button on.click={@overlay = :missions}><Icon name={icons.orbit}/>"Missions"</button>
+      </nav>
       <Briefing/>
-      <Advice/>
-      if game.shears is some(keep) {
-        <Pruning keep={keep}/>
-      } else {
-        <Controls/>
-      }
-      <div class="choices">
-        <button aria-disabled={not game.can_prune} on.click={game.pick_up_shears()}>
-          <Icon name={icons.scissors}/>
-          "Prune"
-        </button>
-      </div>
+      <Panel/>
+      <Actions/>
     </div>
+    if @overlay == :missions { <Missions on.close={@overlay = none}/> }
+    <dialog.ConfirmDialog/>
   </main>
+}
+
+view Panel() {
+  if game.is_over {
+    <Outcome/>
+  } else {
+    <Advice/>
+    if game.shears is some(keep) { <Pruning keep={keep}/> } else { <Controls/> }
+  }
+}
+
+view Actions() {
+  <div class="choices actions">
+    <button class="ghost" aria-disabled={not game.can_prune} on.click={game.pick_up_shears()}>
+      <Icon name={icons.scissors}/>
+      "Prune"
+    </button>
+    <button class="ghost" on.click={game.start_over()}>
+      <Icon name={icons.rotate_ccw}/>
+      "Start over"
+    </button>
+  </div>
 }

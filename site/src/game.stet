@@ -1,7 +1,9 @@
 // The plant that's being grown, and what the player can do to it.
+import widgets/dialog
 import ./reel
 import ./rules/attempt { Attempt }
 import ./rules/diary { Diary, Move }
+import ./rules/roster { Job }
 import ./rules/tray { Settings }
 import ./saved
 
@@ -18,6 +20,7 @@ pub var shears: Int? = none
 // A day takes effect at once, but the screen catches up with it a step at a time.
 pub live shown = reel.current else @plant
 pub live is_idle = @plant.status() == :growing and not reel.is_playing
+pub live is_over = @plant.status() != :growing and not reel.is_playing
 pub live can_grow = @is_idle and @shears is none
 pub live can_prune = @is_idle and @plant.can_prune(1)
 pub live forecast = attempt.after_day(@plant, @settings)
@@ -57,6 +60,32 @@ pub fn prune() {
 fn log(move: Move, outcome: Attempt) {
   @plant = outcome
   saved.record(Diary { ..saved.book.diary, moves: saved.book.diary.moves + [move] }, outcome)
+}
+
+pub fn sow(next: Job) {
+  replant(Diary { job: next, luck: u32(Random.below(1 << 32)) })
+}
+
+// The tools start where they did before, even on the open tray.
+pub fn start_over() { replant(Diary { job: @job, luck: saved.book.diary.luck }) }
+
+action replant(fresh: Diary) {
+  skip if running
+
+  if @plant.status() == :growing and @plant.step > 0 {
+    detail = "It has been growing for {@plant.days_used().with_noun("day", "days")}, and the tray only holds one."
+    is_sure = await dialog.confirm(
+      "Pull up this plant?",
+      detail: detail,
+      accept: "Pull it up",
+      decline: "Keep it",
+      is_destructive: true,
+    )
+    if not is_sure { return }
+  }
+
+  saved.record(fresh, fresh.replay())
+  resume()
 }
 
 // Drops whatever was going on, and takes up the plant in the saved diary.

@@ -44,3 +44,8 @@ pub fn readings(tab: BrowserTab) -> List<Text> { tab.texts(css(".reading")) }
 
 // The lamp's bearing on each day, for a loop round the first mission's mug.
 pub const round_the_mug = [0, 0, 0, 60, 120, 180, 240, 300]
+
+pub fn pick_mission(tab: BrowserTab, title: Str) {
+  tab.click("Missions")
+  tab.click(css(".mission strong", text: title))
+}

@@ -1,0 +1,99 @@
+import test_tabs { css, role, wait }
+import ./helpers {
+  grow_day, grow_toward, open_game, pick_mission, point_on_tray, readings, round_the_mug,
+}
+
+with test_tabs
+
+test "a finish earns stars, a slower one doesn't replace it, and the next mission follows" {
+  set_time_limit(120s)
+
+  tab = open_game()
+  grow_toward(tab, round_the_mug)
+  expect tab.is_visible("All retrieved in 8 days") and tab.texts(css(".stars")) == ["★★★"]
+
+  // Growing two days and cutting them off wastes them.
+  tab.click("Start over")
+  grow_toward(tab, [0, 0])
+  tab.click("Prune")
+  tab.type("Stem to keep", "15")
+  tab.click("Cut off 120 mm")
+  grow_toward(tab, round_the_mug)
+  expect tab.is_visible("All retrieved in 10 days") and tab.texts(css(".stars")) == ["★★☆"]
+
+  tab.click("Next: A loose spanner")
+  expect tab.texts(css(".briefing :is(.eyebrow, h2)")) == ["Mission 2 of 9", "A loose spanner"]
+  tab.reload()
+  tab.click("Missions")
+  expect tab.is_visible("3 of 30 stars")
+  expect tab.texts(css(".mission small"))[..2] == ["Best: 8 days", "Par 11"]
+  outline = tab.attribute(css(".mission:first-child polyline"), "points") else ""
+  expect outline.starts_with("-40,215 -40,209 ") and 86 <= outline.words().list().size <= 96
+}
+
+test "a growing plant is only pulled up if the player agrees" {
+  tab = open_game()
+  grow_day(tab)
+  pick_mission(tab, "Lights out")
+  tab.click("Keep it")
+  expect tab.texts(css(".briefing h2, .day strong")) == ["Day 1", "First light"]
+
+  tab.click("Grow a day")
+  tab.click("Start over")
+  tab.click("Pull it up")
+  wait(2s)
+  expect tab.texts(css(".day strong")) == ["Day 0"] and tab.is_enabled("Grow a day")
+}
+
+test "the water runs out on its last day" {
+  set_time_limit(120s)
+
+  tab = open_game()
+  for _ in 0..19 { grow_day(tab) }
+
+  expect tab.is_visible("Water 1")
+  grow_day(tab)
+  expect tab.is_visible("The water has run out") and tab.is_visible("You retrieved 0 of 1.")
+  expect tab.is_disabled("Prune")
+  tab.click("Sow another")
+  expect tab.is_visible("Water 20")
+}
+
+test "with the lamp out, spin alone brings in the torch" {
+  set_time_limit(120s)
+
+  tab = open_game()
+  pick_mission(tab, "Lights out")
+  expect tab.is_disabled("Lamp position") and tab.is_disabled("Brightness")
+  tab.type("Spin", "50")
+
+  // The tip is 184 mm out, and (50 × 2π / 60)² × 0.184 m is 5.05 m/s².
+  expect tab.texts(css(".felt")) == ["The tip feels 0% light and 0.52 g"]
+  for rpm in [50, 55] + List.filled(9, 60) {
+    tab.type("Spin", "{rpm}")
+    grow_day(tab)
+  }
+
+  expect tab.texts(css(".checklist li")) == ["torch: day 11"]
+}
+
+test "the lamp can't be taken onto a jammed part of the rail" {
+  tab = open_game()
+  pick_mission(tab, "The jammed rail")
+  point_on_tray(tab, -100.0, 250.0)
+  tab.pointer_down()
+  tab.pointer_up()
+  expect readings(tab)[0] == "270°"
+  tab.type("Lamp position", "120")
+  expect readings(tab)[0] == "30°"
+}
+
+test "the open tray is new each time that it's picked, but not on starting over" {
+  tab = open_game()
+  pick_mission(tab, "Open tray")
+  first = tab.name_of(css("canvas"))
+  tab.click("Start over")
+  expect tab.name_of(css("canvas")) == first and tab.count(css(".checklist li")) == 3
+  pick_mission(tab, "Open tray")
+  expect tab.name_of(css("canvas")) != first
+}
