@@ -85,8 +85,9 @@
 
 .felt { font-size: 0.85rem; color: var(--muted-foreground) }
 .felt b { font-weight: 500; font-variant-numeric: tabular-nums }
-.felt .lit { color: var(--lamp) }
-.felt .pull { color: var(--pull) }
+.lit { color: var(--lamp) }
+.pull { color: var(--pull) }
+.stiff { color: var(--leaf) }
 
 .choices { display: flex; gap: 8px }
 .choices > button { flex: auto }
@@ -126,6 +127,24 @@ dialog > header { display: flex; align-items: start; justify-content: space-betw
 .pressing .bag { fill: #414a59 }
 .pressing .handle { fill: none; stroke: #dfe6ef; stroke-width: 9 }
 .pressing polyline { fill: none; stroke: var(--leaf); stroke-width: 12; stroke-linecap: round }
+
+.pod { display: grid; grid-template-columns: 1fr 1fr; gap: 8px }
+.packet { justify-items: stretch; font-size: 0.85rem }
+.packet[aria-pressed=true] { border-color: var(--leaf); background: #1c3326; box-shadow: 0 0 0 1px var(--leaf) }
+.packet .trial { width: 100%; height: 72px }
+.pod .trial { height: 38px }
+.trial polyline { fill: none; stroke: currentColor; stroke-width: 5; stroke-linecap: round }
+
+/* The first background is the level's bar, and the second is the track behind it. */
+.trait {
+  display: flex;
+  justify-content: space-between;
+  padding-bottom: 2px;
+  font-size: 0.75rem;
+  background:
+    linear-gradient(currentColor, currentColor) bottom left no-repeat,
+    linear-gradient(var(--edge), var(--edge)) bottom left no-repeat;
+}
 
 @media (max-width: 760px) {
   .station { display: block; height: auto }

@@ -7,9 +7,10 @@ import ./game
 import ./missions { Missions }
 import ./outcome { Outcome }
 import ./pruning { Pruning }
+import ./seeds { Tin }
 import ./stage { Stage }
 
-type Overlay = missions
+type Overlay = missions | seeds
 
 var overlay: Overlay? = none
 
@@ -20,12 +21,14 @@ view Page() {
       <header><h1>"A Seedling in Orbit"</h1></header>
       <nav class="choices">
         <button on.click={@overlay = :missions}><Icon name={icons.orbit}/>"Missions"</button>
+        <button on.click={@overlay = :seeds}><Icon name={icons.bean}/>"Seed tin"</button>
       </nav>
       <Briefing/>
       <Panel/>
       <Actions/>
     </div>
     if @overlay == :missions { <Missions on.close={@overlay = none}/> }
+    if @overlay == :seeds { <Tin on.close={@overlay = none}/> }
     <dialog.ConfirmDialog/>
   </main>
 }

@@ -14,9 +14,10 @@ pub view Briefing() {
       } else {
         "Mission {Int(game.job) + 1} of {Job.all.size - 1}"
       }
+      " · {game.shown.seed.name()}"
     </p>
     <h2>{game.job.title}</h2>
-    <p>{words.briefing(game.job)}</p>
+    if not game.is_over { <p>{words.briefing(game.job)}</p> }
     <ul class="checklist">
       for i, tool in game.shown.mission.tools key i {
         day = game.shown.catches.get(i)?.map(caught => caught.step.ceil_div(attempt.steps_a_day))

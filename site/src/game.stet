@@ -4,6 +4,7 @@ import ./reel
 import ./rules/attempt { Attempt }
 import ./rules/diary { Diary, Move }
 import ./rules/roster { Job }
+import ./rules/seed { Seed }
 import ./rules/tray { Settings }
 import ./saved
 
@@ -23,6 +24,7 @@ pub live is_idle = @plant.status() == :growing and not reel.is_playing
 pub live is_over = @plant.status() != :growing and not reel.is_playing
 pub live can_grow = @is_idle and @shears is none
 pub live can_prune = @is_idle and @plant.can_prune(1)
+pub live pod = saved.book.diary.pod(@plant)
 pub live forecast = attempt.after_day(@plant, @settings)
 
 // Takes any numbers, and gets as near to them as the gear allows.
@@ -63,11 +65,17 @@ fn log(move: Move, outcome: Attempt) {
 }
 
 pub fn sow(next: Job) {
-  replant(Diary { job: next, luck: u32(Random.below(1 << 32)) })
+  replant(Diary { job: next, luck: u32(Random.below(1 << 32)), seed: saved.book.diary.next_seed() })
 }
 
 // The tools start where they did before, even on the open tray.
-pub fn start_over() { replant(Diary { job: @job, luck: saved.book.diary.luck }) }
+pub fn start_over(kind: Seed? = none) {
+  replant(Diary {
+    job: @job,
+    luck: saved.book.diary.luck,
+    seed: kind else saved.book.diary.next_seed(),
+  })
+}
 
 action replant(fresh: Diary) {
   skip if running
@@ -84,7 +92,7 @@ action replant(fresh: Diary) {
     if not is_sure { return }
   }
 
-  saved.record(fresh, fresh.replay())
+  saved.sow(fresh)
   resume()
 }
 

@@ -22,7 +22,8 @@ test "a finish earns stars, a slower one doesn't replace it, and the next missio
   expect tab.is_visible("All retrieved in 10 days") and tab.texts(css(".stars")) == ["★★☆"]
 
   tab.click("Next: A loose spanner")
-  expect tab.texts(css(".briefing :is(.eyebrow, h2)")) == ["Mission 2 of 9", "A loose spanner"]
+  expect tab.texts(css(".briefing :is(.eyebrow, h2)"))
+    == ["Mission 2 of 9 · Station stock", "A loose spanner"]
   tab.reload()
   tab.click("Missions")
   expect tab.is_visible("3 of 30 stars")

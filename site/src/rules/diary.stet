@@ -15,6 +15,8 @@ pub data Diary {
   luck: u32 = 0,
   seed: Seed = seed.station_stock,
   moves: List<Move> = [],
+  // The one seed that the player has picked from this plant's pod.
+  saved_seed: Seed? = none,
 }
 
 pub Diary is Json
@@ -49,3 +51,11 @@ pub fn Diary.settings(self) -> Settings {
 
   gear.limit(Settings { brightness: 100 })
 }
+
+// A plant sets seed when it has finished, if it retrieved anything.
+pub fn Diary.pod(self, plant: Attempt) -> List<Seed> {
+  if plant.status() == :growing or plant.retrieved() == 0 { return [] }
+  @seed.pod(Int(@luck) + plant.step)
+}
+
+pub fn Diary.next_seed(self) -> Seed { @saved_seed else @seed }

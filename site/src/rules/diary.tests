@@ -1,3 +1,5 @@
+import ./demonstration
+
 test "a diary replays its days and cuts, and skips a cut that's impossible" {
   dark = Move.grow(Settings { lamp: 40 })
   diary = Diary { moves: [dark, dark, :prune(7), :prune(900), :prune(-1), dark, :prune(16)] }
@@ -17,4 +19,16 @@ test "any diary can be replayed, and its stem stays near the tray" (diary: Diary
   plant = diary.replay()
   expect plant.days_used() <= plant.mission.water_days
   expect plant.stem.joints().all(joint => joint.vector().length() < tray.radius + 90.0)
+}
+
+test "a plant that retrieved nothing sets no seed, and nor does one that's still growing" {
+  dry = Diary { moves: List.filled(20, Move.grow(Settings {})) }
+  expect dry.replay().status() == :out_of_water and dry.pod(dry.replay()).is_empty()
+
+  var half_done = Diary { job: :two_at_once }
+  half_done.moves = demonstration.plan(:two_at_once)[..9].map(settings => Move.grow(settings))
+  expect half_done.replay().retrieved() == 1 and half_done.pod(half_done.replay()).is_empty()
+
+  half_done.moves += List.filled(21, Move.grow(Settings {}))
+  expect half_done.pod(half_done.replay()).size == 4
 }

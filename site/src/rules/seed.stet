@@ -1,5 +1,6 @@
 // What a plant inherits.
 import json { Json }
+import random
 
 pub const top_level = 9
 
@@ -10,3 +11,65 @@ pub data Seed { light: Level, pull: Level, straightening: Level }
 pub Seed is Json
 
 pub const station_stock = Seed { light: 4, pull: 4, straightening: 5 }
+
+pub fn Seed.is_close_to(self, parent: Seed) -> Bool {
+  (@light - parent.light).abs() <= 2
+    and (@pull - parent.pull).abs() <= 2
+    and (@straightening - parent.straightening).abs() <= 2
+}
+
+// A pod has four seeds. One leans to the light, one to the pull, one to curling and one to
+// stiffness, so that a breeder can always make progress. Their other traits wander by luck.
+pub fn Seed.pod(self, luck: Int) -> List<Seed> {
+  claim result.size == 4
+  claim every child in result { child.is_close_to(self) }
+  claim result[0].light == min(@light + 2, top_level)
+    and result[1].pull == min(@pull + 2, top_level)
+  claim result[2].straightening == max(@straightening - 2, 1)
+  claim result[3].straightening == min(@straightening + 2, top_level)
+
+  var rng = random.new(luck)
+  [
+    Seed { ..@varied(edit rng), light: shifted(@light, 2) },
+    Seed { ..@varied(edit rng), pull: shifted(@pull, 2) },
+    Seed { ..@varied(edit rng), straightening: shifted(@straightening, -2) },
+    Seed { ..@varied(edit rng), straightening: shifted(@straightening, 2) },
+  ]
+}
+
+fn Seed.varied(self, edit rng: random.Rng) -> Seed {
+  Seed {
+    light: shifted(@light, rng.below(3) - 1),
+    pull: shifted(@pull, rng.below(3) - 1),
+    straightening: shifted(@straightening, rng.below(3) - 1),
+  }
+}
+
+fn shifted(level: Level, change: Int) -> Level { (level + change).clamp(1, top_level) }
+
+pub fn Seed.name(self) -> Text {
+  if self == station_stock { return "Station stock" }
+  "{habit(@straightening)} {strain(@light - @pull)}"
+}
+
+table habit(straightening: Level) -> Str {
+  1..=3 => "Curly"
+  4..=6 => "Supple"
+  else  => "Stiff"
+}
+
+fn strain(light_over_pull: Int) -> Str {
+  if light_over_pull > 0 {
+    "sunchaser"
+  } else if light_over_pull < 0 {
+    "plumbline"
+  } else {
+    "rambler"
+  }
+}
+
+test "a seed is named for its leanings" {
+  expect Seed { light: 7, pull: 4, straightening: 3 }.name() == "Curly sunchaser"
+  expect Seed { light: 2, pull: 4, straightening: 7 }.name() == "Stiff plumbline"
+  expect Seed { light: 5, pull: 5, straightening: 4 }.name() == "Supple rambler"
+}

@@ -1,0 +1,75 @@
+// Seed packets, the pod that a finished plant offers, and the tin that keeps them.
+import widgets/dialog
+import ./game
+import ./missions { points }
+import ./rules/seed { Seed }
+import ./rules/trial
+import ./saved
+
+pub view Pod() {
+  if not game.pod.is_empty() {
+    <p>"It has set seed. Save one, and you'll sow that next."</p>
+    <div class="pod">
+      for i, child in game.pod key i {
+        <Packet
+          kind={child}
+          aria-pressed={saved.book.diary.saved_seed == child}
+          on.click={saved.save_seed(child, game.plant)}
+        />
+      }
+    </div>
+  }
+}
+
+pub view Tin(on.close) {
+  <dialog.Dialog class="roomy" aria-label="Seed tin" on.close={on.close()}>
+    <header>
+      <hgroup>
+        <h2>"Seed tin"</h2>
+        <p>
+          "Pick a seed to start this mission again with it. A plant that has retrieved a tool sets new seed when it finishes. "
+          "Each packet shows how far its sprout leans to a "
+          <span class="lit">"dim lamp"</span>
+          " and in a "
+          <span class="pull">"gentle spin"</span> "."
+        </p>
+      </hgroup>
+      <button on.click={on.close()}>"Close"</button>
+    </header>
+    <div class="tiles">
+      for i, kind in saved.book.seeds() key i {
+        <Packet
+          kind={kind}
+          aria-current={kind == game.plant.seed}
+          on.click={
+            game.start_over(kind: kind)
+            on.close()
+          }
+        />
+      }
+    </div>
+  </dialog.Dialog>
+}
+
+view Packet(kind: Seed, ...button) {
+  <button class="plain tile packet" ...>
+    <svg
+      class="trial"
+      viewBox="{trial.root.x - 80.0} {trial.root.y - 92.0} 160 96"
+      aria-hidden="true"
+    >
+      <polyline class="lit" points={points(trial.in_light(kind))}/>
+      <polyline class="pull" points={points(trial.in_spin(kind))}/>
+    </svg>
+    <strong>{kind.name()}</strong>
+    <Trait class="lit" label="Light" level={kind.light}/>
+    <Trait class="pull" label="Pull" level={kind.pull}/>
+    <Trait class="stiff" label="Straighten" level={kind.straightening}/>
+  </button>
+}
+
+view Trait(label: Str, level: Int, ...span) {
+  <span class="trait" style.background-size="{level * 100 / seed.top_level}% 3px, 100% 3px" ...>
+    "{label} " <b>"{level}"</b>
+  </span>
+}

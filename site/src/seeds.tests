@@ -1,0 +1,46 @@
+import test_tabs { BrowserTab, css }
+import ./helpers { grow_day, grow_toward, open_game, round_the_mug }
+
+with test_tabs
+
+fn traits(tab: BrowserTab, packet: Str) -> List<Text> { tab.texts(css("{packet} .trait b")) }
+
+// Where the tip is after one day with the lamp to its right.
+fn after_a_day_of_side_light(tab: BrowserTab) -> Text {
+  grow_toward(tab, [90])
+  tab.name_of(css("canvas"))
+}
+
+test "one seed is saved from a pod, goes in the tin, and is sown next" {
+  set_time_limit(120s)
+
+  tab = open_game()
+  grow_toward(tab, round_the_mug)
+  sunchaser = traits(tab, ".pod > :nth-child(1)")
+  expect sunchaser[0] == "6" and traits(tab, ".pod > :nth-child(2)")[1] == "6"
+  expect traits(tab, ".pod > :nth-child(3)")[2] == "3"
+    and traits(tab, ".pod > :nth-child(4)")[2] == "7"
+
+  // A change of mind swaps the seed, and a reload doesn't deal a new pod.
+  tab.click(css(".pod > :nth-child(4)"))
+  tab.click(css(".pod > :nth-child(1)"))
+  tab.reload()
+  expect traits(tab, ".pod > [aria-pressed=true]") == sunchaser
+
+  tab.click("Next: A loose spanner")
+  expect tab.has_text(css(".eyebrow"), "sunchaser")
+  tab.click("Seed tin")
+  expect traits(tab, "dialog") == sunchaser + ["4", "4", "5"]
+  expect traits(tab, "dialog [aria-current=true]") == sunchaser
+  tab.click("Close")
+
+  // The other seed in the tin grows differently under the same lamp.
+  bred = after_a_day_of_side_light(tab)
+  tab.click("Seed tin")
+  tab.click(css("dialog strong", text: "Station stock"))
+  tab.click("Pull it up")
+  expect tab.texts(css(".eyebrow")) == ["Mission 2 of 9 · Station stock"]
+  expect after_a_day_of_side_light(tab) != bred
+  tab.click("Seed tin")
+  expect tab.count(css("dialog .packet")) == 2
+}
