@@ -81,7 +81,7 @@
 .slider.shears { --primary-text: #ff8a80 }
 .slider input { grid-column: 1 / -1; width: 100% }
 .slider .reading { color: var(--primary-text); font-variant-numeric: tabular-nums }
-.slider:has(:disabled) { opacity: 0.55 }
+.slider:has([max="0"]) { opacity: 0.55 }
 
 .felt { font-size: 0.85rem; color: var(--muted-foreground) }
 .felt b { font-weight: 500; font-variant-numeric: tabular-nums }

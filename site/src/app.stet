@@ -52,5 +52,9 @@ view Actions() {
       <Icon name={icons.rotate_ccw}/>
       "Start over"
     </button>
+    <button class="ghost" aria-disabled={not game.can_watch} on.click={game.watch()}>
+      <Icon name={icons.play}/>
+      "Show me"
+    </button>
   </div>
 }

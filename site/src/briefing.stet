@@ -1,4 +1,5 @@
 // The mission, its checklist, and the astronaut's advice.
+import ./demo
 import ./game
 import ./paint/artwork
 import ./rules/attempt
@@ -49,6 +50,10 @@ view ToolIcon(kind: Kind) {
 fn advice() -> Text {
   if game.shears is not none {
     return "Touch the stem where you want to cut. It will grow on from there, but the days that you've spent are gone."
+  }
+
+  if demo.is_on {
+    return "This is how the ground crew did it, on their own tray. Your plant is as you left it."
   }
 
   if not game.can_grow { return "Growing…" }

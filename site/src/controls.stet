@@ -1,5 +1,6 @@
 // The lamp's and the tray's sliders, and the button that grows a day.
 import icons { Icon }
+import ./demo
 import ./game
 
 // The sliders and the pointer all move in steps of this many degrees, percent or rpm.
@@ -38,10 +39,14 @@ pub view Controls() {
       "The tip feels " <b class="lit">"{@light}% light"</b> " and "
       <b class="pull">"{@felt.pull_at(@tip).length().to_fixed(2)} g"</b>
     </p>
-    <button class="primary grow" aria-disabled={not game.can_grow} on.click={game.grow()}>
-      <Icon name={icons.sprout}/>
-      "Grow a day"
-    </button>
+    if demo.is_on {
+      <button class="grow" autofocus on.click={demo.stop()}>"Back to my plant"</button>
+    } else {
+      <button class="primary grow" aria-disabled={not game.can_grow} on.click={game.grow()}>
+        <Icon name={icons.sprout}/>
+        "Grow a day"
+      </button>
+    }
   </section>
 }
 
@@ -65,7 +70,7 @@ pub view Slider(
       min={least}
       max={most}
       step={step}
-      disabled={most <= least}
+      disabled={most <= least or demo.is_on}
       value={level}
       on.input={on.slide(value)}
     />

@@ -1,5 +1,6 @@
 // The plant that's being grown, and what the player can do to it.
 import widgets/dialog
+import ./demo
 import ./reel
 import ./rules/attempt { Attempt }
 import ./rules/diary { Diary, Move }
@@ -12,24 +13,29 @@ const day_length = 900ms
 
 // This is always what the saved diary leads to. It's kept because replaying a long one is slow.
 pub var plant = saved.book.diary.replay()
-pub var settings = saved.book.diary.settings()
+var chosen = saved.book.diary.settings()
 pub live job = saved.book.diary.job
 
 // While the shears are out, this is how many segments their cut would keep.
 pub var shears: Int? = none
 
 // A day takes effect at once, but the screen catches up with it a step at a time.
-pub live shown = reel.current else @plant
-pub live is_idle = @plant.status() == :growing and not reel.is_playing
-pub live is_over = @plant.status() != :growing and not reel.is_playing
+pub live shown = reel.current else demo.plant else @plant
+pub live settings = if demo.is_on { demo.settings } else { @chosen }
+
+pub live is_busy = reel.is_playing or demo.is_on
+pub live is_idle = @plant.status() == :growing and not @is_busy
+pub live is_over = @plant.status() != :growing and not @is_busy
 pub live can_grow = @is_idle and @shears is none
 pub live can_prune = @is_idle and @plant.can_prune(1)
+pub live can_watch = @job != :open_tray and not @is_busy
 pub live pod = saved.book.diary.pod(@plant)
-pub live forecast = attempt.after_day(@plant, @settings)
+pub live forecast = attempt.after_day(@plant, @chosen)
 
 // Takes any numbers, and gets as near to them as the gear allows.
 pub fn adjust(lamp: Int? = none, brightness: Int? = none, spin: Int? = none) {
-  @settings = @plant.mission.gear.limit(Settings {
+  if demo.is_on { return }
+  @chosen = @plant.mission.gear.limit(Settings {
     lamp: (lamp else @settings.lamp).floor_mod(360),
     brightness: (brightness else @settings.brightness).clamp(0, 100),
     spin: (spin else @settings.spin).clamp(0, tray.top_rpm),
@@ -57,6 +63,12 @@ pub fn prune() {
   keep = @shears else return
   @shears = none
   log(:prune(keep), diary.after_move(@plant, :prune(keep)))
+}
+
+pub fn watch() {
+  if not @can_watch { return }
+  @shears = none
+  demo.watch(@job)
 }
 
 fn log(move: Move, outcome: Attempt) {
@@ -99,8 +111,9 @@ action replant(fresh: Diary) {
 // Drops whatever was going on, and takes up the plant in the saved diary.
 pub fn resume() {
   grow.stop()
+  demo.stop()
   reel.clear()
   @shears = none
   @plant = saved.book.diary.replay()
-  @settings = saved.book.diary.settings()
+  @chosen = saved.book.diary.settings()
 }

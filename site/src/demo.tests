@@ -1,0 +1,41 @@
+import test_tabs { becomes_true, css, wait }
+import ./helpers { grow_toward, open_game, pick_mission, point_on_tray, readings }
+
+with test_tabs
+
+test "the ground crew's run earns nothing, and leaves the player's plant alone" {
+  set_time_limit(120s)
+
+  tab = open_game()
+  grow_toward(tab, [30])
+  tab.type("Lamp position", "75")
+  before = tab.name_of(css("canvas"))
+  tab.click("Show me")
+  point_on_tray(tab, 0.0, 250.0)
+  tab.pointer_down()
+  tab.pointer_up()
+  expect becomes_true(20s, () => tab.texts(css(".checklist li")) == ["mug: day 8"])
+  expect readings(tab)[0] == "300°"
+
+  wait(4s)
+  expect tab.name_of(css("canvas")) == before and readings(tab)[0] == "75°"
+  expect tab.texts(css(".day strong, .checklist li")) == ["Day 1", "mug: adrift"]
+  tab.click("Missions")
+  expect tab.is_visible("0 of 30 stars")
+}
+
+test "a run can be left partway, by its button or for another mission" {
+  tab = open_game()
+  tab.click("Show me")
+  wait(2s)
+  tab.click("Back to my plant")
+  wait(2s)
+  expect tab.texts(css(".day strong")) == ["Day 0"] and tab.is_enabled("Grow a day")
+
+  tab.click("Show me")
+  wait(2s)
+  pick_mission(tab, "Open tray")
+  wait(2s)
+  expect tab.texts(css(".day strong")) == ["Day 0"] and tab.is_enabled("Grow a day")
+  expect tab.is_disabled("Show me")
+}
