@@ -146,12 +146,18 @@ dialog > header { display: flex; align-items: start; justify-content: space-betw
     linear-gradient(var(--edge), var(--edge)) bottom left no-repeat;
 }
 
+.help { display: grid; grid-template-columns: 3fr 2fr; gap: 8px 40px }
+.help h3 { margin: 14px 0 2px; font-size: 1rem }
+.help h3:first-child { margin-top: 0 }
+.grow kbd { border-color: currentColor; background: none; color: inherit; opacity: 0.6 }
+
 @media (max-width: 760px) {
   .station { display: block; height: auto }
   .stage { aspect-ratio: 1 }
   .console { border-left: 0; padding-top: 12px }
   .console > :is(.controls, .outcome) { order: -2 }
   .console > .advice { order: -1 }
+  .help { grid-template-columns: 1fr }
   .day { top: 6px; left: 8px; font-size: 0.7rem; line-height: 1.25 }
   .day strong { font-size: 1.1rem }
 }

@@ -4,24 +4,27 @@ import widgets/dialog
 import ./briefing { Advice, Briefing }
 import ./controls { Controls }
 import ./game
+import ./help { Help }
+import ./keys
 import ./missions { Missions }
 import ./outcome { Outcome }
 import ./pruning { Pruning }
 import ./seeds { Tin }
 import ./stage { Stage }
 
-type Overlay = missions | seeds
+type Overlay = missions | seeds | help
 
 var overlay: Overlay? = none
 
 view Page() {
-  <main class="station dark">
+  <main class="station dark" on.keydown={keys.press(event)}>
     <Stage/>
     <div class="console">
       <header><h1>"A Seedling in Orbit"</h1></header>
       <nav class="choices">
         <button on.click={@overlay = :missions}><Icon name={icons.orbit}/>"Missions"</button>
         <button on.click={@overlay = :seeds}><Icon name={icons.bean}/>"Seed tin"</button>
+        <button on.click={@overlay = :help}><Icon name={icons.circle_question_mark}/>"Help"</button>
       </nav>
       <Briefing/>
       <Panel/>
@@ -29,6 +32,7 @@ view Page() {
     </div>
     if @overlay == :missions { <Missions on.close={@overlay = none}/> }
     if @overlay == :seeds { <Tin on.close={@overlay = none}/> }
+    if @overlay == :help { <Help on.close={@overlay = none}/> }
     <dialog.ConfirmDialog/>
   </main>
 }

@@ -42,9 +42,15 @@ pub view Controls() {
     if demo.is_on {
       <button class="grow" autofocus on.click={demo.stop()}>"Back to my plant"</button>
     } else {
-      <button class="primary grow" aria-disabled={not game.can_grow} on.click={game.grow()}>
+      <button
+        class="primary grow"
+        aria-label="Grow a day"
+        aria-disabled={not game.can_grow}
+        on.click={game.grow()}
+      >
         <Icon name={icons.sprout}/>
         "Grow a day"
+        <kbd class="wide-only" aria-hidden="true">"G"</kbd>
       </button>
     }
   </section>

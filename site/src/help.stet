@@ -1,0 +1,44 @@
+// How to play, and the keys.
+import widgets/dialog
+import widgets/shortcuts
+import ./keys
+
+pub view Help(on.close) {
+  <dialog.Dialog class="roomy" aria-label="How to play" on.close={on.close()}>
+    <header>
+      <h2>"How to play"</h2>
+      <button on.click={on.close()}>"Close"</button>
+    </header>
+    <div class="help">
+      <div>
+        <h3>"Steer"</h3>
+        <p>
+          "The green stem turns toward the " <span class="lit">"lamp"</span>
+          ", and more where it's near. " <span class="pull">"Spin"</span>
+          " pulls outward, so the stem turns toward the hub, and more near the rim. "
+          "Left alone, it straightens. The dotted line shows where today's settings will take it."
+        </p>
+        <h3>"Harden"</h3>
+        <p>
+          "Each day the oldest green stem turns brown, and never bends again. "
+          "You can prune a mistake, but you don't get the days back."
+        </p>
+        <h3>"Retrieve"</h3>
+        <p>
+          "Tools float just above the stem. You get one when its whole handle is inside a loop, "
+          "or inside a hook whose mouth is too narrow for it to slip out. "
+          "Get them all within par for three stars, and before the water runs out."
+        </p>
+        <h3>"Breed"</h3>
+        <p>
+          "Save a seed from each plant that does its job. "
+          "One that feels the light or the pull more, or that straightens less, makes tighter loops."
+        </p>
+      </div>
+      <div>
+        <h3>"Keys"</h3>
+        <shortcuts.Sheet commands={keys.commands}/>
+      </div>
+    </div>
+  </dialog.Dialog>
+}

@@ -1,0 +1,38 @@
+// The keyboard. Each command checks for itself whether it's possible just now.
+import widgets/shortcuts { Command }
+import ./controls { notch }
+import ./demo
+import ./game
+
+pub type Order = grow | lamp(Int) | brightness(Int) | spin(Int) | prune | cancel
+
+// These are letters, so that the arrows, Space and Enter are left to the sliders and the buttons.
+pub const commands: List<Command<Order>> = [
+  Command { id: :grow, label: "Grow a day", keys: "g" },
+  Command { id: :lamp(-notch), label: "Lamp counterclockwise", keys: "a" },
+  Command { id: :lamp(notch), label: "Lamp clockwise", keys: "d" },
+  Command { id: :brightness(notch), label: "Brighter", keys: "e" },
+  Command { id: :brightness(-notch), label: "Dimmer", keys: "q" },
+  Command { id: :spin(notch), label: "Spin faster", keys: "w" },
+  Command { id: :spin(-notch), label: "Spin slower", keys: "s" },
+  Command { id: :prune, label: "Prune", keys: "p" },
+  Command { id: :cancel, label: "Stop pruning or watching", keys: "escape" },
+]
+
+var listener = shortcuts.Listener()
+
+pub fn press(event: KeyEvent) {
+  order = @listener.press(event, commands) else return
+  match order {
+    // A key that's held down would use up all the water.
+    :grow => if not event.repeat { game.grow() }
+    :lamp(change) => game.adjust(lamp: game.settings.lamp + change)
+    :brightness(change) => game.adjust(brightness: game.settings.brightness + change)
+    :spin(change) => game.adjust(spin: game.settings.spin + change)
+    :prune => game.pick_up_shears()
+    :cancel => {
+      game.put_down_shears()
+      demo.stop()
+    }
+  }
+}
