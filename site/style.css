@@ -19,7 +19,11 @@
   height: 100dvh;
   padding: 0;
   background: var(--panel);
+  --secondary: #1d2942;
+  --accent: #293857;
 }
+.station :is(h2, h3) { font-family: var(--font-heading) }
+.console :is(p, h2, h3) { margin: 0 }
 
 .stage { position: relative; min-height: 0; background: #050814 }
 .stage canvas { position: absolute; inset: 0; width: 100%; height: 100%; touch-action: none; cursor: grab }
@@ -34,8 +38,8 @@
 .console {
   display: flex;
   flex-direction: column;
-  gap: 14px;
-  padding: 16px 20px;
+  gap: clamp(10px, 4vh - 18px, 24px);
+  padding: 14px 20px;
   overflow-y: auto;
   border-left: 1px solid var(--edge);
 }
@@ -75,12 +79,12 @@
 }
 .advice.promising { border-color: var(--lamp); color: var(--lamp) }
 
-.controls { display: grid; gap: 10px }
-.slider { display: grid; grid-template-columns: 1fr auto; gap: 2px; --primary-text: var(--lamp) }
-.slider.spin { --primary-text: var(--pull) }
-.slider.shears { --primary-text: #ff8a80 }
-.slider input { grid-column: 1 / -1; width: 100% }
-.slider .reading { color: var(--primary-text); font-variant-numeric: tabular-nums }
+.controls { display: grid; gap: clamp(6px, 2vh - 8px, 12px) }
+.slider { display: grid; grid-template-columns: 6.6em 1fr 4em; align-items: center; gap: 8px; --ring: var(--lamp) }
+.slider.spin { --ring: var(--pull) }
+.slider.shears { --ring: #ff8a80 }
+.slider input { width: 100%; min-height: 28px }
+.slider .reading { color: var(--ring); font-variant-numeric: tabular-nums; text-align: right }
 .slider:has([max="0"]) { opacity: 0.55 }
 
 .felt { font-size: 0.85rem; color: var(--muted-foreground) }
@@ -94,8 +98,6 @@
 
 button.grow { min-height: 46px; font-size: 1.05rem }
 
-.actions { margin-top: auto }
-
 .outcome { display: grid; gap: 10px; padding-top: 14px; border-top: 1px solid var(--edge) }
 .outcome [role=status] { display: flex; align-items: baseline; justify-content: space-between }
 .outcome h3 { font-size: 1.25rem }
@@ -105,11 +107,13 @@ button.grow { min-height: 46px; font-size: 1.05rem }
 
 dialog { background: var(--panel); border: 1px solid var(--edge) }
 dialog.roomy { width: min(840px, 100vw - 24px); max-width: none }
-dialog > header { display: flex; align-items: start; justify-content: space-between; gap: 16px }
+dialog.roomy h2 { font-size: 1.5rem }
+dialog > header { display: flex; flex-wrap: nowrap; align-items: start; justify-content: space-between; gap: 16px }
 
 .tiles { display: grid; grid-template-columns: repeat(auto-fill, minmax(136px, 1fr)); gap: 10px }
 .tile {
   display: grid;
+  grid-template-columns: 100%;
   justify-items: center;
   align-content: start;
   gap: 3px;
@@ -125,14 +129,14 @@ dialog > header { display: flex; align-items: start; justify-content: space-betw
 .tile .pressing { width: 100%; height: auto; margin-bottom: 4px }
 .pressing .floor { fill: #0b1730; stroke: #3a4a66; stroke-width: 10 }
 .pressing .bag { fill: #414a59 }
-.pressing .handle { fill: none; stroke: #dfe6ef; stroke-width: 9 }
 .pressing polyline { fill: none; stroke: var(--leaf); stroke-width: 12; stroke-linecap: round }
 
 .pod { display: grid; grid-template-columns: 1fr 1fr; gap: 8px }
 .packet { justify-items: stretch; font-size: 0.85rem }
 .packet[aria-pressed=true] { border-color: var(--leaf); background: #1c3326; box-shadow: 0 0 0 1px var(--leaf) }
 .packet .trial { width: 100%; height: 72px }
-.pod .trial { height: 38px }
+.pod .packet { gap: 1px; padding: 6px 12px 8px }
+.pod .trial { height: clamp(28px, 12vh - 54px, 64px) }
 .trial polyline { fill: none; stroke: currentColor; stroke-width: 5; stroke-linecap: round }
 
 /* The first background is the level's bar, and the second is the track behind it. */
@@ -151,12 +155,21 @@ dialog > header { display: flex; align-items: start; justify-content: space-betw
 .help h3:first-child { margin-top: 0 }
 .grow kbd { border-color: currentColor; background: none; color: inherit; opacity: 0.6 }
 
+/* The sown seed's packet is only shown where there's room to spare. */
+.sown { display: none; grid-template-columns: 110px 1fr; gap: 3px 14px; margin-top: auto; font-size: 0.85rem }
+.sown .trial { grid-row: span 4; align-self: center }
+
+@media (min-height: 800px) {
+  .sown { display: grid }
+}
+
 @media (max-width: 760px) {
   .station { display: block; height: auto }
   .stage { aspect-ratio: 1 }
   .console { border-left: 0; padding-top: 12px }
   .console > :is(.controls, .outcome) { order: -2 }
-  .console > .advice { order: -1 }
+  .console > :is(.advice, .actions) { order: -1 }
+  .console > :is(header, nav) { order: 1 }
   .help { grid-template-columns: 1fr }
   .day { top: 6px; left: 8px; font-size: 0.7rem; line-height: 1.25 }
   .day strong { font-size: 1.1rem }

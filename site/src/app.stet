@@ -9,7 +9,7 @@ import ./keys
 import ./missions { Missions }
 import ./outcome { Outcome }
 import ./pruning { Pruning }
-import ./seeds { Tin }
+import ./seeds { Sown, Tin }
 import ./stage { Stage }
 
 type Overlay = missions | seeds | help
@@ -17,7 +17,7 @@ type Overlay = missions | seeds | help
 var overlay: Overlay? = none
 
 view Page() {
-  <main class="station dark" on.keydown={keys.press(event)}>
+  <main class="station" on.keydown={keys.press(event)}>
     <Stage/>
     <div class="console">
       <header><h1>"A Seedling in Orbit"</h1></header>
@@ -29,6 +29,7 @@ view Page() {
       <Briefing/>
       <Panel/>
       <Actions/>
+      if not game.is_over { <Sown/> }
     </div>
     if @overlay == :missions { <Missions on.close={@overlay = none}/> }
     if @overlay == :seeds { <Tin on.close={@overlay = none}/> }

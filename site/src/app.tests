@@ -1,5 +1,7 @@
 import test_tabs { css, role, wait }
-import ./helpers { color_on_tray, grow_day, grow_toward, is_young_green, open_game, round_the_mug }
+import ./helpers {
+  color_on_tray, grow_day, grow_toward, is_young_green, open_game, pick_mission, round_the_mug,
+}
 
 with test_tabs
 
@@ -33,13 +35,25 @@ test "the mug's loop turns gold a day ahead, and then the mug leaves the tray" {
 
 test "the days, the water and the checklist follow the plant" {
   tab = open_game()
-  expect tab.texts(css(".day > *")) == ["Day 0", "Par 9", "Water 20"]
+  expect tab.texts(css(".day > *")) == ["Day 0", "Par: 9 days", "Water: 20 days"]
   expect tab.texts(css(".checklist li")) == ["mug: adrift"]
 
   grow_toward(tab, round_the_mug[..7])
-  expect tab.texts(css(".day > *")) == ["Day 7", "Par 9", "Water 13"]
+  expect tab.texts(css(".day > *")) == ["Day 7", "Par: 9 days", "Water: 13 days"]
   tab.type("Lamp position", "300")
   expect tab.texts(css(".advice")) == ["That's it! Grow now, and the stem encloses the mug."]
   grow_day(tab)
   expect tab.texts(css(".checklist li")) == ["mug: day 8"]
+}
+
+test "the controls fit a laptop's window, and a phone's" {
+  tab = open_game()
+  pick_mission(tab, "Spring cleaning")
+  tab.resize(1280, 680)
+  last = tab.bounding_box("Show me")
+  expect last.y + last.height <= 680.0
+
+  tab.resize(360, 700)
+  grow = tab.bounding_box("Grow a day")
+  expect not tab.overflows_horizontally(css("html")) and grow.y + grow.height <= 700.0
 }

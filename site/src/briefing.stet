@@ -1,10 +1,10 @@
 // The mission, its checklist, and the astronaut's advice.
 import ./demo
 import ./game
-import ./paint/artwork
 import ./rules/attempt
 import ./rules/roster { Job }
 import ./rules/tool { Kind }
+import ./tool_picture { ToolPicture }
 import ./words
 
 pub view Briefing() {
@@ -37,13 +37,7 @@ pub view Briefing() {
 
 view ToolIcon(kind: Kind) {
   <svg viewBox={if kind == :mug { "-24 -42 84 84" } else { "-34 -14 82 82" }} aria-hidden="true">
-    for i, layer in artwork.layers(kind) key i {
-      if layer.width > 0.0 {
-        <path d={layer.path} fill="none" stroke={layer.color} stroke-width={layer.width}/>
-      } else {
-        <path d={layer.path} fill={layer.color}/>
-      }
-    }
+    <ToolPicture kind={kind}/>
   </svg>
 }
 

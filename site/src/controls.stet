@@ -15,7 +15,7 @@ pub view Controls() {
   <section class="controls" aria-label="Today's settings">
     <Slider
       label="Lamp position"
-      reading={if @gear.brightest == 0 { "Out of order" } else { "{game.settings.lamp}°" }}
+      reading={if @gear.brightest == 0 { "Blown" } else { "{game.settings.lamp}°" }}
       level={(game.settings.lamp - @gear.rail_start).floor_mod(360)}
       most={if @gear.brightest == 0 { 0 } else { @gear.rail_span }}
       on.slide={game.adjust(lamp: @gear.rail_start + value)}
@@ -68,7 +68,6 @@ pub view Slider(
 ) {
   <div class="slider" ...>
     <span aria-hidden="true">{label}</span>
-    <span class="reading" aria-hidden="true">{reading}</span>
     <input
       type="range"
       aria-label={label}
@@ -80,5 +79,6 @@ pub view Slider(
       value={level}
       on.input={on.slide(value)}
     />
+    <span class="reading" aria-hidden="true">{reading}</span>
   </div>
 }

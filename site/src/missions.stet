@@ -3,7 +3,9 @@ import widgets/dialog
 import ./game
 import ./rules/plane { Spot }
 import ./rules/roster { Job }
+import ./rules/stem { Stem }
 import ./saved
+import ./tool_picture { ToolPicture }
 
 pub view Missions(on.close) {
   live stars = Job.all.sum(job => saved.book.stars(job))
@@ -49,18 +51,21 @@ pub view Stars(count: Int) {
 // Until there's a plant to show, this is a map of the mission.
 view Pressing(job: Job, outline: [Spot]) {
   live layout = job.mission(0)
+  live sprout = Stem(@layout.root.spot(), @layout.sprout_bearing)
 
   <svg class="pressing" viewBox="-310 -310 620 620" aria-hidden="true">
     <circle class="floor" r="300"/>
     for i, bag in @layout.bags key i {
       <circle class="bag" cx={bag.center.x} cy={bag.center.y} r={bag.radius}/>
     }
-    if job != :open_tray {
+    if outline.is_empty() {
       for i, tool in @layout.tools key i {
-        <circle class="handle" cx={tool.center.x} cy={tool.center.y} r="18"/>
+        <g transform="translate({tool.position(0.0).x} {tool.position(0.0).y}) rotate(-25) scale(2)">
+          <ToolPicture kind={tool.kind}/>
+        </g>
       }
     }
-    <polyline points={points(outline)}/>
+    <polyline points={points(if outline.is_empty() { @sprout.joints() } else { outline })}/>
   </svg>
 }
 

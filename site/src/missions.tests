@@ -52,12 +52,12 @@ test "the water runs out on its last day" {
   tab = open_game()
   for _ in 0..19 { grow_day(tab) }
 
-  expect tab.is_visible("Water 1")
+  expect tab.is_visible("Water: 1 day")
   grow_day(tab)
   expect tab.is_visible("The water has run out") and tab.is_visible("You retrieved 0 of 1.")
   expect tab.is_disabled("Prune")
   tab.click("Sow another")
-  expect tab.is_visible("Water 20")
+  expect tab.is_visible("Water: 20 days")
 }
 
 test "with the lamp out, spin alone brings in the torch" {

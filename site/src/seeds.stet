@@ -51,21 +51,27 @@ pub view Tin(on.close) {
   </dialog.Dialog>
 }
 
+pub view Sown() {
+  <section class="sown" aria-label="This plant's seed"><Label kind={game.shown.seed}/></section>
+}
+
 view Packet(kind: Seed, ...button) {
-  <button class="plain tile packet" ...>
-    <svg
-      class="trial"
-      viewBox="{trial.root.x - 80.0} {trial.root.y - 92.0} 160 96"
-      aria-hidden="true"
-    >
-      <polyline class="lit" points={points(trial.in_light(kind))}/>
-      <polyline class="pull" points={points(trial.in_spin(kind))}/>
-    </svg>
-    <strong>{kind.name()}</strong>
-    <Trait class="lit" label="Light" level={kind.light}/>
-    <Trait class="pull" label="Pull" level={kind.pull}/>
-    <Trait class="stiff" label="Straighten" level={kind.straightening}/>
-  </button>
+  <button class="plain tile packet" ...><Label kind={kind}/></button>
+}
+
+view Label(kind: Seed) {
+  <svg
+    class="trial"
+    viewBox="{trial.root.x - 80.0} {trial.root.y - 92.0} 160 96"
+    aria-hidden="true"
+  >
+    <polyline class="lit" points={points(trial.in_light(kind))}/>
+    <polyline class="pull" points={points(trial.in_spin(kind))}/>
+  </svg>
+  <strong>{kind.name()}</strong>
+  <Trait class="lit" label="Light" level={kind.light}/>
+  <Trait class="pull" label="Pull" level={kind.pull}/>
+  <Trait class="stiff" label="Straighten" level={kind.straightening}/>
 }
 
 view Trait(label: Str, level: Int, ...span) {

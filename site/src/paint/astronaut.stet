@@ -32,7 +32,7 @@ pub fn Astronaut.paint(self, pen: Pen, is_cheering: Bool, seconds: F64) {
     ink.stroke_path(pen, "M-14 12C-50 20-30 70-90 64S-200 120-420 90", "#8794ab", 2.0)
     paint_body(pen)
     wave = if is_cheering {
-      -50.0 + 22.0 * (seconds * 7.0).sin()
+      -28.0 + 16.0 * (seconds * 7.0).sin()
     } else {
       5.0 * (seconds * 0.8).sin()
     }

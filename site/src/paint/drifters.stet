@@ -11,7 +11,7 @@ const gold = "255 216 102"
 // The track that the handle follows, with a mark for each of the next few days.
 pub fn paint_track(pen: Pen, tool: Tool, days: F64) {
   track = List.filled_by(49, i => tool.position(tool.lap_days * F64(i) / 48.0))
-  ink.line(pen, track, "rgb(255 255 255 / 0.13)", 1.0)
+  ink.line(pen, track, "rgb(255 255 255 / 0.25)", 1.0)
   for ahead in 2..=5 {
     ink.disc(
       pen,
@@ -38,7 +38,10 @@ pub fn paint_tomorrow(pen: Pen, tool: Tool, days: F64) {
 
 pub fn paint_loop(pen: Pen, caught: Catch, strength: F64) {
   ink.trace_line(pen, caught.ring().map(joint => joint.vector()))
-  ink.fill(pen, "rgb({gold} / {strength})")
+  pen.fill_style = "rgb(255 190 40 / {strength})"
+  pen.fill(:evenodd)
+  pen.close_path()
+  ink.stroke(pen, "rgb({gold} / {strength})", 14.0)
 }
 
 // `haul` goes from 0 to 1. The tool rests in its loop for the first half, and then floats home.

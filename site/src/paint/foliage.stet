@@ -67,7 +67,7 @@ fn paint_bud(pen: Pen, shape: Shape) {
 pub fn paint_flower(pen: Pen, shape: Shape, opened: F64) {
   tip = shape.joints[shape.joints.size - 1]
   for petal in 0..12 {
-    (color, size) = if petal < 6 { ("#f48fc0", 0.85) } else { ("#ffe0f0", 0.6) }
+    (color, size) = if petal < 6 { ("#f48fc0", 1.05) } else { ("#ffe0f0", 0.75) }
     bearing = F64(petal) * 60.0 + F64(petal / 6) * 30.0 + opened * 40.0
     ink.placed(pen, tip, bearing, size * opened, () => ink.fill_path(pen, leaf_outline, color))
   }

@@ -48,3 +48,13 @@ pub fn paint_cut(pen: Pen, shape: Shape, keep: Int) {
     }
   })
 }
+
+// Chevrons on each side of the lamp show that it slides.
+pub fn paint_lamp_hint(pen: Pen, lamp: Int, seconds: F64) {
+  for side in [-1.0, 1.0] {
+    bearing = F64(lamp) + side * (9.0 + (seconds * 3.0).sin())
+    ink.placed(pen, plane.toward(bearing) * tray.rail_radius, bearing + side * 90.0, 1.0, () => {
+      ink.stroke_path(pen, "M-8 8L0 0L8 8M-8-2L0-10L8-2", "#fff3d6", 3.0)
+    })
+  }
+}

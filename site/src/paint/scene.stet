@@ -55,7 +55,7 @@ pub fn paint(pen: Pen, camera: Camera, scene: Scene, ambience: Ambience) {
   deck.paint_rim(pen, plant.mission.gear)
   paint_loops(pen, scene, ambience)
   if scene.forecast is some(forecast) { guides.paint_forecast(pen, plant, forecast, seconds) }
-  guides.paint_cues(pen, shape, conditions)
+  if plant.status() == :growing { guides.paint_cues(pen, shape, conditions) }
   foliage.paint(pen, shape, seconds)
   if plant.status() == :complete {
     foliage.paint_flower(pen, shape, ambience.hauls.min() else 1.0)
@@ -65,6 +65,10 @@ pub fn paint(pen: Pen, camera: Camera, scene: Scene, ambience: Ambience) {
   keeper.paint(pen, plant.status() == :complete, seconds)
   paint_tools(pen, scene, ambience, keeper)
   if scene.shears is some(keep) { guides.paint_cut(pen, shape, keep) }
+  if plant.step == 0 and scene.settings.brightness > 0 {
+    guides.paint_lamp_hint(pen, scene.settings.lamp, seconds)
+  }
+
   deck.paint_lamp(pen, scene.settings)
 }
 

@@ -19,7 +19,7 @@ pub type Rpm = Int where 0 <= it <= top_rpm
 pub data Settings { lamp: Bearing = 0, brightness: Percent = 0, spin: Rpm = 0 }
 pub Settings is Json
 
-// A stowage bag is strapped above the tray. The stem can pass under it, but light can't.
+// A stowage bag is strapped to the tray. It stops the light, but not the stem.
 pub data Bag { center: Vector, radius: F64 }
 
 pub data Conditions { settings: Settings, bags: List<Bag> = [] }
