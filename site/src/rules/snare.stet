@@ -36,15 +36,37 @@ pub fn find(joints: [Spot], handle: Handle) -> Stretch? {
   claim if result is some(found) { encloses(joints, found.first, found.last, handle) }
   claim if result is none { is_loose(joints, handle) }
 
+  edges = survey(joints, handle)
   for first in reverse 0..joints.size {
-    if find_from(joints, first, handle) is some(last) { return Stretch { first, last } }
+    if find_from(joints, edges, first, handle) is some(last) { return Stretch { first, last } }
   }
 
   none
 }
 
-fn find_from(joints: [Spot], first: Int, handle: Handle) -> Int? {
+// How the line from one joint to the next lies. The search asks this many times about each.
+data Edge { is_clear: Bool, crosses_ray: Bool }
+
+spec fn is_survey(edges: [Edge], joints: [Spot], handle: Handle) -> Bool {
+  every i, edge in edges {
+    i + 1 < joints.size
+      and edge.is_clear == is_clear(joints[i], joints[i + 1], handle)
+      and edge.crosses_ray == crosses_ray(joints[i], joints[i + 1], handle.center)
+  }
+}
+
+fn survey(joints: [Spot], handle: Handle) -> List<Edge> {
+  claim result.size == max(joints.size - 1, 0) and is_survey(result, joints, handle)
+
+  List.filled_by(max(joints.size - 1, 0), i => Edge {
+    is_clear: is_clear(joints[i], joints[i + 1], handle),
+    crosses_ray: crosses_ray(joints[i], joints[i + 1], handle.center),
+  })
+}
+
+fn find_from(joints: [Spot], edges: [Edge], first: Int, handle: Handle) -> Int? {
   require 0 <= first < joints.size
+  proved require edges.size == joints.size - 1 and is_survey(edges, joints, handle)
   claim if result is some(last) { encloses(joints, first, last, handle) }
   claim if result is none {
     every last in 0..joints.size { not encloses(joints, first, last, handle) }
@@ -54,8 +76,8 @@ fn find_from(joints: [Spot], first: Int, handle: Handle) -> Int? {
   for last in first + 1..joints.size {
     invariant is_odd == has_odd_crossings(joints, first, last - 1, handle.center)
 
-    if not is_clear(joints[last - 1], joints[last], handle) { return none }
-    is_odd = is_odd != crosses_ray(joints[last - 1], joints[last], handle.center)
+    if not edges[last - 1].is_clear { return none }
+    is_odd = is_odd != edges[last - 1].crosses_ray
     is_inside = is_odd != crosses_ray(joints[last], joints[first], handle.center)
     if is_inside and is_too_narrow(joints[last], joints[first], handle) { return last }
   }
