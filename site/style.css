@@ -44,7 +44,7 @@
   border-left: 1px solid var(--edge);
 }
 
-.console > header { display: flex; align-items: center; justify-content: space-between }
+.console > header { display: flex; align-items: center; justify-content: space-between; margin: 0 }
 .console h1 { font-size: 1.2rem; color: var(--leaf) }
 
 .briefing { display: grid; gap: 6px }

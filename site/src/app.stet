@@ -10,6 +10,7 @@ import ./missions { Missions }
 import ./outcome { Outcome }
 import ./pruning { Pruning }
 import ./seeds { Sown, Tin }
+import ./sound
 import ./stage { Stage }
 
 type Overlay = missions | seeds | help
@@ -20,7 +21,16 @@ view Page() {
   <main class="station" on.keydown={keys.press(event)}>
     <Stage/>
     <div class="console">
-      <header><h1>"A Seedling in Orbit"</h1></header>
+      <header>
+        <h1>"A Seedling in Orbit"</h1>
+        <button
+          class="ghost icon small"
+          aria-label={if sound.is_on { "Mute" } else { "Unmute" }}
+          on.click={sound.toggle()}
+        >
+          <Icon name={if sound.is_on { icons.volume_2 } else { icons.volume_x }}/>
+        </button>
+      </header>
       <nav class="choices">
         <button on.click={@overlay = :missions}><Icon name={icons.orbit}/>"Missions"</button>
         <button on.click={@overlay = :seeds}><Icon name={icons.bean}/>"Seed tin"</button>

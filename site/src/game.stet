@@ -8,6 +8,7 @@ import ./rules/roster { Job }
 import ./rules/seed { Seed }
 import ./rules/tray { Settings }
 import ./saved
+import ./sound
 
 const day_length = 900ms
 
@@ -48,7 +49,9 @@ pub action grow() {
   if not @can_grow { return }
   steps = attempt.day_ahead(@plant, @settings)
   log(:grow(@settings), steps[steps.size - 1])
+  sound.day(@plant.days_used())
   await reel.play(steps, day_length)
+  if @plant.retrieved() > steps[0].retrieved() { sound.chime() }
 }
 
 // The shears start a day's growth back from the tip.

@@ -50,3 +50,10 @@ test "the game goes on when the storage is full" {
   tab.reload()
   expect tab.texts(css(".day strong")) == ["Day 3"]
 }
+
+test "muting is remembered" {
+  tab = open_game()
+  tab.click("Mute")
+  tab.reload()
+  expect tab.is_visible("Unmute")
+}
