@@ -6,6 +6,12 @@ import ./game
 // The sliders and the pointer all move in steps of this many degrees, percent or rpm.
 pub const notch = 5
 
+// This button appears under the pointer in place of others, so the second half of a double click on
+// one of those would spend a day.
+fn press_grow(event: PointerEvent) {
+  if event.click_count != 2 { game.grow() }
+}
+
 pub view Controls() {
   live gear = game.shown.mission.gear
   live felt = game.shown.conditions(game.settings)
@@ -17,7 +23,7 @@ pub view Controls() {
       label="Lamp position"
       reading={if @gear.brightest == 0 { "Blown" } else { "{game.settings.lamp}°" }}
       level={(game.settings.lamp - @gear.rail_start).floor_mod(360)}
-      most={if @gear.brightest == 0 { 0 } else { @gear.rail_span }}
+      most={@gear.rail_span}
       on.slide={game.adjust(lamp: @gear.rail_start + value)}
     />
     <Slider
@@ -46,7 +52,7 @@ pub view Controls() {
         class="primary grow"
         aria-label="Grow a day"
         aria-disabled={not game.can_grow}
-        on.click={game.grow()}
+        on.click={press_grow(event)}
       >
         <Icon name={icons.sprout}/>
         "Grow a day"

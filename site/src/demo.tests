@@ -39,3 +39,11 @@ test "a run can be left partway, by its button or for another mission" {
   expect tab.texts(css(".day strong")) == ["Day 0"] and tab.is_enabled("Grow a day")
   expect tab.is_disabled("Show me")
 }
+
+test "a double click on the way back doesn't spend a day" {
+  tab = open_game()
+  tab.click("Show me")
+  tab.double_click("Back to my plant")
+  wait(2s)
+  expect tab.texts(css(".day strong")) == ["Day 0"]
+}

@@ -1,6 +1,7 @@
 import test_tabs { css, role, wait }
 import ./helpers {
-  grow_day, grow_toward, open_game, pick_mission, point_on_tray, readings, round_the_mug,
+  color_on_tray, grow_day, grow_toward, open_game, pick_mission, point_on_tray, readings,
+  round_the_mug,
 }
 
 with test_tabs
@@ -66,6 +67,10 @@ test "with the lamp out, spin alone brings in the torch" {
   tab = open_game()
   pick_mission(tab, "Lights out")
   expect tab.is_disabled("Lamp position") and tab.is_disabled("Brightness")
+  for _ in 0..6 { tab.press("d") }
+
+  wait(1s)
+  expect tab.value("Lamp position") == "0" and color_on_tray(tab, 0.0, -346.0).r > 200
   tab.type("Spin", "50")
 
   // The tip is 184 mm out, and (50 × 2π / 60)² × 0.184 m is 5.05 m/s².

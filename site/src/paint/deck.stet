@@ -97,8 +97,7 @@ pub fn paint_rim(pen: Pen, gear: Gear) {
   ink.circle(pen, hub, tray.rail_radius, "#0b111c", 7.0)
   for bearing in 0..360 by 5 {
     direction = plane.toward(F64(bearing))
-    is_open = gear.brightest > 0 and gear.reaches(bearing)
-    if is_open {
+    if gear.reaches(bearing) {
       ink.disc(
         pen,
         direction * tray.rail_radius,

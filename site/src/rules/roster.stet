@@ -46,7 +46,7 @@ pub fn Job.mission(self, luck: u32) -> Mission {
       root: at(0, 220),
       sprout_bearing: 55,
       tools: [bobbing(:torch, -105, -75, reach: 10)],
-      gear: Gear { brightest: 0 },
+      gear: Gear { rail_span: 0, brightest: 0 },
       par_days: 12,
       water_days: 24,
     }

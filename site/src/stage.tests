@@ -1,0 +1,86 @@
+import test_tabs { BrowserTab, css, open_blank_tab, wait }
+import ./helpers { color_on_tray, grow_day, is_young_green, open_game, pick_mission, readings }
+import ./rules/attempt { Attempt }
+import ./rules/plane
+import ./rules/roster { Job }
+import ./rules/seed
+import ./rules/tray { Settings }
+
+with test_tabs
+
+// How much the blue varies along a spoke, over the 75 mm beyond `radius`.
+fn streakiness(tab: BrowserTab, radius: F64) -> Int {
+  blues = List.filled_by(25, i => {
+    place = plane.toward(95.0) * (radius + F64(i) * 3.0)
+    color_on_tray(tab, place.x, place.y).b
+  })
+
+  (blues.max() else 0) - (blues.min() else 0)
+}
+
+test "the forecast is drawn where the stem then grows" {
+  start = Attempt(Job.first_light.mission(0), seed.station_stock)
+  joints = attempt.after_day(start, Settings { lamp: 270, brightness: 100 }).stem.joints()
+  (hardening, young) = (joints[10].vector(), joints[22].vector())
+
+  tab = open_game()
+  expect hardening.x < -50.0 and color_on_tray(tab, hardening.x, hardening.y).b < 90
+  tab.type("Lamp position", "270")
+  wait(1s)
+  expect color_on_tray(tab, hardening.x, hardening.y).b > 130
+  grow_day(tab)
+  expect is_young_green(color_on_tray(tab, young.x, young.y))
+}
+
+test "a bag's shadow is drawn on the side away from the lamp" {
+  tab = open_game()
+  pick_mission(tab, "Cargo day")
+  wait(1s)
+
+  // The bag is at (-40, -205), and the lamp at (0, -326).
+  expect color_on_tray(tab, -68.0, -125.0).r < 25 and color_on_tray(tab, 68.0, -125.0).r > 60
+  tab.type("Lamp position", "300")
+  wait(1s)
+  expect color_on_tray(tab, -68.0, -125.0).r > 60
+}
+
+test "the pull is drawn only while the tray spins" {
+  tab = open_game()
+  pick_mission(tab, "Lights out")
+  wait(1s)
+  expect streakiness(tab, 205.0) < 10
+  tab.type("Spin", "60")
+  wait(1s)
+  expect streakiness(tab, 205.0) > 30
+}
+
+test "a drifting tool is drawn where it is on each day" {
+  tab = open_game()
+  pick_mission(tab, "The runaway")
+  wait(1s)
+
+  // Its handle starts at (180, -80), and a seventh of a lap later it's at (143, 29).
+  expect color_on_tray(tab, 171.0, -80.0).b > 200 and color_on_tray(tab, 134.0, 20.0).b < 120
+  grow_day(tab)
+  expect color_on_tray(tab, 171.0, -80.0).b < 120 and color_on_tray(tab, 134.0, 29.0).b > 200
+}
+
+test "the newest finger has the lamp, and a cancelled touch lets go of it" {
+  tab = open_blank_tab()
+  tab.add_touch_screen()
+  tab.resize(1104, 732)
+  tab.visit("/")
+  tab.finger_down(css("canvas"), 666.0, 366.0)
+  expect readings(tab)[0] == "90°"
+  tab.finger_down(css("canvas"), 66.0, 366.0, finger: 2)
+  tab.finger_move(css("canvas"), 366.0, 666.0)
+  expect readings(tab)[0] == "270°"
+  tab.cancel_touch()
+  expect tab.count(css("canvas.dragging")) == 0 and readings(tab)[0] == "270°"
+}
+
+test "random use never breaks the page" {
+  set_time_limit(120s)
+
+  open_game().run_random_steps(120)
+}
