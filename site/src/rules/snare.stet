@@ -130,6 +130,39 @@ pub proof fn surrounds(joints: [Spot], first: Int, last: Int, handle: Handle) {
   one_sided_line(joints[last], joints[first], handle.center)
 }
 
+// Nor may a tool be won by a stem that runs into its handle.
+pub proof fn stays_outside(joints: [Spot], first: Int, last: Int, handle: Handle, at: Int) {
+  require encloses(joints, first, last, handle), first <= at <= last
+  claim dot(handle.center, joints[at], joints[at]) >= handle.radius * handle.radius
+
+  spec edge = min(at, last - 1)
+  ends_are_clear(joints[edge], joints[edge + 1], handle)
+}
+
+proof fn ends_are_clear(a: Spot, b: Spot, handle: Handle) {
+  require is_clear(a, b, handle)
+
+  spec (center, limit) = (handle.center, handle.radius * handle.radius)
+  claim dot(center, a, a) >= limit and dot(center, b, b) >= limit
+
+  spec (to_a, to_b, length) = (dot(center, a, a), dot(center, b, b), dot(a, b, b))
+  spec (along, back, across) = (dot(a, b, center), dot(b, a, center), cross(a, b, center))
+  prove to_b == to_a + length - 2 * along and along + back == length and length >= 0
+  prove across * across + along * along == to_a * length
+  prove across * across + back * back == to_b * length
+  if along > 0 and back > 0 {
+    hypotenuse(across, along, to_a, length, limit)
+    hypotenuse(across, back, to_b, length, limit)
+  }
+}
+
+// This is Pythagoras, with each side scaled by the line's length.
+proof fn hypotenuse(across: Int, along: Int, distance: Int, length: Int, limit: Int) {
+  require length > 0, across * across + along * along == distance * length
+  require across * across >= limit * length
+  claim distance >= limit
+}
+
 // A path that's wholly to the left of a point never crosses its ray. One that's wholly to the right
 // does each time that it passes the point's level.
 proof fn one_sided_path(joints: [Spot], first: Int, last: Int, center: Spot) {

@@ -35,7 +35,12 @@ pub fn Stem.tip(self) -> Segment { @segments[@segments.size - 1] }
 pub fn Stem.young(self) -> [Segment] { @segments[@hardened..] }
 
 // The root, and then the end of each segment.
-pub fn Stem.joints(self) -> List<Spot> { [@segments[0].start] + @segments.map(part => part.end) }
+pub fn Stem.joints(self) -> List<Spot> {
+  claim result.size == @segments.size + 1
+  claim every i, part in @segments { result[i] == part.start and result[i + 1] == part.end }
+
+  [@segments[0].start] + @segments.map(part => part.end)
+}
 
 // Each young segment responds to what it feels where it is now. Then they're laid end to end again,
 // since a bend near the base swings everything beyond it.
