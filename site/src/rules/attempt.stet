@@ -99,9 +99,6 @@ fn updated_catches(
 
   var updated = List<Catch?>()
   for at, handle in handles {
-    invariant updated.size == at
-    invariant every i in 0..at { is_fair(catches[i], updated[i], joints, handles[i]) }
-
     updated.push(updated_catch(catches[at], joints, handle, step))
   }
 

@@ -127,7 +127,6 @@ pub proof fn surrounds(joints: [Spot], first: Int, last: Int, handle: Handle) {
   claim any i in first..=last { joints[i].x > handle.center.x }
 
   one_sided_path(joints, first, last, handle.center)
-  one_sided_line(joints[last], joints[first], handle.center)
 }
 
 // Nor may a tool be won by a stem that runs into its handle.
@@ -145,11 +144,9 @@ proof fn ends_are_clear(a: Spot, b: Spot, handle: Handle) {
   spec (center, limit) = (handle.center, handle.radius * handle.radius)
   claim dot(center, a, a) >= limit and dot(center, b, b) >= limit
 
+  // If the center is alongside the line, each end is at least as far from it as the line is.
   spec (to_a, to_b, length) = (dot(center, a, a), dot(center, b, b), dot(a, b, b))
   spec (along, back, across) = (dot(a, b, center), dot(b, a, center), cross(a, b, center))
-  prove to_b == to_a + length - 2 * along and along + back == length and length >= 0
-  prove across * across + along * along == to_a * length
-  prove across * across + back * back == to_b * length
   if along > 0 and back > 0 {
     hypotenuse(across, along, to_a, length, limit)
     hypotenuse(across, back, to_b, length, limit)
@@ -174,15 +171,5 @@ proof fn one_sided_path(joints: [Spot], first: Int, last: Int, center: Spot) {
     is_odd == ((joints[first].y > center.y) != (joints[last].y > center.y))
   }
 
-  if first < last {
-    one_sided_path(joints, first, last - 1, center)
-    one_sided_line(joints[last - 1], joints[last], center)
-  }
-}
-
-proof fn one_sided_line(a: Spot, b: Spot, center: Spot) {
-  claim if a.x <= center.x and b.x <= center.x { not crosses_ray(a, b, center) }
-  claim if a.x > center.x and b.x > center.x {
-    crosses_ray(a, b, center) == ((a.y > center.y) != (b.y > center.y))
-  }
+  if first < last { one_sided_path(joints, first, last - 1, center) }
 }
