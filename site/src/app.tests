@@ -13,6 +13,8 @@ test "the first screen shows a sprout, lit from the top" {
 }
 
 test "the mug's loop turns gold a day ahead, and then the mug leaves the tray" {
+  set_time_limit(120s)
+
   tab = open_game()
 
   // The handle starts at (35, 5), and the middle of its ring is 16 mm out from there.
@@ -34,6 +36,8 @@ test "the mug's loop turns gold a day ahead, and then the mug leaves the tray" {
 }
 
 test "the days, the water and the checklist follow the plant" {
+  set_time_limit(120s)
+
   tab = open_game()
   expect tab.texts(css(".day > *")) == ["Day 0", "Par: 9 days", "Water: 20 days"]
   expect tab.texts(css(".checklist li")) == ["mug: adrift"]

@@ -29,6 +29,7 @@ test "a finish earns stars, a slower one doesn't replace it, and the next missio
   tab.click("Missions")
   expect tab.is_visible("3 of 30 stars")
   expect tab.texts(css(".mission small"))[..2] == ["Best: 8 days", "Par 11"]
+  expect tab.texts(css(".mission .stars"))[..2] == ["★★★", "☆☆☆"]
   outline = tab.attribute(css(".mission:first-child polyline"), "points") else ""
   expect outline.starts_with("-40,215 -40,209 ") and 86 <= outline.words().list().size <= 96
 }

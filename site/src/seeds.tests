@@ -5,6 +5,13 @@ with test_tabs
 
 fn traits(tab: BrowserTab, packet: Str) -> List<Text> { tab.texts(css("{packet} .trait b")) }
 
+// How far to the side a packet's sprout ends, in millimeters from its root at x = -150.
+fn lean(tab: BrowserTab, packet: Int, cue: Str) -> F64 {
+  points = tab.attribute(css(".pod > :nth-child({packet}) polyline.{cue}"), "points") else ""
+  tip = points.cut_last(' ').1 else panic("the sprout has no points")
+  ((tip.cut(',').0.to_float() else panic("that isn't a number")) + 150.0).abs()
+}
+
 // Where the tip is after one day with the lamp to its right.
 fn after_a_day_of_side_light(tab: BrowserTab) -> Text {
   grow_toward(tab, [90])
@@ -20,6 +27,8 @@ test "one seed is saved from a pod, goes in the tin, and is sown next" {
   expect sunchaser[0] == "6" and traits(tab, ".pod > :nth-child(2)")[1] == "6"
   expect traits(tab, ".pod > :nth-child(3)")[2] == "3"
     and traits(tab, ".pod > :nth-child(4)")[2] == "7"
+
+  expect lean(tab, 1, "lit") > lean(tab, 4, "lit") and lean(tab, 2, "pull") > lean(tab, 4, "pull")
 
   // A change of mind swaps the seed, and a reload doesn't deal a new pod.
   tab.click(css(".pod > :nth-child(4)"))

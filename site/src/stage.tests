@@ -52,6 +52,10 @@ test "the pull is drawn only while the tray spins" {
   tab.type("Spin", "60")
   wait(1s)
   expect streakiness(tab, 205.0) > 30
+
+  // An arrow runs from the stem at (54, 182) toward the hub.
+  arrow = color_on_tray(tab, 48.3, 163.0)
+  expect arrow.b > 110 and arrow.b > arrow.r + 50
 }
 
 test "a drifting tool is drawn where it is on each day" {
@@ -61,6 +65,8 @@ test "a drifting tool is drawn where it is on each day" {
 
   // Its handle starts at (180, -80), and a seventh of a lap later it's at (143, 29).
   expect color_on_tray(tab, 171.0, -80.0).b > 200 and color_on_tray(tab, 134.0, 20.0).b < 120
+  tomorrow = List.filled_by(24, i => plane.toward(F64(i) * 15.0) * 11.0)
+  expect tomorrow.count(edge => color_on_tray(tab, 143.3 + edge.x, 28.6 + edge.y).b > 110) >= 6
   grow_day(tab)
   expect color_on_tray(tab, 171.0, -80.0).b < 120 and color_on_tray(tab, 134.0, 29.0).b > 200
 }
