@@ -23,7 +23,7 @@
   --accent: #293857;
 }
 .station :is(h2, h3) { font-family: var(--font-heading) }
-.console :is(p, h2, h3) { margin: 0 }
+.console :is(p, h1, h2, h3) { margin: 0 }
 
 .stage { position: relative; min-height: 0; background: #050814 }
 .stage canvas { position: absolute; inset: 0; width: 100%; height: 100%; touch-action: none; cursor: grab }

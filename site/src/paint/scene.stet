@@ -99,10 +99,11 @@ fn paint_tools(pen: Pen, scene: Scene, ambience: Ambience, keeper: Astronaut) {
     }
 
     drifters.paint_track(pen, tool, days)
-    drifters.paint_adrift(pen, tool, days, ambience.seconds)
     if scene.forecast is some(forecast) {
       drifters.paint_tomorrow(pen, tool, attempt.days_in(forecast.step))
     }
+
+    drifters.paint_adrift(pen, tool, days, ambience.seconds)
   }
 }
 
