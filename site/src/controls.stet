@@ -6,12 +6,6 @@ import ./game
 // The sliders and the pointer all move in steps of this many degrees, percent or rpm.
 pub const notch = 5
 
-// This button appears under the pointer in place of others, so the second half of a double click on
-// one of those would spend a day.
-fn press_grow(event: PointerEvent) {
-  if event.click_count != 2 { game.grow() }
-}
-
 pub view Controls() {
   live gear = game.shown.mission.gear
   live felt = game.shown.conditions(game.settings)
@@ -52,7 +46,7 @@ pub view Controls() {
         class="primary grow"
         aria-label="Grow a day"
         aria-disabled={not game.can_grow}
-        on.click={press_grow(event)}
+        on.click={game.grow()}
       >
         <Icon name={icons.sprout}/>
         "Grow a day"
