@@ -23,10 +23,12 @@ pub type Attempt {
   pub readonly catches: List<Catch?>,
 }
   claim @catches.size == @mission.tools.size
+  claim every method { identical(@mission, old @mission) and @seed == old @seed }
   claim every method except [prune] { stem.keeps_hardened(old @stem, @stem) }
   claim every method except [advance] { @catches == old @catches }
 
 pub fn Attempt.new(mission: Mission, seed: Seed) -> Attempt {
+  claim identical(result.mission, mission) and result.seed == seed and result.step == 0
   claim every caught in result.catches { caught is none }
 
   sprout = Stem(mission.root.spot(), mission.sprout_bearing)
@@ -43,38 +45,79 @@ pub fn Attempt.days_used(self) -> Int { @step.ceil_div(steps_a_day) }
 pub fn Attempt.retrieved(self) -> Int { @catches.count(caught => caught is not none) }
 
 pub fn Attempt.status(self) -> Status {
+  claim (result == :complete) == every caught in @catches { caught is not none }
+  claim if result != :complete {
+    (result == :growing) == (@step < @mission.water_days * steps_a_day)
+  }
+
   if @retrieved() == @catches.size { return :complete }
   if @step >= @mission.water_days * steps_a_day { :out_of_water } else { :growing }
 }
 
 pub fn Attempt.conditions(self, settings: Settings) -> Conditions {
+  claim identical(result.bags, @mission.bags) and @mission.gear.allows(result.settings)
+  claim if @mission.gear.allows(settings) { result.settings == settings }
+
   Conditions { settings: @mission.gear.limit(settings), bags: @mission.bags }
 }
 
 // Where each tool's handle has drifted to by now.
 pub fn Attempt.handles(self) -> List<Handle> {
+  claim result.size == @catches.size
+  claim every i, tool in @mission.tools { result[i] == tool.handle(days_in(@step)) }
+
   @mission.tools.map(tool => tool.handle(days_in(@step)))
 }
 
 // A shoot that's pressed against the rim gets no longer, though it can still bend away.
-pub fn Attempt.is_at_rim(self) -> Bool { @stem.tip().end.vector().length() >= tray.radius }
+pub fn Attempt.is_at_rim(self) -> Bool { reaches_rim(@stem.tip().end) }
+
+fn reaches_rim(tip: Spot) -> Bool { tip.vector().length() >= tray.radius }
 
 pub fn Attempt.advance(edit self, settings: Settings) {
-  claim @step == old @step + 1
-
-  // Each young segment bends by the light, the pull and the curl at its own position.
-  claim every i in (old @stem).hardened..(old @stem).segments.size {
-    @stem.segments[i].curl == (old @stem).segments[i].response(old @conditions(settings), @seed)
-  }
-
-  claim every i, handle in @handles() {
-    is_fair((old @catches)[i], @catches[i], @stem.joints(), handle)
-  }
+  claim is_step(old self, self, settings)
 
   @stem.bend(@conditions(settings), @seed)
   if not @is_at_rim() { @stem.lengthen() }
   @step += 1
   @catches = updated_catches(@catches, @stem.joints(), @handles(), @step)
+}
+
+// All that one step does to a plant.
+pub spec fn is_step(was: Attempt, now: Attempt, settings: Settings) -> Bool {
+  opaque
+
+  identical(now.mission, was.mission)
+    and now.seed == was.seed
+    and now.step == was.step + 1
+    and has_lengthened(was, now)
+    and stem.keeps_hardened(was.stem, now.stem)
+    and has_bent(was, now, settings)
+    and has_fair_catches(was, now)
+}
+
+// A shoot gains a straight segment unless the bend left its tip at the rim, and none hardens before
+// its time.
+spec fn has_lengthened(was: Attempt, now: Attempt) -> Bool {
+  bent_tip = now.stem.segments.get(was.stem.segments.size - 1) else return false
+  now.stem.segments.size == was.stem.segments.size + (if reaches_rim(bent_tip.end) { 0 } else { 1 })
+    and (now.stem.segments.size == was.stem.segments.size or now.stem.tip().curl == 0)
+    and now.stem.hardened == max(was.stem.hardened, now.stem.segments.size - stem.most_young)
+}
+
+// Each young segment bends by the light, the pull and the curl at its own position.
+spec fn has_bent(was: Attempt, now: Attempt, settings: Settings) -> Bool {
+  every i in was.stem.hardened..was.stem.segments.size {
+    i < now.stem.segments.size
+      and now.stem.segments[i].curl
+        == was.stem.segments[i].response(was.conditions(settings), was.seed)
+  }
+}
+
+spec fn has_fair_catches(was: Attempt, now: Attempt) -> Bool {
+  was.catches.size == now.catches.size and every i, handle in now.handles() {
+    is_fair(was.catches[i], now.catches[i], now.stem.joints(), handle)
+  }
 }
 
 // A tool that has been retrieved stays so, and any other is retrieved just if it's now enclosed.
@@ -125,10 +168,19 @@ pub fn Attempt.prune(edit self, keep: Int) {
   @stem.prune(keep)
 }
 
-// The plant as it is now, and after each step of the coming day. That's cut short if the last tool
-// is retrieved. Both the forecast and the real day come from here, so they can't disagree.
+// A day is ten steps at the same settings. It's cut short just if the plant finishes.
+pub spec fn is_day(start: Attempt, steps: [Attempt], settings: Settings) -> Bool {
+  1 <= steps.size <= steps_a_day + 1
+    and identical(steps[0], start)
+    and (every i in 1..steps.size { is_step(steps[i - 1], steps[i], settings) })
+    and (every i in 1..steps.size { steps[i - 1].status() == :growing })
+    and (steps.size == steps_a_day + 1 or steps[steps.size - 1].status() != :growing)
+}
+
+// The plant as it is now, and after each step of the coming day. Both the forecast and the real day
+// come from here, so they can't disagree.
 pub fn day_ahead(start: Attempt, settings: Settings) -> List<Attempt> {
-  claim result.size >= 1
+  claim is_day(start, result, settings)
   claim every later in result { stem.keeps_hardened(start.stem, later.stem) }
 
   var now = copy start
@@ -143,6 +195,10 @@ pub fn day_ahead(start: Attempt, settings: Settings) -> List<Attempt> {
 }
 
 pub fn after_day(start: Attempt, settings: Settings) -> Attempt {
+  claim any day: List<Attempt> {
+    is_day(start, day, settings) and identical(result, day[day.size - 1])
+  }
+
   claim stem.keeps_hardened(start.stem, result.stem)
 
   steps = day_ahead(start, settings)

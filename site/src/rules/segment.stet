@@ -25,10 +25,19 @@ pub data Segment { start: Spot, end: Spot, heading: Int, curl: Curl }
 
 pub fn Segment.new(start: Spot, heading: Int, curl: Curl) -> Segment {
   claim result.start == start and result.heading == heading and result.curl == curl
+  claim result.follows_heading()
 
-  step = (direction_of(heading) * length).spot()
+  step = stride(heading)
   Segment { start, end: Spot { x: start.x + step.x, y: start.y + step.y }, heading, curl }
 }
+
+pub spec fn Segment.follows_heading(self) -> Bool {
+  opaque
+
+  @end.x - @start.x == stride(@heading).x and @end.y - @start.y == stride(@heading).y
+}
+
+fn stride(heading: Int) -> Spot { (direction_of(heading) * length).spot() }
 
 pub fn Segment.next(self, curl: Curl) -> Segment { Segment(@end, @heading + curl, curl) }
 

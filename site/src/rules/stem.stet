@@ -12,6 +12,8 @@ pub type Stem { pub readonly segments: List<Segment>, pub readonly hardened: Int
   claim 1 <= @hardened <= @segments.size <= @hardened + most_young
   // The stem is in one piece, so each segment really is where it says that it is.
   claim every i in 1..@segments.size { is_joined(@segments[i - 1], @segments[i]) }
+  // Each segment lies along its heading, so a change of curl really moves the stem.
+  claim every part in @segments { part.follows_heading() }
   // Hardened segments never bend again, and their number never falls unless the player prunes.
   claim every method except [prune] { keeps_hardened(old self, self) }
 
@@ -57,7 +59,7 @@ pub fn Stem.bend(edit self, conditions: Conditions, seed: Seed) {
 
 // Adds a straight segment at the tip.
 pub fn Stem.lengthen(edit self) {
-  claim @segments.size == old @segments.size + 1
+  claim @segments.size == old @segments.size + 1 and @tip().curl == 0
   claim every i, part in old @segments { @segments[i] == part }
   claim @hardened == max(old @hardened, @segments.size - most_young)
 
