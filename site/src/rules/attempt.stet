@@ -4,6 +4,7 @@ import ./plane { Spot }
 import ./seed { Seed }
 import ./snare { Handle, Stretch }
 import ./stem { Stem }
+import ./tool { Tool }
 import ./tray { Conditions, Settings }
 
 // In each step the young segments bend, and one more is added.
@@ -23,9 +24,27 @@ pub type Attempt {
   pub readonly catches: List<Catch?>,
 }
   claim @catches.size == @mission.tools.size
+  // However a plant was come by, each tool that it has is one that its stem had enclosed.
+  claim every i, outcome in @catches {
+    if outcome is some(caught) {
+      caught.step <= @step and is_earned(caught, @mission.tools[i])
+    }
+  }
   claim every method { identical(@mission, old @mission) and @seed == old @seed }
   claim every method except [prune] { stem.keeps_hardened(old @stem, @stem) }
   claim every method except [advance] { @catches == old @catches }
+
+spec fn is_earned(caught: Catch, tool: Tool) -> Bool {
+  opaque
+
+  handle = tool.handle(days_in(caught.step))
+  snare.encloses(caught.joints, caught.stretch.first, caught.stretch.last, handle)
+}
+
+pub spec fn keeps_catches(was: Attempt, now: Attempt) -> Bool {
+  now.catches.size == was.catches.size
+    and every i, caught in was.catches { caught is none or now.catches[i] == caught }
+}
 
 pub fn Attempt.new(mission: Mission, seed: Seed) -> Attempt {
   claim identical(result.mission, mission) and result.seed == seed and result.step == 0
@@ -76,6 +95,7 @@ fn reaches_rim(tip: Spot) -> Bool { tip.vector().length() >= tray.radius }
 
 pub fn Attempt.advance(edit self, settings: Settings) {
   claim is_step(old self, self, settings)
+  claim keeps_catches(old self, self)
 
   @stem.bend(@conditions(settings), @seed)
   if not @is_at_rim() { @stem.lengthen() }
@@ -116,17 +136,18 @@ spec fn has_bent(was: Attempt, now: Attempt, settings: Settings) -> Bool {
 
 spec fn has_fair_catches(was: Attempt, now: Attempt) -> Bool {
   was.catches.size == now.catches.size and every i, handle in now.handles() {
-    is_fair(was.catches[i], now.catches[i], now.stem.joints(), handle)
+    is_fair(was.catches[i], now.catches[i], now.stem.joints(), handle, now.step)
   }
 }
 
 // A tool that has been retrieved stays so, and any other is retrieved just if it's now enclosed.
-spec fn is_fair(was: Catch?, now: Catch?, joints: [Spot], handle: Handle) -> Bool {
+spec fn is_fair(was: Catch?, now: Catch?, joints: [Spot], handle: Handle, step: Int) -> Bool {
   opaque
 
   if was is not none { return now == was }
   caught = now else return snare.is_loose(joints, handle)
   caught.joints == joints
+    and caught.step == step
     and snare.encloses(joints, caught.stretch.first, caught.stretch.last, handle)
 }
 
@@ -138,7 +159,7 @@ fn updated_catches(
 ) -> List<Catch?> {
   require catches.size == handles.size
   claim result.size == handles.size
-  claim every i, handle in handles { is_fair(catches[i], result[i], joints, handle) }
+  claim every i, handle in handles { is_fair(catches[i], result[i], joints, handle, step) }
 
   var updated = List<Catch?>()
   for at, handle in handles {
@@ -149,7 +170,7 @@ fn updated_catches(
 }
 
 fn updated_catch(was: Catch?, joints: [Spot], handle: Handle, step: Int) -> Catch? {
-  claim is_fair(was, result, joints, handle)
+  claim is_fair(was, result, joints, handle, step)
 
   if was is not none { return was }
   stretch = try snare.find(joints, handle)
@@ -157,15 +178,28 @@ fn updated_catch(was: Catch?, joints: [Spot], handle: Handle, step: Int) -> Catc
 }
 
 pub fn Attempt.can_prune(self, keep: Int) -> Bool {
+  claim result == (@status() == :growing and 1 <= keep < @stem.segments.size)
+
   @status() == :growing and @stem.can_prune(keep)
 }
 
-// A cut takes no time, but the days that went into the cutting are gone.
 pub fn Attempt.prune(edit self, keep: Int) {
   require @can_prune(keep)
-  claim @stem.segments == (old @stem).segments[..keep] and @step == old @step
+  claim is_cut(old self, self, keep)
 
   @stem.prune(keep)
+}
+
+// All that a cut does. It takes no time, but the days that went into the cutting are gone. What's
+// below it stays where it was, and as hard or as young as it was.
+pub spec fn is_cut(was: Attempt, now: Attempt, keep: Int) -> Bool {
+  1 <= keep < was.stem.segments.size
+    and now.stem.segments == was.stem.segments[..keep]
+    and now.stem.hardened == min(was.stem.hardened, keep)
+    and identical(now.mission, was.mission)
+    and now.seed == was.seed
+    and now.step == was.step
+    and now.catches == was.catches
 }
 
 // A day is ten steps at the same settings. It's cut short just if the plant finishes.
@@ -182,10 +216,19 @@ pub spec fn is_day(start: Attempt, steps: [Attempt], settings: Settings) -> Bool
 pub fn day_ahead(start: Attempt, settings: Settings) -> List<Attempt> {
   claim is_day(start, result, settings)
   claim every later in result { stem.keeps_hardened(start.stem, later.stem) }
+  claim every later in result { keeps_catches(start, later) }
 
   var now = copy start
   var steps: List<Attempt> = [now]
-  for _ in 0..steps_a_day {
+  for taken in 0..steps_a_day {
+    invariant steps.size == taken + 1
+      and identical(steps[0], start)
+      and identical(steps[taken], now)
+    invariant every i in 1..steps.size { is_step(steps[i - 1], steps[i], settings) }
+    invariant every i in 1..steps.size { steps[i - 1].status() == :growing }
+    invariant keeps_catches(start, now)
+    invariant every later in steps { keeps_catches(start, later) }
+
     if now.status() != :growing { break }
     now.advance(settings)
     steps.push(now)
@@ -194,12 +237,15 @@ pub fn day_ahead(start: Attempt, settings: Settings) -> List<Attempt> {
   steps
 }
 
-pub fn after_day(start: Attempt, settings: Settings) -> Attempt {
-  claim any day: List<Attempt> {
-    is_day(start, day, settings) and identical(result, day[day.size - 1])
+pub spec fn is_day_later(was: Attempt, now: Attempt, settings: Settings) -> Bool {
+  any day: List<Attempt> {
+    is_day(was, day, settings) and identical(now, day[day.size - 1])
   }
+}
 
-  claim stem.keeps_hardened(start.stem, result.stem)
+pub fn after_day(start: Attempt, settings: Settings) -> Attempt {
+  claim is_day_later(start, result, settings)
+  claim stem.keeps_hardened(start.stem, result.stem) and keeps_catches(start, result)
 
   steps = day_ahead(start, settings)
   steps[steps.size - 1]

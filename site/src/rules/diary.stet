@@ -21,8 +21,19 @@ pub data Diary {
 
 pub Diary is Json
 
-// A move that isn't possible changes nothing.
+// All that a move does. One that isn't possible changes nothing.
+pub spec fn is_move(was: Attempt, now: Attempt, move: Move) -> Bool {
+  match move {
+    :grow(settings) => attempt.is_day_later(was, now, settings)
+    :prune(keep) if was.can_prune(keep) => attempt.is_cut(was, now, keep)
+    :prune(_) => identical(now, was)
+  }
+}
+
 pub fn after_move(plant: Attempt, move: Move) -> Attempt {
+  claim is_move(plant, result, move)
+  claim if plant.status() != :growing { identical(result, plant) }
+  claim attempt.keeps_catches(plant, result)
   claim move is :prune(_) or stem.keeps_hardened(plant.stem, result.stem)
 
   match move {
@@ -35,7 +46,15 @@ pub fn after_move(plant: Attempt, move: Move) -> Attempt {
   }
 }
 
+// Each move is made once, and in order.
+spec fn after_moves(sprout: Attempt, moves: [Move]) -> Attempt {
+  latest = moves.last() else return sprout
+  after_move(after_moves(sprout, moves[..moves.size - 1]), latest)
+}
+
 pub fn Diary.replay(self) -> Attempt {
+  claim identical(result, after_moves(Attempt(@job.mission(@luck), @seed), @moves))
+
   var plant = Attempt(@job.mission(@luck), @seed)
   for move in @moves { plant = after_move(plant, move) }
 

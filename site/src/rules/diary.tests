@@ -8,6 +8,15 @@ test "a diary replays its days and cuts, and skips a cut that's impossible" {
   expect diary.settings() == Settings { lamp: 40 }
 }
 
+test "a cut that's refused changes nothing" {
+  growing = Diary { moves: [:grow(Settings { lamp: 90, brightness: 100 })] }.replay()
+  for keep in [Int.min_value(), 0, 25, Int.max_value()] {
+    expect after_move(growing, :prune(keep)) == growing
+  }
+
+  expect [1, 24].all(keep => after_move(growing, :prune(keep)).stem.segments.size == keep)
+}
+
 test "a new plant's settings are within its gear" {
   expect Diary {}.settings() == Settings { brightness: 100 }
   expect Diary { job: :brownout }.settings() == Settings { brightness: 35 }
