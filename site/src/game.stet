@@ -2,8 +2,9 @@
 import widgets/dialog
 import ./demo
 import ./reel
-import ./rules/attempt { Attempt }
-import ./rules/diary { Diary, Move }
+import ./rules/attempt
+import ./rules/diary { Diary }
+import ./rules/planting { Planting }
 import ./rules/roster { Job }
 import ./rules/seed { Seed }
 import ./rules/tray { Settings }
@@ -12,8 +13,14 @@ import ./sound
 
 const day_length = 900ms
 
-// This is always what the saved diary leads to. It's kept because replaying a long one is slow.
-pub var plant = saved.book.diary.replay()
+// The plant is worked out from the saved diary, so no handler can put another in its place.
+// `remembered` only spares it a replay, which is slow for a long diary.
+var remembered = Planting(saved.book.diary)
+live planting = @remembered.caught_up(saved.book.diary)
+pub live plant = @planting.plant
+
+tested claim @remembered.diary == saved.book.diary and @plant == @remembered.plant
+
 var chosen = saved.book.diary.settings()
 pub live job = saved.book.diary.job
 
@@ -47,8 +54,9 @@ pub action grow() {
   skip if running
 
   if not @can_grow { return }
-  steps = attempt.day_ahead(@plant, @settings)
-  log(:grow(@settings), steps[steps.size - 1])
+  var grown = copy @planting
+  steps = grown.grow(@settings)
+  log(grown)
   sound.day(@plant.days_used())
   await reel.play(steps, day_length)
   if @plant.retrieved() > steps[0].retrieved() { sound.chime() }
@@ -65,7 +73,9 @@ pub fn put_down_shears() { @shears = none }
 pub fn prune() {
   keep = @shears else return
   @shears = none
-  log(:prune(keep), diary.after_move(@plant, :prune(keep)))
+  var pruned = copy @planting
+  pruned.prune(keep)
+  log(pruned)
 }
 
 pub fn watch() {
@@ -74,9 +84,14 @@ pub fn watch() {
   demo.watch(@job)
 }
 
-fn log(move: Move, outcome: Attempt) {
-  @plant = outcome
-  saved.record(Diary { ..saved.book.diary, moves: saved.book.diary.moves + [move] }, outcome)
+fn log(outcome: Planting) {
+  saved.record(outcome.diary, outcome.plant)
+  @remembered = outcome
+}
+
+pub fn save_seed(child: Seed) {
+  saved.save_seed(child, @plant)
+  @remembered = @planting
 }
 
 pub fn sow(next: Job) {
@@ -117,6 +132,6 @@ pub fn resume() {
   demo.stop()
   reel.clear()
   @shears = none
-  @plant = saved.book.diary.replay()
+  @remembered = @planting
   @chosen = saved.book.diary.settings()
 }

@@ -14,7 +14,7 @@ pub view Pod() {
         <Packet
           kind={child}
           aria-pressed={saved.book.diary.saved_seed == child}
-          on.click={saved.save_seed(child, game.plant)}
+          on.click={game.save_seed(child)}
         />
       }
     </div>

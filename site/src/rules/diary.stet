@@ -46,17 +46,41 @@ pub fn after_move(plant: Attempt, move: Move) -> Attempt {
   }
 }
 
-// Each move is made once, and in order.
-spec fn after_moves(sprout: Attempt, moves: [Move]) -> Attempt {
+// A new sprout becomes this plant when each move is made once, and in order.
+pub spec fn Diary.leads_to(self, plant: Attempt) -> Bool {
+  identical(after_moves(known_sprout(@job, @luck, @seed), @moves), some(plant))
+}
+
+spec fn after_moves(sprout: Attempt?, moves: [Move]) -> Attempt? {
   latest = moves.last() else return sprout
-  after_move(after_moves(sprout, moves[..moves.size - 1]), latest)
+  known_outcome(try after_moves(sprout, moves[..moves.size - 1]), latest)
+}
+
+// These two are for proofs, to which an optional result is none if the call doesn't return.
+fn known_sprout(job: Job, luck: u32, kind: Seed) -> Attempt? { Attempt(job.mission(luck), kind) }
+pub fn known_outcome(plant: Attempt, move: Move) -> Attempt? { after_move(plant, move) }
+
+// Whether this is `earlier` with one more move, and no other change.
+pub fn Diary.follows(self, earlier: Diary, move: Move) -> Bool {
+  @moves.last() == move and Diary { ..self, moves: @moves[..@moves.size - 1] } == earlier
+}
+
+pub proof fn one_move_more(earlier: Diary, was: Attempt, move: Move, later: Diary, now: Attempt) {
+  require earlier.leads_to(was),
+    later.follows(earlier, move),
+    identical(known_outcome(was, move), some(now))
+  claim later.leads_to(now)
 }
 
 pub fn Diary.replay(self) -> Attempt {
-  claim identical(result, after_moves(Attempt(@job.mission(@luck), @seed), @moves))
+  claim @leads_to(result)
 
   var plant = Attempt(@job.mission(@luck), @seed)
-  for move in @moves { plant = after_move(plant, move) }
+  for made, move in @moves {
+    invariant identical(after_moves(known_sprout(@job, @luck, @seed), @moves[..made]), some(plant))
+
+    plant = after_move(plant, move)
+  }
 
   plant
 }
