@@ -3,7 +3,7 @@ import widgets/dialog
 import ./demo
 import ./reel
 import ./rules/attempt
-import ./rules/diary { Diary }
+import ./rules/diary { Move }
 import ./rules/planting { Planting }
 import ./rules/roster { Job }
 import ./rules/seed { Seed }
@@ -56,7 +56,7 @@ pub action grow() {
   if not @can_grow { return }
   var grown = copy @planting
   steps = grown.grow(@settings)
-  log(grown)
+  if not log(:grow(@settings), grown) { return }
   sound.day(@plant.days_used())
   await reel.play(steps, day_length)
   if @plant.retrieved() > steps[0].retrieved() { sound.chime() }
@@ -75,7 +75,7 @@ pub fn prune() {
   @shears = none
   var pruned = copy @planting
   pruned.prune(keep)
-  log(pruned)
+  _ = log(:prune(keep), pruned)
 }
 
 pub fn watch() {
@@ -84,33 +84,33 @@ pub fn watch() {
   demo.watch(@job)
 }
 
-fn log(outcome: Planting) {
-  saved.record(outcome.diary, outcome.plant)
-  @remembered = outcome
+// Returns false if the plant had moved on in another tab.
+fn log(move: Move, outcome: Planting) -> Bool {
+  is_recorded = saved.record(move, outcome)
+  if is_recorded { @remembered = outcome }
+  is_recorded
 }
 
 pub fn save_seed(child: Seed) {
-  saved.save_seed(child, @plant)
+  saved.save_seed(child, @planting)
   @remembered = @planting
 }
 
 pub fn sow(next: Job) {
-  replant(Diary { job: next, luck: u32(Random.below(1 << 32)), seed: saved.book.diary.next_seed() })
+  replant(next, u32(Random.below(1 << 32)), saved.book.diary.next_seed())
 }
 
 // The tools start where they did before, even on the open tray.
 pub fn start_over(kind: Seed? = none) {
-  replant(Diary {
-    job: @job,
-    luck: saved.book.diary.luck,
-    seed: kind else saved.book.diary.next_seed(),
-  })
+  replant(@job, saved.book.diary.luck, kind else saved.book.diary.next_seed())
 }
 
-action replant(fresh: Diary) {
+action replant(next: Job, luck: u32, kind: Seed) {
   skip if running
 
-  if @plant.status() == :growing and @plant.step > 0 {
+  // The player's answer is about this plant, and another tab may grow it while they think.
+  seen = @planting
+  if seen.plant.status() == :growing and seen.plant.step > 0 {
     detail = "It has been growing for {@plant.days_used().with_noun("day", "days")}, and the tray only holds one."
     is_sure = await dialog.confirm(
       "Pull up this plant?",
@@ -122,7 +122,7 @@ action replant(fresh: Diary) {
     if not is_sure { return }
   }
 
-  saved.sow(fresh)
+  saved.sow(seen, next, luck, kind)
   resume()
 }
 

@@ -1,7 +1,9 @@
-import test_tabs { css, open_tab, wait }
+import test_tabs { BrowserTab, css, open_tab, wait }
 import ./helpers { color_on_tray, grow_day, grow_toward, is_woody, open_game, readings }
 
 with test_tabs
+
+const logbook_key = "seedling-in-orbit"
 
 test "a reload keeps the plant, its cuts and the lamp, even in the middle of a day" {
   tab = open_game()
@@ -33,10 +35,65 @@ test "two tabs tend one plant" {
     and second.texts(css(".day strong")) == ["Day 4"]
 }
 
+// The tab shows the plant on day `seen`, but it slept while another tab grew that on to day 4.
+fn tab_that_missed_days(seen: Int) -> BrowserTab {
+  tab = open_game()
+  grow_toward(tab, [0, 0, 90, 90][..seen])
+  earlier = tab.stored(:local, logbook_key)
+  grow_toward(tab, [0, 0, 90, 90][seen..])
+  latest = tab.stored(:local, logbook_key)
+  tab.store(:local, logbook_key, earlier)
+  tab.store(:local, logbook_key, latest, is_heard: false)
+  expect tab.texts(css(".day strong")) == ["Day {seen}"]
+  tab
+}
+
+test "a tab that missed some days catches up, and doesn't put its own plant back" {
+  set_time_limit(120s)
+
+  (seen, first, second) = each(
+    (1, "Grow a day", ""),
+    (1, "Prune", "Cut off 60 mm"),
+    (1, "Start over", "Pull it up"),
+    (0, "Start over", ""),
+  )
+  tab = tab_that_missed_days(seen)
+  latest = tab.stored(:local, logbook_key)
+  tab.click(first)
+  if second != "" { tab.click(second) }
+  wait(2s)
+  expect tab.stored(:local, logbook_key) == latest and tab.texts(css(".day strong")) == ["Day 4"]
+
+  grow_day(tab)
+  grown = tab.name_of(css("canvas"))
+  tab.reload()
+  expect tab.texts(css(".day strong")) == ["Day 5"] and tab.name_of(css("canvas")) == grown
+}
+
+test "a tab that only missed a change to the tin still grows its day" {
+  tab = open_game()
+  tin = `{"tin":[{"light":6,"pull":4,"straightening":5}]}`
+  tab.store(:local, logbook_key, tin, is_heard: false)
+  grow_day(tab)
+  expect tab.texts(css(".day strong")) == ["Day 1"] and tab.is_enabled("Grow a day")
+  tab.click("Seed tin")
+  expect tab.count(css("dialog .packet")) == 2
+}
+
+test "agreeing to pull up a plant doesn't cover the one that another tab has grown since" {
+  first = open_game()
+  second = open_game()
+  grow_day(first)
+  first.click("Start over")
+  grow_day(second)
+  first.click("Pull it up")
+  expect [first, second].all(tab => tab.texts(css(".day strong")) == ["Day 2"])
+}
+
 test "a damaged logbook gives a new plant" {
   tab = open_game()
   grow_day(tab)
-  tab.store(:local, "seedling-in-orbit", `{"diary":{"seed":{"light":99}}}`, is_heard: false)
+  tab.store(:local, logbook_key, `{"diary":{"seed":{"light":99}}}`, is_heard: false)
   tab.reload()
   expect tab.texts(css(".day strong")) == ["Day 0"]
 }

@@ -60,6 +60,11 @@ spec fn after_moves(sprout: Attempt?, moves: [Move]) -> Attempt? {
 fn known_sprout(job: Job, luck: u32, kind: Seed) -> Attempt? { Attempt(job.mission(luck), kind) }
 pub fn known_outcome(plant: Attempt, move: Move) -> Attempt? { after_move(plant, move) }
 
+pub spec fn Diary.continues(self, earlier: Diary) -> Bool {
+  (@job, @luck, @seed) == (earlier.job, earlier.luck, earlier.seed)
+    and earlier.moves.is_prefix_of(@moves)
+}
+
 // Whether this is `earlier` with one more move, and no other change.
 pub fn Diary.follows(self, earlier: Diary, move: Move) -> Bool {
   @moves.last() == move and Diary { ..self, moves: @moves[..@moves.size - 1] } == earlier

@@ -1,27 +1,63 @@
 // All that's kept between visits.
 import json { Json }
 import ./attempt { Attempt }
-import ./diary { Diary }
+import ./diary { Diary, Move }
 import ./plane { Spot }
+import ./planting { Planting }
 import ./roster { Job }
 import ./seed { Seed }
+import ./stem
 
 // The quickest finish of a mission, and the shape of the plant that made it.
 pub data Best { days: Int, outline: List<Spot> }
 
-pub data Logbook { diary: Diary = Diary {}, bests: Map<Job, Best> = Map(), tin: List<Seed> = [] }
+pub type Logbook {
+  pub readonly diary: Diary = Diary {},
+  pub readonly bests: Map<Job, Best> = Map(),
+  pub readonly tin: List<Seed> = [],
+}
+  // Until a new plant is sown, no move is ever changed or taken back.
+  claim every method except [sow] { @diary.continues(old @diary) }
+  claim every method except [sow, record] { @diary.moves == (old @diary).moves }
+  // A slower finish never takes the place of a quicker one.
+  claim every method {
+    every job, best in old @bests { @bests.get(job) is some(now) and now.days <= best.days }
+  }
+  // No seed that's in the tin is ever lost.
+  claim every method {
+    every kept in old @tin { @tin.has(kept) }
+  }
+
 pub Logbook is Json
 
-// `plant` is what the diary has led to.
-pub fn Logbook.record(edit self, diary: Diary, plant: Attempt) {
-  // A slower finish never takes the place of a quicker one.
-  claim every job, best in old @bests { @bests.get(job) is some(now) and now.days <= best.days }
-  claim if plant.status() != :complete { identical(@bests, old @bests) }
+pub fn Logbook.new() -> Logbook { Logbook {} }
 
-  @diary = diary
-  if plant.status() != :complete { return }
-  if @bests.get(diary.job) is some(best) and best.days <= plant.days_used() { return }
-  @bests[diary.job] = Best { days: plant.days_used(), outline: plant.stem.joints() }
+// `outcome` is the plant that the player saw, after their move. A tab that was asleep may not have
+// seen the latest plant, so this and the other changes are refused unless it had.
+pub fn Logbook.record(edit self, move: Move, outcome: Planting) -> Bool {
+  claim result == outcome.diary.follows(old @diary, move)
+  claim if result { @diary == outcome.diary } else { identical(self, old self) }
+  claim if result { @diary.moves == (old @diary).moves + [move] }
+  claim if outcome.plant.status() != :complete { identical(@bests, old @bests) }
+
+  // Whichever tab a day comes from, all that was hard in the saved plant stays so.
+  claim if result and move is :grow(_) {
+    every was: Attempt {
+      if (old @diary).leads_to(was) { stem.keeps_hardened(was.stem, outcome.plant.stem) }
+    }
+  }
+
+  if not outcome.diary.follows(@diary, move) { return false }
+  @diary = outcome.diary
+  if outcome.plant.status() == :complete { @note_finish(outcome.plant) }
+  true
+}
+
+fn Logbook.note_finish(edit self, plant: Attempt) {
+  claim @bests.get(@diary.job) is some(best) and best.days <= plant.days_used()
+
+  if @bests.get(@diary.job) is some(best) and best.days <= plant.days_used() { return }
+  @bests[@diary.job] = Best { days: plant.days_used(), outline: plant.stem.joints() }
 }
 
 pub fn Logbook.stars(self, job: Job) -> Int {
@@ -30,17 +66,25 @@ pub fn Logbook.stars(self, job: Job) -> Int {
 }
 
 // The player can change their mind until the next sowing, so the seed isn't in the tin yet.
-pub fn Logbook.save_seed(edit self, child: Seed, plant: Attempt) {
-  if @diary.pod(plant).has(child) { @diary.saved_seed = child }
+pub fn Logbook.save_seed(edit self, child: Seed, seen: Planting) {
+  if seen.diary == @diary and @diary.pod(seen.plant).has(child) { @diary.saved_seed = child }
 }
 
-pub fn Logbook.sow(edit self, fresh: Diary) {
-  // No seed that has been saved is ever lost.
-  claim every kept in old @tin { @tin.has(kept) }
-  claim if (old @diary).saved_seed is some(child) { @tin.has(child) }
+pub fn Logbook.sow(edit self, given_up: Planting, job: Job, luck: u32, kind: Seed) {
+  claim if given_up.diary == old @diary {
+    @diary == Diary { job, luck, seed: kind }
+  } else {
+    identical(self, old self)
+  }
 
+  // The seed that was saved from the old plant isn't lost with it.
+  claim if given_up.diary == old @diary and given_up.diary.saved_seed is some(child) {
+    @tin.has(child)
+  }
+
+  if given_up.diary != @diary { return }
   if @diary.saved_seed is some(child) and not @tin.has(child) { @tin.push(child) }
-  @diary = fresh
+  @diary = Diary { job, luck, seed: kind }
 }
 
 // Every seed that can be sown, newest first. There's always station stock.
