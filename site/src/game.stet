@@ -110,7 +110,7 @@ action replant(next: Job, luck: u32, kind: Seed) {
 
   // The player's answer is about this plant, and another tab may grow it while they think.
   seen = @planting
-  if seen.plant.status() == :growing and seen.plant.step > 0 {
+  if seen.is_under_way() {
     detail = "It has been growing for {@plant.days_used().with_noun("day", "days")}, and the tray only holds one."
     is_sure = await dialog.confirm(
       "Pull up this plant?",

@@ -7,7 +7,8 @@ import ./game
 pub type Order = grow | lamp(Int) | brightness(Int) | spin(Int) | prune | cancel
 
 // These are letters, so that the arrows, Space and Enter are left to the sliders and the buttons.
-pub const commands: List<Command<Order>> = [
+// It isn't a const, since the claims in app.stet would then have to prove that each key is valid.
+pub live commands: List<Command<Order>> = [
   Command { id: :grow, label: "Grow a day", keys: "g" },
   Command { id: :lamp(-notch), label: "Lamp counterclockwise", keys: "a" },
   Command { id: :lamp(notch), label: "Lamp clockwise", keys: "d" },
@@ -22,7 +23,7 @@ pub const commands: List<Command<Order>> = [
 var listener = shortcuts.Listener()
 
 pub fn press(event: KeyEvent) {
-  order = @listener.press(event, commands) else return
+  order = @listener.press(event, @commands) else return
   match order {
     // A key that's held down would use up all the water.
     :grow => if not event.repeat { game.grow() }

@@ -21,11 +21,15 @@ pub view Pruning(keep: Int) {
       on.slide={game.aim_shears(value)}
     />
     <div class="choices">
-      <button class="danger" autofocus on.click={game.prune()}>
-        <Icon name={icons.scissors}/>
-        "Cut off {millimeters(@size - keep)}"
-      </button>
+      <CutButton segments={@size - keep}/>
       <button on.click={game.put_down_shears()}>"Cancel"</button>
     </div>
   </section>
+}
+
+view CutButton(segments: Int) {
+  <button class="danger" autofocus on.click={game.prune()}>
+    <Icon name={icons.scissors}/>
+    "Cut off {millimeters(segments)}"
+  </button>
 }

@@ -21,6 +21,12 @@ pub fn Planting.caught_up(self, latest: Diary) -> Planting {
   Planting { diary: latest, plant: @plant }
 }
 
+pub fn Planting.is_under_way(self) -> Bool {
+  claim result == (@plant.step > 0 and @plant.status() == :growing)
+
+  @plant.status() == :growing and @plant.days_used() > 0
+}
+
 // Returns the day's steps, to show.
 pub fn Planting.grow(edit self, settings: Settings) -> List<Attempt> {
   claim @diary.follows(old @diary, :grow(settings))
