@@ -3,6 +3,8 @@
 // covers a loop, whose ends cross, and a hook with a narrow enough mouth.
 import ./plane { Grains, Spot }
 
+part proofs/lines
+
 pub data Handle { center: Spot, radius: Grains }
 
 // The part of a stem from one joint to another.
