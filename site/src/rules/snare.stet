@@ -4,6 +4,7 @@
 import ./plane { Grains, Spot }
 
 part proofs/lines
+part proofs/trapped
 
 pub data Handle { center: Spot, radius: Grains }
 
