@@ -224,10 +224,6 @@ pub fn day_ahead(start: Attempt, settings: Settings) -> List<Attempt> {
     invariant steps.size == taken + 1
       and identical(steps[0], start)
       and identical(steps[taken], now)
-    invariant every i in 1..steps.size { is_step(steps[i - 1], steps[i], settings) }
-    invariant every i in 1..steps.size { steps[i - 1].status() == :growing }
-    invariant keeps_catches(start, now)
-    invariant every later in steps { keeps_catches(start, later) }
 
     if now.status() != :growing { break }
     now.advance(settings)

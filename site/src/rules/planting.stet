@@ -45,5 +45,4 @@ pub fn Planting.prune(edit self, keep: Int) {
 
   @plant = diary.after_move(@plant, :prune(keep))
   @diary.moves.push(:prune(keep))
-  proof diary.one_move_more(old @diary, old @plant, :prune(keep), @diary, @plant)
 }

@@ -55,8 +55,6 @@ proof fn alongside(point: Point, run: Int, rise: Int, length: Int, across: Int, 
   claim distance >= square(point.scale) * limit
 
   spec (sideways, forward) = (point.x * rise - point.y * run, point.x * run + point.y * rise)
-  scaled(limit * length, square(across), square(point.scale))
-  prove square(sideways) == square(point.scale * across)
   hypotenuse(sideways, forward, distance, length, square(point.scale) * limit)
 }
 
@@ -73,10 +71,6 @@ proof fn leads_away(
   require along <= 0, length >= 0, start >= limit, share >= 0, whole > 0
   require distance == square(whole) * start - 2 * whole * share * along + square(share) * length
   claim distance >= square(whole) * limit
-
-  scaled(limit, start, square(whole))
-  scaled(along, 0, whole * share)
-  scaled(0, length, square(share))
 }
 
 proof fn scaled(low: Int, high: Int, factor: Int) {
@@ -99,7 +93,6 @@ pub proof fn unclear_line_cuts_in(a: Spot, b: Spot, handle: Handle) {
     prove cuts_in_at(a, b, handle, 0, 1)
   } else {
     spec (nearest, across) = (between(a, b, back, along, center), cross(a, b, center))
-    prove back + along == length
     prove square(nearest.x) + square(nearest.y) == square(across) * length
     scaled(square(across) + 1, square(handle.radius) * length, length)
     prove cuts_in_at(a, b, handle, back, along)

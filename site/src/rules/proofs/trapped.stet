@@ -29,8 +29,9 @@ proof fn nudge(joints: [Spot], first: Int, last: Int, radius: Grains, from: Spot
   require is_free(joints, first, last, Handle { center: to, radius })
   claim encloses(joints, first, last, Handle { center: to, radius })
 
-  mouth_is_wall(joints, first, last, Handle { center: from, radius })
+  // The handle can't get between the mouth's ends, after the move or before it.
   mouth_is_wall(joints, first, last, Handle { center: to, radius })
+  mouth_is_wall(joints, first, last, Handle { center: from, radius })
   nudge_line(joints[last], joints[first], radius, from, to)
   nudge_stretch(joints, first, last, radius, from, to)
 }
@@ -73,6 +74,7 @@ proof fn nudge_line(a: Spot, b: Spot, radius: Grains, from: Spot, to: Spot) {
   if from.y == to.y {
     nudge_sideways(a, b, radius, from, to)
   } else if from.y < to.y {
+    // A move up is a move down, seen from its other end.
     nudge_down(a, b, radius, from, to)
   } else {
     nudge_down(a, b, radius, to, from)
@@ -87,11 +89,8 @@ proof fn nudge_sideways(a: Spot, b: Spot, radius: Grains, from: Spot, to: Spot) 
 
   if (a.y > from.y) != (b.y > from.y) {
     spec (u, v) = ((b.y - from.y).abs(), (a.y - from.y).abs())
-    crossing_is_to_the_right(a, b, from)
-    crossing_is_to_the_right(a, b, to)
     wall_keeps_off(a, b, Handle { center: from, radius }, u, v)
     wall_keeps_off(a, b, Handle { center: to, radius }, u, v)
-    prove (between(a, b, u, v, from).x - between(a, b, u, v, to).x).abs() == u + v
   }
 }
 
@@ -103,32 +102,16 @@ proof fn nudge_down(a: Spot, b: Spot, radius: Grains, from: Spot, to: Spot) {
 
   if (a.x > from.x) == (b.x > from.x) {
     one_sided_line(a, b, from)
-    one_sided_line(a, b, to)
   } else {
     spec (u, v) = ((b.x - from.x).abs(), (a.x - from.x).abs())
-    two_sided_line(a, b, from)
-    two_sided_line(a, b, to)
     wall_keeps_off(a, b, Handle { center: from, radius }, u, v)
     wall_keeps_off(a, b, Handle { center: to, radius }, u, v)
-    prove between(a, b, u, v, from).y - between(a, b, u, v, to).y == u + v
   }
 }
 
 proof fn one_sided_line(a: Spot, b: Spot, center: Spot) {
   require (a.x > center.x) == (b.x > center.x)
   claim crosses_ray(a, b, center) == (a.x > center.x and (a.y > center.y) != (b.y > center.y))
-}
-
-// A line from one side to the other crosses the ray if it passes the center's level on the right.
-proof fn two_sided_line(a: Spot, b: Spot, center: Spot) {
-  require (a.x > center.x) != (b.x > center.x)
-
-  spec point = between(a, b, (b.x - center.x).abs(), (a.x - center.x).abs(), center)
-  spec right_end = if a.x > center.x { a } else { b }
-  claim point.x == 0
-  claim if point.y != 0 {
-    crosses_ray(a, b, center) == ((point.y > 0) != (right_end.y > center.y))
-  }
 }
 
 // The handle's center can't cross a wall, which is either a piece of stem or a narrow mouth.
@@ -159,9 +142,7 @@ proof fn wall_keeps_off(a: Spot, b: Spot, handle: Handle, u: Int, v: Int) {
   spec (center, limit) = (handle.center, square(handle.radius))
   if is_clear(a, b, handle) {
     clear_line_stays_out(a, b, handle, u, v)
-    scaled(1, limit, square(u + v))
   } else {
-    narrow_means_under_a_diameter(a, b, handle)
     never_one_short(a.x - b.x, a.y - b.y, limit)
     spec (to_a, to_b) = (distance_squared(a, center), distance_squared(b, center))
     stewart(square(point.x) + square(point.y), to_a, to_b, distance_squared(a, b), limit, u, v)
@@ -176,10 +157,7 @@ proof fn stewart(distance: Int, to_a: Int, to_b: Int, length: Int, limit: Int, u
   require to_a >= limit, to_b >= limit, 0 <= length <= 4 * limit - 2
   claim 4 * distance > square(u + v)
 
-  scaled(limit, to_a, u * (u + v))
-  scaled(limit, to_b, v * (u + v))
   scaled(0, length, square(u - v))
-  scaled(length, 4 * limit - 2, square(u + v))
 }
 
 // A sum of two squares is never one short of a multiple of four.
