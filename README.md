@@ -20,31 +20,37 @@ Prune cuts off a mistake, but doesn't give its days back. Show me plays the grou
 ## The rules, and how they're kept
 
 **Each young segment bends according to the light, pull and curvature at its own position.**
-- Proved: in every step, a young segment's new curl is its own response, which is worked out from that one segment, the seed and the day's conditions. The stem is always in one piece.
-- Only tested: the response's formula, the light and the pull that go into it, and each segment's length.
+- Proved: a day is ten steps at its own settings, or fewer just if the plant finishes. In every step, a young segment's new curl is its own response, which is worked out from that one segment, the seed and the day's conditions. The stem is always in one piece, and each segment lies along its heading.
+- Only tested: the response's formula, the light and the pull that go into it, where the rim is, and the trigonometry that gives a segment its length and direction. The formula is compared with a separate model of the sine law, at any heading and up to the tightest curl.
 
 **Hardened segments never bend again, and their number never falls unless the player prunes.**
-- Proved: everything that can be done to a plant, other than a cut, leaves each hardened segment exactly where it was and still hard. A cut leaves all that's below it as it was. At most 14 segments are ever young.
-- Only tested: that the page cuts only when it's asked to, and that a reload grows the same plant again from its saved moves. Starting over sows a new plant, and there's no undo.
+- Proved of a plant: everything that can be done to it, other than a cut, leaves each hardened segment exactly where it was and still hard. A cut keeps just the segments that it was asked to, as they were, and one that's refused changes nothing. At most 14 segments are ever young, and none hardens early.
+- Proved of the saved diary: a replay makes each of its moves once, in order, and gives the same plant as was grown move by move. Until a new plant is sown, no move is changed or taken back. A move or a sowing is accepted just if it was made to the plant in the logbook, so a tab that's behind can't put its own plant back.
+- Proved of the whole page: only the Cut button saves a cut, and a plant that has begun to grow and hasn't finished is only pulled up after a yes in a dialog. Nothing writes to storage but the mute switch and the three small functions in saved.stet.
+- The page's plant is derived from the saved diary, through a cache that's proved not to change the answer, so a handler can't set it. That the two agree on the page is a `tested claim`, which tests and development builds check after each event.
+- Only tested: that the sliders and the shears give the move that's saved, what the dialog says, and that those functions hand their changes to the logbook and the browser keeps them. Starting over sows a new plant, and there's no undo.
 
-**A tool is retrieved only when the stem actually encloses its handle.** That takes a stretch of stem that goes round the handle without cutting into it, and whose ends are closer together than the handle is wide.
-- Proved: after each step, a tool that was adrift is retrieved if there's such a stretch, and not otherwise. Nothing else retrieves one, and one that's retrieved stays so. Such a stretch always has stem above, below, left and right of the handle's center, and no joint inside the handle.
-- Only tested: where the tools drift to, and that this meaning of "encloses" agrees with a model that tries to slide the handle out.
+**A tool is retrieved only when the stem actually encloses its handle.** That takes a stretch of stem, from one joint to another, that goes round the handle without cutting into it, and whose ends are closer together than the handle is wide.
+- Proved: after each step of a day, a tool that was adrift is retrieved if there's such a stretch, and not otherwise. Nothing else retrieves one, and one that's retrieved stays so.
+- Proved of that meaning of "encloses": the handle can't be slid out along any path, in moves of 0.01 mm, without running into the stretch. There's stem above, below, left and right of its center. A mouth counts as narrow just if it's under the handle's diameter, and the stem between two joints counts as clear just if no point of it is inside the handle.
+- Only tested: where the tools drift to, and the converse, that a handle which can't be slid out counts as enclosed. A model tries that to within 2 mm, on spirals, on grown stems with every size of handle, and at each of the ground crew's catches.
 
-It's also proved that a pod's seeds are within two levels of their parent, that sowing puts the saved seed in the tin and takes none out, and that a slower finish never replaces a quicker one. Tests show that each of the nine missions can be done within par. Nothing shows that for every open tray.
+It's also proved that a pod's seeds are within two levels of their parent, that sowing puts the saved seed in the tin, that nothing takes one out, and that a slower finish never replaces a quicker one. Tests show that each of the nine missions can be done within par. Nothing shows that for every open tray.
 
-The drawing, the controls and the saving are only tested. No test listens to the sound.
+The drawing, the controls, the demonstration's playback and the missions' layouts are only tested. No test listens to the sound.
+
+**Where the proofs stop.** They're about calls that return: an index, a range or a `require` that the compiler couldn't prove is checked at run time. Those about the page assume Stet's experimental model of pages. None covers the browser's storage, which has no lock, so of two moves that two tabs save within a few milliseconds, one may be lost. A save that's damaged or cleared gives a new plant.
 
 ## Where the brief was silent
 
 - Tools float just above the stem, so it never pushes them, and one can drift into a loop that has already hardened. The cabin's fans move them, and the spin doesn't.
 - A shoot gets no longer while its tip is at the rim. Stowage bags stop light, but not the stem.
 - A plant sets seed when its mission ends, if it retrieved at least one tool.
-- Tabs that are open together share one plant.
+- Tabs that are open together share one plant. If it has changed in another tab since the player saw it, their day, cut or sowing is dropped, and they're shown the plant as it is now.
 
 ## The code
 
-- site/src/rules/ has the rules and their claims, with no vars or views. Start with segment.stet, stem.stet and snare.stet.
+- site/src/rules/ has the rules and their claims, with no vars or views. Start with segment.stet, stem.stet and snare.stet. The lemmas about "encloses" that don't fit there are in its proofs/ folder.
 - site/src/paint/ draws a frame on the canvas.
 - site/src/game.stet has the state. The files beside it are the views, the day's animation, the demonstration, the sound and the saving.
 
