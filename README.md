@@ -28,7 +28,7 @@ Prune cuts off a mistake, but doesn't give its days back. Show me plays the grou
 - Proved of the saved diary: a replay makes each of its moves once, in order, and gives the same plant as was grown move by move. Until a new plant is sown, no move is changed or taken back. A move or a sowing is accepted just if it was made to the plant in the logbook, so a tab that's behind can't put its own plant back.
 - Proved of the whole page: only the Cut button saves a cut, and a plant that has begun to grow and hasn't finished is only pulled up after a yes in a dialog. Nothing writes to storage but the mute switch and the three small functions in saved.stet.
 - The page's plant is derived from the saved diary, through a cache that's proved not to change the answer, so a handler can't set it. That the two agree on the page is a `tested claim`, which tests and development builds check after each event.
-- Only tested: that the sliders and the shears give the move that's saved, what the dialog says, and that those functions hand their changes to the logbook and the browser keeps them. Starting over sows a new plant, and there's no undo.
+- Only tested: that the sliders and the shears give the move that's saved, what the dialog says, and that saved.stet hands each change to the logbook and the browser keeps it. Starting over sows a new plant, and there's no undo.
 
 **A tool is retrieved only when the stem actually encloses its handle.** That takes a stretch of stem, from one joint to another, that goes round the handle without cutting into it, and whose ends are closer together than the handle is wide.
 - Proved: after each step of a day, a tool that was adrift is retrieved if there's such a stretch, and not otherwise. Nothing else retrieves one, and one that's retrieved stays so.
