@@ -1,4 +1,4 @@
-import test_tabs { css, role, wait }
+import test_tabs { css, open_blank_tab, role, wait }
 import ./helpers {
   color_on_tray, grow_day, grow_toward, is_young_green, open_game, pick_mission, round_the_mug,
 }
@@ -60,4 +60,13 @@ test "the controls fit a laptop's window, and a phone's" {
   tab.resize(360, 700)
   grow = tab.bounding_box("Grow a day")
   expect not tab.overflows_horizontally(css("html")) and grow.y + grow.height <= 700.0
+}
+
+test "a phone that's held sideways shows the whole tray, and the button that grows a day" {
+  tab = open_blank_tab()
+  tab.add_touch_screen()
+  tab.resize(667, 375)
+  tab.visit("/")
+  boxes = [tab.bounding_box(css("canvas")), tab.bounding_box("Grow a day")]
+  expect boxes.all(box => box.y + box.height <= 375.0)
 }
