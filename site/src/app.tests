@@ -1,3 +1,4 @@
+import random
 import test_tabs { css, open_blank_tab, role, wait }
 import ./helpers {
   color_on_tray, grow_day, grow_toward, is_young_green, open_game, pick_mission, round_the_mug,
@@ -69,4 +70,25 @@ test "a phone that's held sideways shows the whole tray, and the button that gro
   tab.visit("/")
   boxes = [tab.bounding_box(css("canvas")), tab.bounding_box("Grow a day")]
   expect boxes.all(box => box.y + box.height <= 375.0)
+}
+
+// The tray takes every touch for the lamp, so a finger can only scroll from the console.
+test "any window shows the whole tray, and enough of the console to scroll by" {
+  set_time_limit(120s)
+
+  tab = open_game()
+  var rng = random.new(1), misfits = List<(Int, Int)>()
+  for _ in 0..100 {
+    (width, height) = (rng.between(320, 1000), rng.between(256, 900))
+    tab.resize(width, height)
+    (tray, console) = (tab.bounding_box(css("canvas")), tab.bounding_box(css(".console")))
+    fits = tray.x + tray.width <= F64(width)
+      and tray.y + tray.height <= F64(height)
+      and min(tray.width, tray.height) >= F64(min(width, height)) * 0.4
+      and console.y + 100.0 <= F64(height)
+      and not tab.overflows_horizontally(css("html, .console"))
+    if not fits { misfits.push((width, height)) }
+  }
+
+  expect misfits == []
 }
