@@ -15,7 +15,7 @@
 
 .station {
   display: grid;
-  grid-template-columns: minmax(0, 1fr) 372px;
+  grid-template-columns: minmax(0, 1fr) min(372px, 58%);
   height: 100dvh;
   padding: 0;
   background: var(--panel);
@@ -94,7 +94,7 @@
 .stiff { color: var(--leaf) }
 
 .choices { display: flex; gap: 8px }
-.choices > button { flex: auto }
+.choices > button { flex: auto; padding-inline: 4px }
 
 button.grow { min-height: 46px; font-size: 1.05rem }
 
@@ -163,10 +163,14 @@ dialog > header { display: flex; flex-wrap: nowrap; align-items: start; justify-
   .sown { display: grid }
 }
 
-@media (max-width: 760px) {
+/* A finger on the tray moves the lamp, so some of the console must stay in view to scroll by. */
+@media (max-width: 559px), (max-width: 760px) and (orientation: portrait) {
   .station { display: block; height: auto }
-  .stage { aspect-ratio: 1 }
+  .stage { height: min(100vw, 60svh) }
   .console { border-left: 0; padding-top: 12px }
+}
+
+@media (max-width: 760px) {
   .console > :is(.controls, .outcome) { order: -2 }
   .console > :is(.advice, .actions) { order: -1 }
   .console > :is(header, nav) { order: 1 }

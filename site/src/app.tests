@@ -76,7 +76,10 @@ test "a phone that's held sideways shows the whole tray, and the button that gro
 test "any window shows the whole tray, and enough of the console to scroll by" {
   set_time_limit(120s)
 
-  tab = open_game()
+  tab = open_blank_tab()
+  if each(true, false) { tab.add_touch_screen() }
+  tab.set_frame_rate(4)
+  tab.visit("/")
   var rng = random.new(1), misfits = List<(Int, Int)>()
   for _ in 0..100 {
     (width, height) = (rng.between(320, 1000), rng.between(256, 900))
