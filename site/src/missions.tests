@@ -48,6 +48,25 @@ test "a growing plant is only pulled up if the player agrees" {
   expect tab.texts(css(".day strong")) == ["Day 0"] and tab.is_enabled("Grow a day")
 }
 
+test "a plant whose last day is still playing is only pulled up if the player agrees" {
+  set_time_limit(120s)
+
+  tab = open_game()
+  grow_toward(tab, round_the_mug[..7])
+  tab.type("Lamp position", "300")
+  tab.click("Grow a day")
+  expect tab.texts(css(".checklist li, .advice")) == ["mug: adrift", "Growing…"]
+  tab.click("Start over")
+  expect tab.is_visible("Pull up this plant?")
+  tab.click("Keep it")
+  wait(2s)
+  expect tab.count(css(".pod .packet")) == 4
+
+  // Once the player has seen it finish, they aren't asked.
+  tab.click("Start over")
+  expect tab.texts(css(".day strong")) == ["Day 0"]
+}
+
 test "the water runs out on its last day" {
   set_time_limit(120s)
 
