@@ -31,6 +31,11 @@ claim before saved.sow(given_up, _, _, _) {
   Planting.is_under_way(given_up) returned false or dialog.confirm returned true
 }
 
+// A day is saved before it's shown, so until then even a finished plant looks unfinished.
+claim before saved.sow(_, _, _, _) {
+  game.is_showing_day returned false or dialog.confirm returned true
+}
+
 type Overlay = missions | seeds | help
 
 var overlay: Overlay? = none

@@ -62,6 +62,8 @@ pub action grow() {
   if @plant.retrieved() > steps[0].retrieved() { sound.chime() }
 }
 
+pub fn is_showing_day() -> Bool { grow.running }
+
 // The shears start a day's growth back from the tip.
 pub fn pick_up_shears() {
   if @can_prune { aim_shears(@plant.stem.segments.size - attempt.steps_a_day) }
