@@ -112,7 +112,7 @@ action replant(next: Job, luck: u32, kind: Seed) {
 
   // The player's answer is about this plant, and another tab may grow it while they think.
   seen = @planting
-  if seen.is_under_way() {
+  if seen.is_under_way() or is_showing_day() {
     detail = "It has been growing for {@plant.days_used().with_noun("day", "days")}, and the tray only holds one."
     is_sure = await dialog.confirm(
       "Pull up this plant?",
