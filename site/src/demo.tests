@@ -47,3 +47,12 @@ test "a double click on the way back doesn't spend a day" {
   wait(2s)
   expect tab.texts(css(".day strong")) == ["Day 0"]
 }
+
+test "the tray that's described is the ground crew's while their run is showing" {
+  set_time_limit(120s)
+
+  tab = open_game()
+  tab.click("Show me")
+  expect becomes_true(20s, () => tab.texts(css(".checklist li")) == ["mug: day 8"])
+  expect not tab.name_of(css("canvas")).contains("The mug is")
+}
