@@ -90,3 +90,35 @@ test "random use never breaks the page" {
 
   open_game().run_random_steps(120)
 }
+
+// Whether the canvas's description has the tip that's being shown, going by the pull that's read
+// out for it, and just the tools that the checklist has adrift.
+fn is_described_as_shown(tab: BrowserTab) -> Bool {
+  description = tab.name_of(css("canvas"))
+  radius = number_at_start(description.cut_text("The tip is ").1 else panic("there's no tip"))
+  rpm = number_at_start(readings(tab)[2])
+  pull = number_at_start(tab.texts(css(".felt .pull"))[0])
+
+  // At 60 rpm the pull is 0.004 g for each millimeter, and it's read 3 mm back from the very tip.
+  pull.is_near(radius * 0.004025 * (rpm / 60.0).powi(2), 0.02)
+    and description.contains("The torch is")
+      == (tab.texts(css(".checklist li")) == ["torch: adrift"])
+}
+
+fn number_at_start(text: Str) -> F64 {
+  text.cut(' ').0.to_float() else panic("that isn't a number")
+}
+
+test "the description follows the picture, through each frame of a day and of a demonstration" {
+  set_time_limit(120s)
+
+  button = each("Grow a day", "Show me")
+  tab = open_game()
+  pick_mission(tab, "Lights out")
+  tab.type("Spin", "60")
+  tab.click(button)
+  for _ in 0..if button == "Show me" { 80 } else { 8 } {
+    wait(250ms)
+    expect is_described_as_shown(tab)
+  }
+}
