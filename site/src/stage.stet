@@ -90,7 +90,7 @@ pub view Stage() {
   <div class="stage">
     <canvas
       role="img"
-      aria-label={words.description(game.plant)}
+      aria-label={words.description(game.shown)}
       class.dragging={@dragging is not none}
       class.pruning={game.shears is not none}
       on.mount={await animate(element)}
