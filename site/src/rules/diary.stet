@@ -102,6 +102,9 @@ pub fn Diary.settings(self) -> Settings {
 
 // A plant sets seed when it has finished, if it retrieved anything.
 pub fn Diary.pod(self, plant: Attempt) -> List<Seed> {
+  claim result.size == if plant.status() != :growing and plant.retrieved() > 0 { 4 } else { 0 }
+  claim every child in result { child.is_close_to(@seed) }
+
   if plant.status() == :growing or plant.retrieved() == 0 { return [] }
   @seed.pod(Int(@luck) + plant.step)
 }

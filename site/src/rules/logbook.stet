@@ -67,6 +67,12 @@ pub fn Logbook.stars(self, job: Job) -> Int {
 
 // The player can change their mind until the next sowing, so the seed isn't in the tin yet.
 pub fn Logbook.save_seed(edit self, child: Seed, seen: Planting) {
+  claim if seen.diary == old @diary and seen.diary.pod(seen.plant).has(child) {
+    @diary == Diary { ..seen.diary, saved_seed: child }
+  } else {
+    identical(self, old self)
+  }
+
   if seen.diary == @diary and @diary.pod(seen.plant).has(child) { @diary.saved_seed = child }
 }
 
@@ -89,8 +95,17 @@ pub fn Logbook.sow(edit self, given_up: Planting, job: Job, luck: u32, kind: See
 
 // Every seed that can be sown, newest first. There's always station stock.
 pub fn Logbook.seeds(self) -> List<Seed> {
+  claim every kind: Seed {
+    result.has(kind) == (@tin.has(kind) or kind == @diary.next_seed() or kind == seed.station_stock)
+  }
+
+  owned = @tin + [@diary.next_seed()]
   var kinds: List<Seed> = [seed.station_stock]
-  for kind in @tin + [@diary.next_seed()] {
+  for at, kind in owned {
+    invariant every other: Seed {
+      kinds.has(other) == (owned[..at].has(other) or other == seed.station_stock)
+    }
+
     if not kinds.has(kind) { kinds.push(kind) }
   }
 
