@@ -21,7 +21,9 @@ pub type Logbook {
   claim every method except [sow, record] { @diary.moves == (old @diary).moves }
   // A slower finish never takes the place of a quicker one.
   claim every method {
-    every job, best in old @bests { @bests.get(job) is some(now) and now.days <= best.days }
+    every job, best in old @bests {
+      @bests.get(job) is some(now) and (now == best or now.days < best.days)
+    }
   }
   // No seed that's in the tin is ever lost.
   claim every method {
@@ -40,6 +42,15 @@ pub fn Logbook.record(edit self, move: Move, outcome: Planting) -> Bool {
   claim if result { @diary.moves == (old @diary).moves + [move] }
   claim if outcome.plant.status() != :complete { identical(@bests, old @bests) }
 
+  // A finish is kept unless there's been one as quick, and only counts for its own mission.
+  claim if result and outcome.plant.status() == :complete {
+    @bests.get(@diary.job) is some(best) and best.days <= outcome.plant.days_used()
+  }
+
+  claim every job, best in @bests {
+    (old @bests).get(job) == best or (job == @diary.job and best.days == outcome.plant.days_used())
+  }
+
   // Whichever tab a day comes from, all that was hard in the saved plant stays so.
   claim if result and move is :grow(_) {
     every was: Attempt {
@@ -54,8 +65,6 @@ pub fn Logbook.record(edit self, move: Move, outcome: Planting) -> Bool {
 }
 
 fn Logbook.note_finish(edit self, plant: Attempt) {
-  claim @bests.get(@diary.job) is some(best) and best.days <= plant.days_used()
-
   if @bests.get(@diary.job) is some(best) and best.days <= plant.days_used() { return }
   @bests[@diary.job] = Best { days: plant.days_used(), outline: plant.stem.joints() }
 }
