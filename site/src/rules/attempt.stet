@@ -48,6 +48,7 @@ pub spec fn keeps_catches(was: Attempt, now: Attempt) -> Bool {
 
 pub fn Attempt.new(mission: Mission, seed: Seed) -> Attempt {
   claim identical(result.mission, mission) and result.seed == seed and result.step == 0
+  claim result.stem.hardened == 1
   claim every caught in result.catches { caught is none }
 
   sprout = Stem(mission.root.spot(), mission.sprout_bearing)

@@ -27,6 +27,8 @@ pub spec fn keeps_hardened(was: Stem, now: Stem) -> Bool {
 
 // A straight sprout, with all the young segments that it can have. Its bearing is in degrees.
 pub fn Stem.new(root: Spot, bearing: Int) -> Stem {
+  claim result.hardened == 1 and result.segments.size == 1 + most_young
+
   var stem = Stem { segments: [Segment(root, bearing * segment.degree, 0)], hardened: 1 }
   for _ in 0..most_young { stem.lengthen() }
 
