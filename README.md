@@ -8,6 +8,12 @@ A puzzle game in a web page. You raise a plant on a space station, and steer it 
 
 It's written in Stet, whose pages are experimental. It has only been tried in Chromium.
 
+## Open questions for the owner
+
+- **Should the game ask before it throws away a pod?** If a plant has finished and no seed has been picked, Next, Start over, a mission and the seed tin each sow at once, and its seeds are gone. Asking would add a click for anyone who doesn't want one.
+- **Should a damaged save keep what it can?** One value that can't be read loses the stars and the seed tin as well as the plant, with no message. The old text is kept in the browser, under `seedling-in-orbit.unread`, but the game never reads it.
+- **Should the rim be a wall?** It only stops a shoot from getting longer. The young stem can swing some 65 mm past it, across the lamp's rail, and nothing hardens while the tip is out there.
+
 ## How to play
 
 1. Drag the lamp round the rim, and set its brightness and the tray's spin. The green stem turns toward the lamp, and toward the hub when the tray spins. The dotted line is tomorrow's stem.
@@ -26,27 +32,30 @@ Prune cuts off a mistake, but doesn't give its days back. Show me plays the grou
 **Hardened segments never bend again, and their number never falls unless the player prunes.**
 - Proved of a plant: everything that can be done to it, other than a cut, leaves each hardened segment exactly where it was and still hard. A cut keeps just the segments that it was asked to, as they were, and one that's refused changes nothing. At most 14 segments are ever young, and none hardens early.
 - Proved of the saved diary: a replay makes each of its moves once, in order, and gives the same plant as was grown move by move. Until a new plant is sown, no move is changed or taken back. A move or a sowing is accepted just if it was made to the plant in the logbook, so a tab that's behind can't put its own plant back.
-- Proved of the whole page: only the Cut button saves a cut, and a plant that has begun to grow and hasn't finished is only pulled up after a yes in a dialog. Nothing writes to storage but the mute switch and the three small functions in saved.stet.
+- Proved of the whole page: only the Cut button saves a cut, and a plant that has begun to grow and hasn't finished, or whose last day is still playing, is only pulled up after a yes in a dialog. Nothing writes to storage but the mute switch and the three small functions in saved.stet.
 - The page's plant is derived from the saved diary, through a cache that's proved not to change the answer, so a handler can't set it. That the two agree on the page is a `tested claim`, which tests and development builds check after each event.
-- Only tested: that the sliders and the shears give the move that's saved, what the dialog says, and that saved.stet hands each change to the logbook and the browser keeps it. Starting over sows a new plant, and there's no undo.
+- Only tested: that the sliders and the shears give the move that's saved, what the dialog says, telling whether a day is still playing, and that saved.stet hands each change to the logbook and the browser keeps it. Starting over sows a new plant, and there's no undo.
 
 **A tool is retrieved only when the stem actually encloses its handle.** That takes a stretch of stem, from one joint to another, that goes round the handle without cutting into it, and whose ends are closer together than the handle is wide.
 - Proved: after each step of a day, a tool that was adrift is retrieved if there's such a stretch, and not otherwise. Nothing else retrieves one, and one that's retrieved stays so.
 - Proved of that meaning of "encloses": the handle can't be slid out along any path, in moves of 0.01 mm, without running into the stretch. There's stem above, below, left and right of its center. A mouth counts as narrow just if it's under the handle's diameter, and the stem between two joints counts as clear just if no point of it is inside the handle.
-- Only tested: where the tools drift to, and the converse, that a handle which can't be slid out counts as enclosed. A model tries that to within 2 mm, on spirals, on grown stems with every size of handle, and at each of the ground crew's catches.
+- Only tested: where the tools drift to, how large their handles are, and the converse, that a handle which can't be slid out counts as enclosed. A model tries that to within 2 mm, on spirals, on grown stems with every size of handle, and at each of the ground crew's catches.
 
-It's also proved that a pod's seeds are within two levels of their parent, that sowing puts the saved seed in the tin, that nothing takes one out, and that a slower finish never replaces a quicker one. Tests show that each of the nine missions can be done within par. Nothing shows that for every open tray.
+It's also proved that a finished plant with a tool has four seeds, each within two levels of its own, and that those and no others can be saved. Sowing puts the saved seed in the tin, nothing takes one out, and the tin's list has them all. A finish is recorded for its own mission unless there's been one as quick, and a slower one changes nothing. Counting its days and stars, and which seed is sown next, are only tested.
 
-The drawing, the controls, the demonstration's playback and the missions' layouts are only tested. No test listens to the sound.
+Tests show that each of the nine missions can be done within par. Nothing shows that for every open tray.
 
-**Where the proofs stop.** They're about calls that return: an index, a range or a `require` that the compiler couldn't prove is checked at run time. Those about the page assume Stet's experimental model of pages. None covers the browser's storage, which has no lock, so of two moves that two tabs save within a few milliseconds, one may be lost. A save that's damaged or cleared gives a new plant.
+The drawing, its description for a screen reader, the layout in windows down to 320 by 256, the controls, the demonstration's playback and the missions' layouts are only tested. No test listens to the sound.
+
+**Where the proofs stop.** They're about calls that return: an index, a range or a `require` that the compiler couldn't prove is checked at run time. Those about the page assume Stet's experimental model of pages. None covers the browser's storage, which has no lock, so of two moves that two tabs save within a few milliseconds, one may be lost. A save that's damaged or cleared gives a new game, with no stars or saved seeds.
 
 ## Where the brief was silent
 
 - Tools float just above the stem, so it never pushes them, and one can drift into a loop that has already hardened. The cabin's fans move them, and the spin doesn't.
+- The stem is a line with no thickness, though it's drawn up to 6.4 mm wide. So a retrieved handle may overlap its edge, and a hook's mouth looks narrower than it counts.
 - A shoot gets no longer while its tip is at the rim. Stowage bags stop light, but not the stem.
 - A plant sets seed when its mission ends, if it retrieved at least one tool.
-- Tabs that are open together share one plant. If it has changed in another tab since the player saw it, their day, cut or sowing is dropped, and they're shown the plant as it is now.
+- Tabs that are open together share one plant. If it has changed in another tab since the player saw it, their day, cut or sowing is dropped, and they're shown the plant as it is now. A tab that couldn't save says so, and goes on with its own plant.
 
 ## The code
 
