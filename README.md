@@ -8,12 +8,6 @@ A puzzle game in a web page. You raise a plant on a space station, and steer it 
 
 It's written in Stet, whose pages are experimental. It has only been tried in Chromium.
 
-## Open questions for the owner
-
-- **Should the game ask before it throws away a pod?** If a plant has finished and no seed has been picked, Next, Start over, a mission and the seed tin each sow at once, and its seeds are gone. Asking would add a click for anyone who doesn't want one.
-- **Should a damaged save keep what it can?** One value that can't be read loses the stars and the seed tin as well as the plant, with no message. The old text is kept in the browser, under `seedling-in-orbit.unread`, but the game never reads it.
-- **Should the rim be a wall?** It only stops a shoot from getting longer. The young stem can swing some 65 mm past it, across the lamp's rail, and nothing hardens while the tip is out there.
-
 ## How to play
 
 1. Drag the lamp round the rim, and set its brightness and the tray's spin. The green stem turns toward the lamp, and toward the hub when the tray spins. The dotted line is tomorrow's stem.
@@ -53,9 +47,13 @@ The drawing, its description for a screen reader, the layout in windows down to 
 
 - Tools float just above the stem, so it never pushes them, and one can drift into a loop that has already hardened. The cabin's fans move them, and the spin doesn't.
 - The stem is a line with no thickness, though it's drawn up to 6.4 mm wide. So a retrieved handle may overlap its edge, and a hook's mouth looks narrower than it counts.
-- A shoot gets no longer while its tip is at the rim. Stowage bags stop light, but not the stem.
-- A plant sets seed when its mission ends, if it retrieved at least one tool.
-- Tabs that are open together share one plant. If it has changed in another tab since the player saw it, their day, cut or sowing is dropped, and they're shown the plant as it is now. A tab that couldn't save says so, and goes on with its own plant.
+- The rim is not a wall. A shoot gets no longer while its tip is at the rim or beyond, and nothing hardens meanwhile, but the young stem can swing some 65 mm past it, across the lamp's rail.
+- Stowage bags stop light, but not the stem.
+- A plant sets seed when its mission ends, if it retrieved at least one tool. Its pod has four different seeds.
+- If a plant has a pod and no seed is picked, every way of sowing first asks "Leave these seeds?". While its last day is still playing, the only question is whether to pull it up.
+- A damaged save keeps what it can. The plant, each mission's best and each seed in the tin stand or fall separately. The plant and the seed picked from it are kept whole, or else give way to a new game's sprout. If the text can't be read at all, everything starts new. A notice says what was lost, and the next save sets the damaged text aside, under `seedling-in-orbit.unread`.
+- Tabs that are open together share one plant. If it has changed in another tab since the player saw it, their day, cut, pick or sowing is dropped, a notice says so, and they're shown the plant as it is now. A tab that couldn't save says so, and goes on with its own plant.
+- The notices of a loss and of a dropped move each stay until they're dismissed, or the player's next day, cut, pick or sowing is accepted. Neither blocks play.
 
 ## The code
 
