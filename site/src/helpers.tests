@@ -1,6 +1,8 @@
 // What the page tests share.
 import test_tabs { BrowserTab, TestColor, css, open_blank_tab, wait }
 
+pub const logbook_key = "seedling-in-orbit"
+
 // In a window of this size the canvas is 732 pixels square, so a pixel is a millimeter.
 pub fn open_game() -> BrowserTab {
   tab = open_blank_tab()

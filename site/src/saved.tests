@@ -1,9 +1,7 @@
 import test_tabs { BrowserTab, css, open_tab, wait }
-import ./helpers { color_on_tray, grow_day, grow_toward, is_woody, open_game, readings }
+import ./helpers { color_on_tray, grow_day, grow_toward, is_woody, logbook_key, open_game, readings }
 
 with test_tabs
-
-const logbook_key = "seedling-in-orbit"
 
 test "a reload keeps the plant, its cuts and the lamp, even in the middle of a day" {
   tab = open_game()

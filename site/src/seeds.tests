@@ -1,9 +1,13 @@
 import test_tabs { BrowserTab, css }
-import ./helpers { grow_day, grow_toward, open_game, round_the_mug }
+import ./helpers { grow_day, grow_toward, logbook_key, open_game, round_the_mug }
 
 with test_tabs
 
 fn traits(tab: BrowserTab, packet: Str) -> List<Text> { tab.texts(css("{packet} .trait b")) }
+
+fn pod_levels(tab: BrowserTab) -> List<Text> {
+  traits(tab, ".pod").chunks(3).map(levels => levels.join(" "))
+}
 
 // How far to the side a packet's sprout ends, in millimeters from its root at x = -150.
 fn lean(tab: BrowserTab, packet: Int, cue: Str) -> F64 {
@@ -24,9 +28,7 @@ test "one seed is saved from a pod, goes in the tin, and is sown next" {
   tab = open_game()
   grow_toward(tab, round_the_mug)
   sunchaser = traits(tab, ".pod > :nth-child(1)")
-  expect sunchaser[0] == "6" and traits(tab, ".pod > :nth-child(2)")[1] == "6"
-  expect traits(tab, ".pod > :nth-child(3)")[2] == "3"
-    and traits(tab, ".pod > :nth-child(4)")[2] == "7"
+  expect pod_levels(tab) == ["6 5 5", "3 6 5", "5 4 3", "3 4 7"]
 
   expect lean(tab, 1, "lit") > lean(tab, 4, "lit") and lean(tab, 2, "pull") > lean(tab, 4, "pull")
 
@@ -52,4 +54,19 @@ test "one seed is saved from a pod, goes in the tin, and is sown next" {
   expect after_a_day_of_side_light(tab) != bred
   tab.click("Seed tin")
   expect tab.count(css("dialog .packet")) == 2
+}
+
+test "a keen breeder's pod has four different seeds, and picking one marks it alone" {
+  set_time_limit(120s)
+
+  tab = open_game()
+  tab.store(:local, logbook_key, `{"diary":{"seed":{"light":9,"pull":9,"straightening":1}}}`)
+  grow_toward(tab, round_the_mug[..7])
+  pod = pod_levels(tab)
+  expect Set.of(pod).size == 4 and [pod[0], pod[2], pod[3]] == ["9 9 2", "9 9 1", "9 9 3"]
+
+  for i, child in pod {
+    tab.click(css(".pod > :nth-child({i + 1})"))
+    expect traits(tab, ".pod > [aria-pressed=true]").join(" ") == child
+  }
 }
