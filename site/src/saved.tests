@@ -1,5 +1,7 @@
 import test_tabs { BrowserTab, css, open_tab, wait }
-import ./helpers { color_on_tray, grow_day, grow_toward, is_woody, logbook_key, open_game, readings }
+import ./helpers {
+  color_on_tray, grow_day, grow_toward, is_woody, logbook_key, open_game, readings,
+}
 
 with test_tabs
 

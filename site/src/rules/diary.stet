@@ -104,6 +104,7 @@ pub fn Diary.settings(self) -> Settings {
 pub fn Diary.pod(self, plant: Attempt) -> List<Seed> {
   claim result.size == if plant.status() != :growing and plant.retrieved() > 0 { 4 } else { 0 }
   claim every child in result { child.is_close_to(@seed) }
+  claim seed.are_all_different(result)
 
   if plant.status() == :growing or plant.retrieved() == 0 { return [] }
   @seed.pod(Int(@luck) + plant.step)

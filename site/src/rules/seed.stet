@@ -18,10 +18,16 @@ pub fn Seed.is_close_to(self, parent: Seed) -> Bool {
     and (@straightening - parent.straightening).abs() <= 2
 }
 
+pub spec fn are_all_different(seeds: [Seed]) -> Bool {
+  every later in 0..seeds.size {
+    every earlier in 0..later { seeds[earlier] != seeds[later] }
+  }
+}
+
 // A pod has four seeds. One leans to the light, one to the pull, one to curling and one to
 // stiffness, so that a breeder can always make progress. Their other traits wander by luck.
 pub fn Seed.pod(self, luck: Int) -> List<Seed> {
-  claim result.size == 4
+  claim result.size == 4 and are_all_different(result)
   claim every child in result { child.is_close_to(self) }
   claim result[0].light == min(@light + 2, top_level)
     and result[1].pull == min(@pull + 2, top_level)
