@@ -27,6 +27,7 @@ pub spec fn are_all_different(seeds: [Seed]) -> Bool {
 // A pod has four seeds. One leans to the light, one to the pull, one to curling and one to
 // stiffness, so that a breeder can always make progress. Their other traits wander by luck.
 pub fn Seed.pod(self, luck: Int) -> List<Seed> {
+  claim never panics
   claim result.size == 4 and are_all_different(result)
   claim every child in result { child.is_close_to(self) }
   claim result[0].light == min(@light + 2, top_level)
@@ -35,12 +36,36 @@ pub fn Seed.pod(self, luck: Int) -> List<Seed> {
   claim result[3].straightening == min(@straightening + 2, top_level)
 
   var rng = random.new(luck)
-  [
+  var seeds: List<Seed> = [
     Seed { ..@varied(edit rng), light: shifted(@light, 2) },
     Seed { ..@varied(edit rng), pull: shifted(@pull, 2) },
     Seed { ..@varied(edit rng), straightening: shifted(@straightening, -2) },
     Seed { ..@varied(edit rng), straightening: shifted(@straightening, 2) },
   ]
+
+  seeds[1] = @unrepeated(seeds, 1)
+  seeds[2] = @unrepeated(seeds, 2)
+  seeds[3] = @unrepeated(seeds, 3)
+  seeds
+}
+
+// The seed for a place in the pod. A repeat of an earlier one gets another level of light, as near
+// to its parent's as it can, since only the first seed leans that way.
+fn Seed.unrepeated(self, seeds: [Seed], place: Int) -> Seed {
+  claim if seeds[..place].has(seeds[place]) {
+    not seeds.has(result)
+  } else {
+    result == seeds[place]
+  }
+
+  if not seeds[..place].has(seeds[place]) { return seeds[place] }
+  for change in [0, 1, -1, 2, -2] {
+    other = Seed { ..seeds[place], light: shifted(@light, change) }
+    if not seeds.has(other) { return other }
+  }
+
+  // There are at least three levels to try, and the last two seeds never straighten alike.
+  panic("at most two seeds in a pod differ in light alone")
 }
 
 fn Seed.varied(self, edit rng: random.Rng) -> Seed {
