@@ -46,3 +46,8 @@ test "the tray is described" {
   expect description(sown(:first_light))
     == "The tray. The tip is 131 mm from the hub at 198°, and heads toward 0°. The mug is 35 mm from the hub at 98°."
 }
+
+test "the scissors are described in the plural" {
+  text = description(sown(:two_at_once))
+  expect text.contains("The scissors are ") and text.contains("The mug is ")
+}
