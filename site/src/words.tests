@@ -1,6 +1,7 @@
 import ./rules/demonstration
 import ./rules/plane { Vector }
 import ./rules/seed
+import ./rules/tool { Kind }
 
 fn after(start: Attempt, days: [Settings]) -> Attempt {
   var plant = copy start
@@ -50,4 +51,12 @@ test "the tray is described" {
 test "the scissors are described in the plural" {
   text = description(sown(:two_at_once))
   expect text.contains("The scissors are ") and text.contains("The mug is ")
+}
+
+test "every tool's verb agrees with its name" (kind: Kind) {
+  var layout = Job.first_light.mission(0)
+  layout.tools[0].kind = kind
+  verb = if kind.name.ends_with("s") { "are" } else { "is" }
+  expect description(Attempt(layout, seed.station_stock))
+    .ends_with(" The {kind.name} {verb} 35 mm from the hub at 98°.")
 }
