@@ -87,7 +87,8 @@ pub fn description(plant: Attempt) -> Text {
   var text = "The tray. The tip is {whereabouts(tip.end)}, and heads toward {heading}°."
   for i, handle in plant.handles() {
     if plant.catches[i] is none {
-      text.add(" The {plant.mission.tools[i].kind.name} is {whereabouts(handle.center)}.")
+      kind = plant.mission.tools[i].kind
+      text.add(" The {kind.name} {kind.verb} {whereabouts(handle.center)}.")
     }
   }
 
