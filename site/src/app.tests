@@ -1,7 +1,8 @@
 import random
-import test_tabs { css, open_blank_tab, role, wait }
+import test_tabs { BrowserTab, css, open_blank_tab, role, wait }
 import ./helpers {
-  color_on_tray, grow_day, grow_toward, is_young_green, open_game, pick_mission, round_the_mug,
+  color_on_tray, grow_day, grow_toward, is_in_view, is_young_green, open_game, open_on_phone,
+  pick_mission, round_the_mug,
 }
 
 with test_tabs
@@ -62,6 +63,27 @@ test "the controls fit a laptop's window, and a phone's" {
   grow = tab.bounding_box("Grow a day")
   expect not tab.overflows_horizontally(css("html")) and grow.y + grow.height <= 700.0
 }
+
+// The rim's outer edge is 344 mm from the hub, and the canvas's nearest edge is 366 mm from it.
+fn are_counters_clear_of_rim(tab: BrowserTab) -> Bool {
+  tray = tab.bounding_box(css("canvas"))
+  (x, y) = (tray.x + tray.width / 2.0, tray.y + tray.height / 2.0)
+  rim = min(tray.width, tray.height) / 2.0 * 344.0 / 366.0
+  counters = tab.bounding_boxes(css(".day > *"))
+  counters.size == 3 and counters.all(box => {
+    across = x.clamp(box.x, box.x + box.width) - x
+    down = y.clamp(box.y, box.y + box.height) - y
+    across.hypot(down) >= rim + 2.0
+  })
+}
+
+test "a phone's first screen has the goal, the advice and the button that grows a day" {
+  tab = open_on_phone()
+  expect tab.has_text(css(".briefing"), "My mug has floated out")
+  expect [css(".briefing"), css(".advice"), "Grow a day"].all(part => is_in_view(tab, part))
+}
+
+test "a phone's counters are clear of the rim" { expect are_counters_clear_of_rim(open_on_phone()) }
 
 test "a phone that's held sideways shows the whole tray, and the button that grows a day" {
   tab = open_blank_tab()

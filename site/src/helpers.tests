@@ -13,6 +13,23 @@ pub fn open_game() -> BrowserTab {
   tab
 }
 
+pub fn open_on_phone() -> BrowserTab {
+  tab = open_blank_tab()
+  tab.add_touch_screen()
+  tab.resize(390, 800)
+  tab.set_frame_rate(4)
+  tab.visit("/")
+  tab
+}
+
+// Whether all of it shows in that phone's window, as it's scrolled now.
+pub fn is_in_view(tab: BrowserTab, target: Str) -> Bool {
+  box = tab.bounding_box(target)
+  tab.is_visible(target)
+    and 0.0 <= box.x <= 390.0 - box.width
+    and 0.0 <= box.y <= 800.0 - box.height
+}
+
 // The color at a place on the tray, in millimeters from the hub.
 pub fn color_on_tray(tab: BrowserTab, x: F64, y: F64) -> TestColor {
   tab.color_at(css("canvas"), 366.0 + x, 366.0 + y)
