@@ -1,9 +1,13 @@
+import json
 import random
 import test_tabs { BrowserTab, css, open_blank_tab, role, wait }
 import ./helpers {
-  color_on_tray, grow_day, grow_toward, is_in_view, is_young_green, open_game, open_on_phone,
-  pick_mission, round_the_mug,
+  color_on_tray, grow_day, grow_toward, is_in_view, is_young_green, logbook_key, open_game,
+  open_on_phone, pick_mission, round_the_mug,
 }
+import ./rules/diary { Diary, Move }
+import ./rules/roster { Job }
+import ./rules/tray { Settings }
 
 with test_tabs
 
@@ -84,6 +88,40 @@ test "a phone's first screen has the goal, the advice and the button that grows 
 }
 
 test "a phone's counters are clear of the rim" { expect are_counters_clear_of_rim(open_on_phone()) }
+
+test "on a phone, each mission's first day has its briefing and the button that grows a day" {
+  set_time_limit(120s)
+
+  tab = open_on_phone()
+  hidden = Job.all.filter(job => {
+    tab.store(:local, logbook_key, json.fill(`{"diary":?}`, Diary { job }))
+    expect tab.texts(css(".briefing h2")) == [job.title]
+    not (is_in_view(tab, css(".briefing")) and is_in_view(tab, "Grow a day"))
+  })
+
+  expect hidden == []
+}
+
+test "in any window, the widest counters are clear of the rim" {
+  set_time_limit(120s)
+
+  tab = open_game()
+  grown = Diary { job: :spring_cleaning, moves: List.filled(20, Move.grow(Settings {})) }
+  tab.store(:local, logbook_key, json.fill(`{"diary":?}`, grown))
+  expect tab.texts(css(".day > *")) == ["Day 20", "Par: 26 days", "Water: 20 days"]
+
+  // A square canvas has the least room in its corners.
+  var rng = random.new(1)
+  windows = List.filled_by(40, _ => (rng.between(320, 1400), rng.between(256, 900)))
+    + [256, 300, 400, 500, 600, 700, 800, 900].map(side => (side + 372, side))
+    + [(320, 600), (360, 700)]
+  misfits = windows.filter(((width, height)) => {
+    tab.resize(width, height)
+    not are_counters_clear_of_rim(tab)
+  })
+
+  expect misfits == []
+}
 
 test "a phone that's held sideways shows the whole tray, and the button that grows a day" {
   tab = open_blank_tab()
