@@ -25,7 +25,7 @@
 .station :is(h2, h3) { font-family: var(--font-heading) }
 .console :is(p, h1, h2, h3) { margin: 0 }
 
-.stage { position: relative; min-height: 0; background: #050814 }
+.stage { position: relative; min-height: 0; background: #050814; container-type: size }
 .stage canvas { position: absolute; inset: 0; width: 100%; height: 100%; touch-action: none; cursor: grab }
 .stage canvas.dragging { cursor: grabbing }
 
@@ -34,6 +34,15 @@
 .day { position: absolute; top: 16px; left: 20px; display: grid; pointer-events: none }
 .day strong { font: 600 2rem/1.2 var(--font-heading) }
 .day span:not(.warning) { color: #aab8d0 }
+
+/* One corner of a small tray can't hold all three counters clear of the rim. */
+@container (width < 720px) and (height < 720px) {
+  .day { inset: 1.2cqmin 1.8cqmin; font-size: clamp(0.625rem, 3.1cqmin, 1rem); line-height: 1.25 }
+  .day > * { position: absolute }
+  .day strong { font-size: 1.6em }
+  .day .water { top: 0; right: 0 }
+  .day .par { bottom: 0; right: 0; padding-inline: 0.4em; border-radius: 99px; background: #050814d9 }
+}
 
 .console {
   display: flex;
@@ -171,10 +180,12 @@ dialog > header { display: flex; flex-wrap: nowrap; align-items: start; justify-
 }
 
 @media (max-width: 760px) {
-  .console > :is(.controls, .outcome) { order: -2 }
+  .console > :is(.controls, .outcome) { order: -3 }
+  /* Before the first day, the player needs to know the goal. */
+  .console > .briefing.unbegun { order: -2; gap: 2px; font-size: 0.875rem }
+  .console > .unbegun h2 { font-size: 1.2rem }
+  .console > .unbegun ~ .advice { min-height: 0; font-size: 0.875rem }
   .console > :is(.advice, .actions) { order: -1 }
   .console > :is(header, nav) { order: 1 }
   .help { grid-template-columns: 1fr }
-  .day { top: 6px; left: 8px; font-size: 0.7rem; line-height: 1.25 }
-  .day strong { font-size: 1.1rem }
 }

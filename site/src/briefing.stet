@@ -8,7 +8,7 @@ import ./tool_picture { ToolPicture }
 import ./words
 
 pub view Briefing() {
-  <section class="briefing" aria-label="Mission">
+  <section class="briefing" class.unbegun={game.plant.days_used() == 0} aria-label="Mission">
     <p class="eyebrow">
       if game.job == :open_tray {
         "Free play"
