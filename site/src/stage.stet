@@ -109,6 +109,8 @@ view DayCounter() {
   <p class="day">
     <strong>"Day {game.shown.days_used()}"</strong>
     <span class="par">"Par: {game.shown.mission.par_days} days"</span>
-    <span class="water" class.warning={@water_left <= 3}>"Water: {@water_left.with_noun("day", "days")}"</span>
+    <span class="water" class.warning={@water_left <= 3}>
+      "Water: {@water_left.with_noun("day", "days")}"
+    </span>
   </p>
 }

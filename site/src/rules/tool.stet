@@ -5,12 +5,12 @@ import ./snare { Handle }
 
 // Each has a round handle, whose radius is in millimeters.
 pub table Kind | handle_radius: Int | verb: Str {
-  mug          | 19 | "is"
-  scissors     | 13 | "are"
-  spanner      | 11 | "is"
-  torch        | 10 | "is"
-  whistle      | 9 | "is"
-  key          | 8 | "is"
+  mug          | 19                 | "is"
+  scissors     | 13                 | "are"
+  spanner      | 11                 | "is"
+  torch        | 10                 | "is"
+  whistle      | 9                  | "is"
+  key          | 8                  | "is"
 }
 
 // The cabin's fans carry a handle round an ellipse. It begins at `center + start`, and a quarter of
