@@ -36,6 +36,15 @@ claim before saved.sow(_, _, _, _) {
   game.is_showing_day returned false or dialog.confirm returned true
 }
 
+// A pod with no seed picked is only thrown away if the player agrees to leave it, or to pull up its
+// plant before the last day has played.
+claim before saved.sow(given_up, _, _, _) {
+  Planting.has_unpicked_pod(given_up) returned false
+    or Planting.is_under_way(given_up) returned true
+    or dialog.confirm("Leave these seeds?") returned true
+    or (game.is_showing_day returned true and dialog.confirm("Pull up this plant?") returned true)
+}
+
 type Overlay = missions | seeds | help
 
 var overlay: Overlay? = none

@@ -122,6 +122,15 @@ action replant(next: Job, luck: u32, kind: Seed) {
       is_destructive: true,
     )
     if not is_sure { return }
+  } else if seen.has_unpicked_pod() {
+    is_sure = await dialog.confirm(
+      "Leave these seeds?",
+      detail: "You haven't picked one from this plant's pod, and sowing will throw it away.",
+      accept: "Leave them",
+      decline: "Go back",
+      is_destructive: true,
+    )
+    if not is_sure { return }
   }
 
   saved.sow(seen, next, luck, kind)

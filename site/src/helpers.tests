@@ -1,5 +1,11 @@
 // What the page tests share.
+import json
 import test_tabs { BrowserTab, TestColor, css, open_blank_tab, wait }
+import ./rules/logbook { Logbook }
+import ./rules/planting { Planting }
+import ./rules/roster { Job }
+import ./rules/seed
+import ./rules/tray { Settings }
 
 pub const logbook_key = "seedling-in-orbit"
 
@@ -63,6 +69,33 @@ pub fn readings(tab: BrowserTab) -> List<Text> { tab.texts(css(".reading")) }
 
 // The lamp's bearing on each day, for a loop round the first mission's mug.
 pub const round_the_mug = [0, 0, 0, 60, 120, 180, 240, 300]
+
+pub fn lamp_days(lamps: [Int]) -> List<Settings> {
+  lamps.map(lamp => Settings { lamp, brightness: 100 })
+}
+
+// A new player's logbook, once station stock has grown for these days.
+pub fn logbook_after(job: Job, days: [Settings]) -> Logbook {
+  var book = Logbook()
+  book.sow(Planting(book.diary), job, 0, seed.station_stock)
+  var grown = Planting(book.diary)
+  for settings in days {
+    _ = grown.grow(settings)
+    expect book.record(:grow(settings), grown)
+  }
+
+  book
+}
+
+pub fn winning_logbook() -> Logbook { logbook_after(:first_light, lamp_days(round_the_mug)) }
+
+// This is quicker than playing each day.
+pub fn load(tab: BrowserTab, book: Logbook) { load_text(tab, json.encode(book)) }
+
+pub fn load_text(tab: BrowserTab, text: Str) {
+  tab.store(:local, logbook_key, text, is_heard: false)
+  tab.reload()
+}
 
 pub fn pick_mission(tab: BrowserTab, title: Str) {
   tab.click("Missions")

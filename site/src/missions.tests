@@ -1,7 +1,7 @@
 import test_tabs { css, role, wait }
 import ./helpers {
-  color_on_tray, grow_day, grow_toward, open_game, pick_mission, point_on_tray, readings,
-  round_the_mug,
+  color_on_tray, grow_day, grow_toward, lamp_days, load, logbook_after, open_game, pick_mission,
+  point_on_tray, readings, round_the_mug,
 }
 
 with test_tabs
@@ -15,6 +15,7 @@ test "a finish earns stars, a slower one doesn't replace it, and the next missio
 
   // Growing two days and cutting them off wastes them.
   tab.click("Start over")
+  tab.click("Leave them")
   grow_toward(tab, [0, 0])
   tab.click("Prune")
   tab.type("Stem to keep", "15")
@@ -23,6 +24,7 @@ test "a finish earns stars, a slower one doesn't replace it, and the next missio
   expect tab.is_visible("All retrieved in 10 days") and tab.texts(css(".stars")) == ["★★☆"]
 
   tab.click("Next: A loose spanner")
+  tab.click("Leave them")
   expect tab.texts(css(".briefing :is(.eyebrow, h2)"))
     == ["Mission 2 of 9 · Station stock", "A loose spanner"]
   tab.reload()
@@ -62,9 +64,25 @@ test "a plant whose last day is still playing is only pulled up if the player ag
   wait(2s)
   expect tab.count(css(".pod .packet")) == 4
 
-  // Once the player has seen it finish, they aren't asked.
+  // Once the player has seen it finish, they're only asked about its pod.
   tab.click("Start over")
+  expect not tab.is_visible("Pull up this plant?")
+  tab.click("Leave them")
   expect tab.texts(css(".day strong")) == ["Day 0"]
+}
+
+test "pulling up a plant while its last day is playing takes just the one answer" {
+  set_time_limit(120s)
+
+  tab = open_game()
+  load(tab, logbook_after(:first_light, lamp_days(round_the_mug[..7])))
+  tab.type("Lamp position", "300")
+  tab.click("Grow a day")
+  tab.click("Start over")
+  wait(each(0s, 2s))
+  expect tab.is_visible("Pull up this plant?") and not tab.is_visible("Leave these seeds?")
+  tab.click("Pull it up")
+  expect tab.texts(css(".day strong")) == ["Day 0"] and tab.count(css("dialog[open]")) == 0
 }
 
 test "the water runs out on its last day" {

@@ -27,6 +27,14 @@ pub fn Planting.is_under_way(self) -> Bool {
   @plant.status() == :growing and @plant.days_used() > 0
 }
 
+// Sowing would throw such a pod away.
+pub fn Planting.has_unpicked_pod(self) -> Bool {
+  claim result
+    == (@plant.status() != :growing and @plant.retrieved() > 0 and @diary.saved_seed is none)
+
+  @diary.saved_seed is none and not @diary.pod(@plant).is_empty()
+}
+
 // Returns the day's steps, to show.
 pub fn Planting.grow(edit self, settings: Settings) -> List<Attempt> {
   claim @diary.follows(old @diary, :grow(settings))
