@@ -119,6 +119,11 @@ dialog.roomy { width: min(840px, 100vw - 24px); max-width: none }
 dialog.roomy h2 { font-size: 1.5rem }
 dialog > header { display: flex; flex-wrap: nowrap; align-items: start; justify-content: space-between; gap: 16px }
 
+/* A notice lies over the tray, so that it hides no control. Its own button takes the place of the ×. */
+.toasts { --toasts-inset: auto auto 36px 12px; max-width: calc(100vw - min(372px, 58vw) - 24px) }
+.toast { font-size: 0.875rem }
+.toast .toast-dismiss { display: none }
+
 .tiles { display: grid; grid-template-columns: repeat(auto-fill, minmax(136px, 1fr)); gap: 10px }
 .tile {
   display: grid;
@@ -177,6 +182,7 @@ dialog > header { display: flex; flex-wrap: nowrap; align-items: start; justify-
   .station { display: block; height: auto }
   .stage { height: min(100vw, 60svh) }
   .console { border-left: 0; padding-top: 12px }
+  .toasts { --toasts-inset: 40px 12px auto; width: auto; max-width: none }
 }
 
 @media (max-width: 760px) {

@@ -1,6 +1,7 @@
 // A game in which the player steers a plant with light and spin, to retrieve drifting tools.
 import icons { Icon }
 import widgets/dialog
+import widgets/toasts
 import ./briefing { Advice, Briefing }
 import ./controls { Controls }
 import ./game
@@ -77,6 +78,7 @@ view Page() {
     if @overlay == :seeds { <Tin on.close={@overlay = none}/> }
     if @overlay == :help { <Help on.close={@overlay = none}/> }
     <dialog.ConfirmDialog/>
+    <toasts.ToastList/>
   </main>
 }
 

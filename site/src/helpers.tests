@@ -65,6 +65,10 @@ pub fn grow_toward(tab: BrowserTab, lamps: [Int]) {
   }
 }
 
+pub fn notices(tab: BrowserTab) -> List<Text> {
+  tab.texts(css("[aria-live] .toast > :first-child"))
+}
+
 pub fn readings(tab: BrowserTab) -> List<Text> { tab.texts(css(".reading")) }
 
 // The lamp's bearing on each day, for a loop round the first mission's mug.
@@ -77,7 +81,7 @@ pub fn lamp_days(lamps: [Int]) -> List<Settings> {
 // A new player's logbook, once station stock has grown for these days.
 pub fn logbook_after(job: Job, days: [Settings]) -> Logbook {
   var book = Logbook()
-  book.sow(Planting(book.diary), job, 0, seed.station_stock)
+  expect book.sow(Planting(book.diary), job, 0, seed.station_stock)
   var grown = Planting(book.diary)
   for settings in days {
     _ = grown.grow(settings)

@@ -1,9 +1,14 @@
+import json
 import test_tabs { BrowserTab, css, open_tab, wait }
 import ./helpers {
-  color_on_tray, grow_day, grow_toward, is_woody, logbook_key, open_game, readings,
+  color_on_tray, grow_day, grow_toward, is_woody, is_in_view, load, logbook_after, logbook_key,
+  notices, open_on_phone, winning_logbook, open_game, readings,
 }
+import ./rules/tray { Settings }
 
 with test_tabs
+
+const dropped = "This plant has changed in another tab, so that wasn't done."
 
 test "a reload keeps the plant, its cuts and the lamp, even in the middle of a day" {
   tab = open_game()
@@ -33,6 +38,7 @@ test "two tabs tend one plant" {
   grow_day(first)
   expect first.texts(css(".day strong")) == ["Day 4"]
     and second.texts(css(".day strong")) == ["Day 4"]
+  expect notices(first) == [] and notices(second) == []
 }
 
 // The tab shows the plant on day `seen`, but it slept while another tab grew that on to day 4.
@@ -63,8 +69,10 @@ test "a tab that missed some days catches up, and doesn't put its own plant back
   if second != "" { tab.click(second) }
   wait(2s)
   expect tab.stored(:local, logbook_key) == latest and tab.texts(css(".day strong")) == ["Day 4"]
+  expect notices(tab) == [dropped]
 
   grow_day(tab)
+  expect notices(tab) == []
   grown = tab.name_of(css("canvas"))
   tab.reload()
   expect tab.texts(css(".day strong")) == ["Day 5"] and tab.name_of(css("canvas")) == grown
@@ -76,6 +84,7 @@ test "a tab that only missed a change to the tin still grows its day" {
   tab.store(:local, logbook_key, tin, is_heard: false)
   grow_day(tab)
   expect tab.texts(css(".day strong")) == ["Day 1"] and tab.is_enabled("Grow a day")
+  expect notices(tab) == []
   tab.click("Seed tin")
   expect tab.count(css("dialog .packet")) == 2
 }
@@ -88,6 +97,65 @@ test "agreeing to pull up a plant doesn't cover the one that another tab has gro
   grow_day(second)
   first.click("Pull it up")
   expect [first, second].all(tab => tab.texts(css(".day strong")) == ["Day 2"])
+  expect notices(first) == [dropped] and notices(second) == []
+}
+
+// The tab shows a winning plant, but it missed another tab's pick of the last seed in its pod.
+fn miss_a_pick(tab: BrowserTab) {
+  var latest = winning_logbook()
+  load(tab, latest)
+  expect latest.save_seed(Seed { light: 3, pull: 4, straightening: 7 }, Planting(latest.diary))
+  tab.store(:local, logbook_key, json.encode(latest), is_heard: false)
+}
+
+test "a pick that's dropped says so on a phone, until the next is accepted" {
+  tab = open_on_phone()
+  miss_a_pick(tab)
+  tab.click(css(".pod > :first-child"))
+  expect tab.texts(css(".pod > [aria-pressed=true] b")) == ["3", "4", "7"]
+  expect notices(tab) == [dropped] and is_in_view(tab, css(".toast"))
+
+  tab.click(css(".pod > :first-child"))
+  expect tab.texts(css(".pod > [aria-pressed=true] b")) == ["6", "5", "5"] and notices(tab) == []
+}
+
+test "a notice outlasts time, questions and another tab's moves, and goes when it's dismissed" {
+  set_time_limit(120s)
+
+  tab = open_game()
+  miss_a_pick(tab)
+  tab.click("Start over")
+  tab.click("Leave them")
+  other = open_game()
+  other.click("Start over")
+  grow_day(other)
+  other.close()
+  tab.click("Start over")
+  tab.click("Keep it")
+  wait(20s)
+  expect tab.texts(css(".day strong")) == ["Day 1"] and notices(tab) == [dropped]
+  tab.click("Dismiss")
+  expect notices(tab) == []
+}
+
+test "a notice covers no control or counter, and isn't doubled by a second drop" {
+  set_time_limit(120s)
+
+  tab = open_on_phone()
+  for spin in [1, 2] {
+    latest = logbook_after(:lights_out, [Settings { spin }])
+    tab.store(:local, logbook_key, json.encode(latest), is_heard: false)
+    grow_day(tab)
+  }
+
+  expect notices(tab) == [dropped]
+  for (width, height) in [(390, 800), (320, 568), (667, 375), (1280, 720)] {
+    tab.resize(width, height)
+    notice = tab.bounding_box(css(".toast"))
+    expect 0.0 <= notice.x <= F64(width) - notice.width
+      and 0.0 <= notice.y <= F64(height) - notice.height
+    expect not tab.bounding_boxes(css(".console, .day > *")).any(box => box.overlaps(notice))
+  }
 }
 
 test "a damaged logbook gives a new plant" {

@@ -75,31 +75,30 @@ pub fn Logbook.stars(self, job: Job) -> Int {
 }
 
 // The player can change their mind until the next sowing, so the seed isn't in the tin yet.
-pub fn Logbook.save_seed(edit self, child: Seed, seen: Planting) {
-  claim if seen.diary == old @diary and seen.diary.pod(seen.plant).has(child) {
+pub fn Logbook.save_seed(edit self, child: Seed, seen: Planting) -> Bool {
+  claim result == (seen.diary == old @diary and seen.diary.pod(seen.plant).has(child))
+  claim if result {
     @diary == Diary { ..seen.diary, saved_seed: child }
   } else {
     identical(self, old self)
   }
 
-  if seen.diary == @diary and @diary.pod(seen.plant).has(child) { @diary.saved_seed = child }
+  if seen.diary != @diary or not @diary.pod(seen.plant).has(child) { return false }
+  @diary.saved_seed = child
+  true
 }
 
-pub fn Logbook.sow(edit self, given_up: Planting, job: Job, luck: u32, kind: Seed) {
-  claim if given_up.diary == old @diary {
-    @diary == Diary { job, luck, seed: kind }
-  } else {
-    identical(self, old self)
-  }
+pub fn Logbook.sow(edit self, given_up: Planting, job: Job, luck: u32, kind: Seed) -> Bool {
+  claim result == (given_up.diary == old @diary)
+  claim if result { @diary == Diary { job, luck, seed: kind } } else { identical(self, old self) }
 
   // The seed that was saved from the old plant isn't lost with it.
-  claim if given_up.diary == old @diary and given_up.diary.saved_seed is some(child) {
-    @tin.has(child)
-  }
+  claim if result and given_up.diary.saved_seed is some(child) { @tin.has(child) }
 
-  if given_up.diary != @diary { return }
+  if given_up.diary != @diary { return false }
   if @diary.saved_seed is some(child) and not @tin.has(child) { @tin.push(child) }
   @diary = Diary { job, luck, seed: kind }
+  true
 }
 
 // Every seed that can be sown, newest first. There's always station stock.

@@ -13,14 +13,14 @@ test "a seed is saved only from the pod of the plant that's in the logbook" {
 
   finished = Planting(book.diary)
   child = finished.diary.pod(finished.plant)[0]
-  book.save_seed(Seed { light: 9, pull: 9, straightening: 1 }, finished)
+  expect not book.save_seed(Seed { light: 9, pull: 9, straightening: 1 }, finished)
   expect book.diary.saved_seed is none
-  book.save_seed(child, finished)
+  expect book.save_seed(child, finished)
   expect book.diary.saved_seed == child
 
   // Another tab still shows the old pod.
-  book.sow(Planting(book.diary), :first_light, 0, seed.station_stock)
-  book.save_seed(child, finished)
+  expect book.sow(Planting(book.diary), :first_light, 0, seed.station_stock)
+  expect not book.save_seed(child, finished)
   expect book.diary.saved_seed is none and book.tin == [child]
 }
 
