@@ -10,6 +10,7 @@ import ./stem
 
 // The quickest finish of a mission, and the shape of the plant that made it.
 pub data Best { days: Int, outline: List<Spot> }
+pub Best is Json
 
 pub type Logbook {
   pub readonly diary: Diary = Diary {},
@@ -33,6 +34,30 @@ pub type Logbook {
 pub Logbook is Json
 
 pub fn Logbook.new() -> Logbook { Logbook {} }
+
+// The logbook has each of these parts that could be read, which are those that aren't none. It has
+// nothing else but a new sprout. Of two bests for one mission, the quicker may not have been earned.
+pub spec fn has_just(book: Logbook, plant: Diary?, bests: [(Job, Best)?], tin: [Seed?]) -> Bool {
+  book.diary == (plant else Diary {})
+    and (every kind: Seed { book.tin.has(kind) == tin.has(some(kind)) })
+    and (every job, best in book.bests { bests.has(some((job, best))) })
+    and every entry in bests {
+      if entry is some((job, best)) { book.bests.get(job) is some(kept) and kept.days >= best.days }
+    }
+}
+
+pub fn Logbook.restored(plant: Diary?, bests: [(Job, Best)?], tin: [Seed?]) -> Logbook {
+  claim has_just(result, plant, bests, tin)
+
+  var kept = Map<Job, Best>()
+  for entry in bests {
+    (job, best) = entry else continue
+    if kept.get(job) is some(other) and other.days >= best.days { continue }
+    kept[job] = best
+  }
+
+  Logbook { diary: plant else Diary {}, bests: kept, tin: tin.filter_map(kind => kind) }
+}
 
 // `outcome` is the plant that the player saw, after their move. A tab that was asleep may not have
 // seen the latest plant, so this and the other changes are refused unless it had.

@@ -1,0 +1,90 @@
+// Reads a saved logbook a part at a time, so that damage to one part doesn't cost the others.
+import json { Json, Node }
+import ./diary { Diary }
+import ./logbook { Best, Logbook }
+import ./roster { Job }
+import ./seed { Seed }
+
+pub type Loss = plant | stars | seeds | everything
+
+// Nothing is `lost` from a sound save.
+pub data Salvage { book: Logbook, lost: List<Loss> }
+
+const part_names: List<Text> = ["diary", "bests", "tin"]
+
+// A name that's repeated, or a value that's too deep, only spoils the part that it's in.
+const options = json.Options { allow_duplicates: true, keep_deeper_raw: true }
+
+pub fn read(text: Str) -> Salvage {
+  nothing = Salvage { book: Logbook(), lost: [:everything] }
+  document = json.parse_with(text, options) catch _ { return nothing }
+  root = document.root()
+  if root.as_object() is none { return nothing }
+
+  plant = if is_left_out(root, "diary") { some(Diary {}) } else { plant_in(root.at("diary")) }
+  assembled(plant, list_in(root, "bests", best_in), list_in(root, "tin", decoded<Seed>))
+}
+
+// Each part is none if it couldn't be read.
+fn assembled(plant: Diary?, bests: [(Job, Best)?], tin: [Seed?]) -> Salvage {
+  claim logbook.has_just(result.book, plant, bests, tin)
+  claim result.lost.has(:plant) == (plant is none)
+  claim result.lost.has(:seeds) == tin.has(none)
+  claim if bests.has(none) { result.lost.has(:stars) }
+
+  book = Logbook.restored(plant, bests, tin)
+  var lost = List<Loss>()
+  if plant is none { lost.push(:plant) }
+  if bests.has(none) or book.bests.size < bests.size { lost.push(:stars) }
+  if tin.has(none) { lost.push(:seeds) }
+  Salvage { book, lost }
+}
+
+// A part that's missing is empty, unless it may be there under a damaged name.
+fn is_left_out(root: Node, name: Str) -> Bool {
+  root.get(name) is none and members(root).all(member => part_names.has(member.name))
+}
+
+fn list_in<T: Owned>(root: Node, name: Str, item_in: fn(Node) -> T?) -> List<T?> {
+  if is_left_out(root, name) { return [] }
+  items = root.at(name).as_list() else return [none]
+  items.map(item_in)
+}
+
+// A finish in no days at all would earn three stars.
+fn best_in(node: Node) -> (Job, Best)? {
+  (job, best) = try decoded<(Job, Best)>(node)
+  if best.days >= 1 { (job, best) } else { none }
+}
+
+// A field that's missing reads as its default, which would grow a stem that the player never grew.
+fn plant_in(node: Node) -> Diary? {
+  plant = try decoded<Diary>(node)
+  if has_all(node, ["job", "luck", "seed"]) {
+    moves = try node.at("moves").as_list()
+    return if moves.all(is_whole_move) and not has_misnamed_pick(node) { plant } else { none }
+  }
+
+  // So only a sprout can leave those out, as one that's typed in by hand may.
+  _ = node.decode_strict<Diary>() catch _ { return none }
+  if plant.moves.is_empty() { plant } else { none }
+}
+
+fn is_whole_move(node: Node) -> Bool {
+  settings = node.get("grow") else return true
+  has_all(settings, ["lamp", "brightness", "spin"])
+}
+
+fn has_misnamed_pick(plant: Node) -> Bool {
+  members(plant).any(member => {
+    member.name != "seed"
+      and member.name != "saved_seed"
+      and decoded<Seed>(member.value) is not none
+  })
+}
+
+fn has_all(node: Node, names: [Str]) -> Bool { names.all(name => node.at(name).has_value()) }
+
+fn members(node: Node) -> List<json.Member> { node.as_object()?.list() else [] }
+
+fn decoded<T: Json + Owned>(node: Node) -> T? { json.try_decode<T>(node.json()) }

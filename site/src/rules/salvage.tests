@@ -1,0 +1,119 @@
+import ./tray { Settings }
+
+const diary_text = `{"job":"cargo_day","luck":7,"seed":{"light":6,"pull":5,"straightening":5},`
+  + `"moves":[{"grow":{"lamp":90,"brightness":100,"spin":20}},{"prune":12}],`
+  + `"saved_seed":{"light":8,"pull":5,"straightening":4}}`
+
+const best_texts: List<Text> = [
+  `["first_light",{"days":8,"outline":[{"x":-4000,"y":21500}]}]`,
+  `["runaway",{"days":14,"outline":[{"x":100,"y":-200}]}]`,
+]
+
+const seed_texts: List<Text> = [
+  `{"light":6,"pull":5,"straightening":5}`,
+  `{"light":3,"pull":4,"straightening":7}`,
+]
+
+// The plant, two bests and two seeds.
+const parts: List<Text> = [diary_text] + best_texts + seed_texts
+
+// A part that's "" is left out.
+fn save_of(texts: [Text]) -> Text {
+  plant = if texts[0] == "" { json.encode(Diary {}) } else { copy texts[0] }
+  bests = texts[1..3].filter(text => text != "").join(",")
+  tin = texts[3..].filter(text => text != "").join(",")
+  `{"diary":` + plant + `,"bests":[` + bests + `],"tin":[` + tin + "]}"
+}
+
+fn with_part(at: Int, text: Str) -> Text {
+  var texts = copy parts
+  texts[at] = text
+  save_of(texts)
+}
+
+// The library's own reader says what's left when one part has gone.
+fn without_part(at: Int) -> Salvage {
+  loss = [Loss.plant, :stars, :stars, :seeds, :seeds][at]
+  Salvage { book: json.decode<Logbook>(with_part(at, "")), lost: [loss] }
+}
+
+// Each way to spoil one value in this JSON, or one name, or to drop a member that's always written.
+fn spoilings(node: Node) -> List<Text> {
+  whole = node.json()
+  var spoiled: List<Text> = [`"x"`, "true", "1.5", "1e999", `{"x":1,"x":1}`]
+  for item in node.as_list() else json.no_items {
+    spoiled += (spoilings(item) + ["null"]).map(bad => whole.replace(item.json(), bad))
+  }
+
+  for member in members(node) {
+    (name, value) = (json.quote(member.name), member.value.json())
+    var bad_members = spoilings(member.value).map(bad => "{name}:{bad}") + [`"?":` + value]
+    if member.name != "saved_seed" { bad_members += ["{name}:null", ""] }
+    others = members(node)
+      .filter(other => other.name != member.name)
+      .map(other => "{json.quote(other.name)}:{other.value.json()}")
+    spoiled += bad_members.map(bad => "\{{(others + [bad]).filter(it => it != "").join(",")}}")
+  }
+
+  spoiled
+}
+
+test "any damage to one part loses that part alone, and says so" {
+  for at, part in parts {
+    for bad in spoilings(json.parse(part).root()) + ["null"] {
+      expect read(with_part(at, bad)) == without_part(at)
+    }
+  }
+}
+
+test "any number of parts can be lost at once" (is_damaged: [Bool; 5]) {
+  damaged = List.filled_by(5, at => if is_damaged[at] { "0" } else { copy parts[at] })
+  left = List.filled_by(5, at => if is_damaged[at] { "" } else { copy parts[at] })
+  found = read(save_of(damaged))
+  expect found.book == json.decode<Logbook>(save_of(left))
+  expect [Loss.plant, :stars, :seeds, :everything].map(loss => found.lost.has(loss))
+    == [is_damaged[0], is_damaged[1..3].has(true), is_damaged[3..].has(true), false]
+}
+
+test "whatever the game saves is read whole" (plant: Diary, tin: List<Seed>, job: Job, best: Best) {
+  book = Logbook.restored(
+    plant,
+    [some((job, Best { ..best, days: max(best.days, 1) }))],
+    tin.map(kind => some(kind)),
+  )
+  expect read(json.encode(book)) == Salvage { book, lost: [] } and book.tin == tin
+}
+
+test "a save that has extra fields, or leaves out what's empty, is sound" {
+  text = each(
+    save_of(parts),
+    save_of(parts).replace(`"luck"`, `"water":3,"luck"`).replace(`"tin"`, `"pets":[],"tin"`),
+    `{"diary":{"seed":{"light":9,"pull":9,"straightening":1}}}`,
+    `{"tin":[{"light":6,"pull":4,"straightening":5}]}`,
+  )
+  expect read(text) == Salvage { book: json.decode<Logbook>(text), lost: [] }
+}
+
+test "a list that isn't one, or a part whose name is damaged, is lost by itself" {
+  (name, loss) = each(("diary", Loss.plant), ("bests", Loss.stars), ("tin", Loss.seeds))
+  var rest = json.parse(save_of(parts)).tree()
+  _ = rest.remove(name)
+  expected = Salvage { book: json.decode<Logbook>(rest.json()), lost: [loss] }
+  expect read(save_of(parts).replace(json.quote(name), `"x"`)) == expected
+  _ = rest.put(name, json.parse(each("null", "3", `{"x":1}`)).tree())
+  expect read(rest.json()) == expected
+}
+
+test "a best that can't have been earned gives no stars" {
+  expect read(with_part(2, best_texts[1].replace("14", each("0", "-4")))) == without_part(2)
+
+  // The first mission's eight days have been put down to the runaway.
+  expect read(with_part(1, best_texts[0].replace("first_light", "runaway"))) == without_part(1)
+}
+
+test "text that's cut off anywhere, or isn't a logbook, starts everything new" {
+  whole = save_of(parts)
+  for text in List.filled_by(whole.size, size => whole.first_bytes(size)) + ["[]", "null", "7"] {
+    expect read(text) == Salvage { book: Logbook(), lost: [:everything] }
+  }
+}
