@@ -124,6 +124,10 @@ dialog > header { display: flex; flex-wrap: nowrap; align-items: start; justify-
 .toast { font-size: 0.875rem }
 .toast .toast-dismiss { display: none }
 
+/* It's drawn over a dialog too, so there it has the foot of the window to itself. */
+:root:has(dialog.roomy) .toasts { --toasts-inset: auto 12px 12px; width: auto; max-width: none }
+:root:has(.toast) dialog.roomy { inset-block-end: 80px; max-height: calc(100dvh - 104px) }
+
 .tiles { display: grid; grid-template-columns: repeat(auto-fill, minmax(136px, 1fr)); gap: 10px }
 .tile {
   display: grid;

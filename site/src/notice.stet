@@ -1,5 +1,9 @@
 // Tells the player when something of theirs has gone. A notice stays until it's dismissed.
 import widgets/toasts
+import ./rules/salvage { Loss }
+import ./words
+
+pub fn tell_of_loss(lost: [Loss]) { show(words.loss(lost)) }
 
 pub fn tell_of_drop() {
   show("This plant has changed in another tab, so that wasn't done.")

@@ -1,4 +1,5 @@
 // The logbook, in the browser's storage.
+import json
 import storage
 import ./game
 import ./notice
@@ -6,12 +7,29 @@ import ./rules/diary { Move }
 import ./rules/logbook { Logbook }
 import ./rules/planting { Planting }
 import ./rules/roster { Job }
+import ./rules/salvage { Loss }
 import ./rules/seed { Seed }
 
+const slot_key = "seedling-in-orbit"
+
 // If another tab makes a move, this one takes up that tab's plant.
-live slot = storage.slot("seedling-in-orbit", Logbook(), on.outside_change: game.resume())
+live slot = storage.slot(slot_key, Logbook(), from_text: book_in, on.outside_change: {
+  game.resume()
+  look_for_damage()
+})
 
 pub live book = @slot.value
+
+// Damaged text stays in the storage until the next save, but the player is only told of it once.
+data Damage { text: Text, lost: List<Loss> }
+
+var known_damage: Damage? = none
+
+task check_on_opening {
+  // A screen reader only announces a notice that's added to a page that's already there.
+  await next_draw()
+  look_for_damage()
+}
 
 pub fn record(move: Move, outcome: Planting) -> Bool { change(it => it.record(move, outcome)) }
 
@@ -25,7 +43,44 @@ pub fn sow(given_up: Planting, job: Job, luck: u32, kind: Seed) {
 fn change(make_change: pure fn(edit Logbook) -> Bool) -> Bool {
   claim result or notice.tell_of_drop called
 
+  // A tab that was asleep may first meet the damage here, and its move mustn't hide that.
+  damage = stored_damage()
+  is_news = damage != @known_damage
+  if damage is some(found) { set_aside(found.text) }
   is_accepted = @slot.change(make_change)
+
+  // The slot doesn't save a change that changes nothing, such as starting a sprout over.
+  if is_accepted and damage is not none { _ = Storage.set(:local, slot_key, json.encode(@book)) }
   if is_accepted { notice.clear() } else { notice.tell_of_drop() }
+  if is_news { report(damage) }
   is_accepted
+}
+
+fn book_in(text: Str) -> Logbook? { salvage.read(text).book }
+
+fn stored_damage() -> Damage? {
+  text = try Storage.get(:local, slot_key)
+  lost = salvage.read(text).lost
+  if lost.is_empty() { none } else { Damage { text, lost } }
+}
+
+fn look_for_damage() {
+  damage = stored_damage()
+  if damage != @known_damage { report(damage) }
+}
+
+fn report(damage: Damage?) {
+  @known_damage = damage
+  if damage is some(found) { notice.tell_of_loss(found.lost) }
+}
+
+// A slot only does this for text that it gets nothing from. These are the keys that it would use.
+fn set_aside(text: Str) {
+  var aside = "{slot_key}.unread", number = 1
+  while Storage.get(:local, aside) is some(earlier) and earlier != text {
+    number += 1
+    aside = "{slot_key}.unread.{number}"
+  }
+
+  _ = Storage.set(:local, aside, text)
 }

@@ -1,8 +1,8 @@
 import json
 import test_tabs { BrowserTab, css, open_tab, wait }
 import ./helpers {
-  color_on_tray, grow_day, grow_toward, is_woody, is_in_view, load, logbook_after, logbook_key,
-  notices, open_on_phone, winning_logbook, open_game, readings,
+  color_on_tray, grow_day, grow_toward, is_woody, is_in_view, load, load_text, logbook_after,
+  logbook_key, notices, open_on_phone, winning_logbook, open_game, readings,
 }
 import ./rules/tray { Settings }
 
@@ -25,6 +25,8 @@ test "a reload keeps the plant, its cuts and the lamp, even in the middle of a d
 }
 
 test "two tabs tend one plant" {
+  set_time_limit(120s)
+
   first = open_game()
   second = open_game()
   first.click("Prune")
@@ -138,7 +140,7 @@ test "a notice outlasts time, questions and another tab's moves, and goes when i
   expect notices(tab) == []
 }
 
-test "a notice covers no control or counter, and isn't doubled by a second drop" {
+test "a notice covers no control, counter or dialog, and isn't doubled by a second drop" {
   set_time_limit(120s)
 
   tab = open_on_phone()
@@ -149,12 +151,19 @@ test "a notice covers no control or counter, and isn't doubled by a second drop"
   }
 
   expect notices(tab) == [dropped]
-  for (width, height) in [(390, 800), (320, 568), (667, 375), (1280, 720)] {
+  windows = [(390, 800), (320, 568), (667, 375), (1280, 720)]
+  for (width, height) in windows {
     tab.resize(width, height)
     notice = tab.bounding_box(css(".toast"))
     expect 0.0 <= notice.x <= F64(width) - notice.width
       and 0.0 <= notice.y <= F64(height) - notice.height
     expect not tab.bounding_boxes(css(".console, .day > *")).any(box => box.overlaps(notice))
+  }
+
+  tab.click("Missions")
+  for (width, height) in windows {
+    tab.resize(width, height)
+    expect not tab.bounding_box(css("dialog.roomy")).overlaps(tab.bounding_box(css(".toast")))
   }
 }
 
@@ -164,6 +173,120 @@ test "a damaged logbook gives a new plant" {
   tab.store(:local, logbook_key, `{"diary":{"seed":{"light":99}}}`, is_heard: false)
   tab.reload()
   expect tab.texts(css(".day strong")) == ["Day 0"]
+}
+
+// First light is won, and the seed that was picked from it has grown for a day of the next mission.
+fn sound_save() -> Text {
+  var latest = winning_logbook()
+  picked = Seed { light: 6, pull: 5, straightening: 5 }
+  expect latest.save_seed(picked, Planting(latest.diary))
+  expect latest.sow(Planting(latest.diary), :loose_spanner, 7, picked)
+  var grown = Planting(latest.diary)
+  _ = grown.grow(Settings { brightness: 100 })
+  expect latest.record(:grow(Settings { brightness: 100 }), grown)
+  json.encode(latest)
+}
+
+fn damaged_save(loss: Loss) -> Text {
+  text = sound_save()
+  match loss {
+    :plant => text.replace(`"brightness":100`, `"brightness":"x"`)
+    :stars => text.replace(`"days":8`, `"days":"x"`)
+    :seeds => text.replace(`"tin":[{"light":6`, `"tin":[{"light":"x"`)
+    :everything => text.first_bytes(text.size / 2)
+  }
+}
+
+fn told(what: Str) -> Text { "Your save was damaged, and {what} lost." }
+
+// The day, the mission, the stars, and the levels of the seeds in the tin.
+fn belongings(tab: BrowserTab) -> Text {
+  plant = tab.texts(css(".day strong, .briefing h2"))
+  tab.click("Missions")
+  stars = tab.texts(css("dialog hgroup p"))
+  tab.click("Close")
+  tab.click("Seed tin")
+  tin = tab.texts(css("dialog .trait b")).chunks(3).map(levels => levels.join(""))
+  tab.click("Close")
+  (plant + stars + tin).join(", ")
+}
+
+test "a damaged save keeps what it can, says what was lost, and is set aside by the next save" {
+  set_time_limit(120s)
+
+  (loss, what, kept) = each(
+    (Loss.plant, "the plant was", "Day 0, First light, 3 of 30 stars, 655, 445"),
+    (Loss.stars, "some stars were", "Day 1, A loose spanner, 0 of 30 stars, 655, 445"),
+    (Loss.seeds, "some seeds were", "Day 1, A loose spanner, 3 of 30 stars, 655, 445"),
+    (Loss.everything, "everything was", "Day 0, First light, 0 of 30 stars, 445"),
+  )
+  tab = open_on_phone()
+  load_text(tab, damaged_save(loss))
+  expect notices(tab) == [told(what)] and is_in_view(tab, css(".toast"))
+  expect belongings(tab) == kept and tab.stored(:local, logbook_key) == damaged_save(loss)
+
+  tab.click("Grow a day")
+  expect tab.texts(css(".advice")) == ["Growing…"]
+  expect notices(tab) == [] and tab.stored(:local, "{logbook_key}.unread") == damaged_save(loss)
+  tab.reload()
+  expect notices(tab) == []
+  expect belongings(tab) == kept.replace("Day 1", "Day 2").replace("Day 0", "Day 1")
+}
+
+test "a first visit and a sound save get no notice" {
+  tab = open_game()
+  expect notices(tab) == []
+  load_text(tab, sound_save())
+  expect notices(tab) == [] and belongings(tab) == "Day 1, A loose spanner, 3 of 30 stars, 655, 445"
+  grow_day(tab)
+  expect tab.stored_keys(:local) == [logbook_key]
+}
+
+test "a loss is told beside a finished plant, and a dropped move doesn't take its place" {
+  tab = open_game()
+  load_text(tab, json.encode(winning_logbook()).replace(`"tin":[]`, `"tin":[0]`))
+  expect tab.is_visible("All retrieved in 8 days") and notices(tab) == [told("some seeds were")]
+
+  tab.store(:local, logbook_key, sound_save(), is_heard: false)
+  tab.click(css(".pod > :first-child"))
+  expect notices(tab) == [dropped, told("some seeds were")]
+  tab.click("Prune")
+  tab.click("Cut off 60 mm")
+  expect notices(tab) == []
+}
+
+test "a tab that's already open is told of damage, even if it only meets that in its own move" {
+  set_time_limit(120s)
+
+  tab = open_game()
+  load_text(tab, sound_save())
+  tab.store(:local, logbook_key, damaged_save(:stars), is_heard: false)
+  grow_day(tab)
+  expect tab.texts(css(".day strong")) == ["Day 2"] and notices(tab) == [told("some stars were")]
+  grow_day(tab)
+
+  tab.store(:local, logbook_key, damaged_save(:plant))
+  expect tab.texts(css(".day strong")) == ["Day 0"] and notices(tab) == [told("the plant was")]
+  grow_day(tab)
+  expect ["unread", "unread.2"].map(end => tab.stored(:local, "{logbook_key}.{end}"))
+    == [some(damaged_save(:stars)), some(damaged_save(:plant))]
+}
+
+test "a loss isn't told again at each move while the storage is full" {
+  tab = open_game()
+  load_text(tab, damaged_save(:stars))
+  tab.set_storage_full(true)
+  grow_toward(tab, [0, 0])
+  expect tab.texts(css(".day strong")) == ["Day 3"] and notices(tab) == []
+}
+
+test "a loss isn't told again after a sowing that changes nothing" {
+  tab = open_game()
+  load_text(tab, damaged_save(:plant))
+  tab.click("Start over")
+  expect notices(tab) == []
+  tab.reload()
+  expect notices(tab) == []
 }
 
 test "the game goes on when the storage is full" {

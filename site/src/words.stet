@@ -2,6 +2,7 @@
 import ./rules/attempt { Attempt }
 import ./rules/plane
 import ./rules/roster { Job }
+import ./rules/salvage { Loss }
 import ./rules/segment
 import ./rules/snare { Handle }
 import ./rules/tray { Settings }
@@ -97,4 +98,22 @@ pub fn description(plant: Attempt) -> Text {
 
 fn whereabouts(spot: plane.Spot) -> Text {
   "{spot.vector().length().to_fixed(0)} mm from the hub at {spot.vector().bearing().to_fixed(0)}°"
+}
+
+// What a damaged save has cost.
+pub fn loss(lost: [Loss]) -> Text {
+  require not lost.is_empty()
+
+  names = lost.map(part => Text(name_of(part)))
+  (others, last) = (names[..names.size - 1], names[names.size - 1])
+  list = if others.is_empty() { copy last } else { "{others.join(", ")} and {last}" }
+  verb = if lost is [:plant] | [:everything] { "was" } else { "were" }
+  "Your save was damaged, and {list} {verb} lost."
+}
+
+table name_of(part: Loss) -> Str {
+  :plant      => "the plant"
+  :stars      => "some stars"
+  :seeds      => "some seeds"
+  :everything => "everything"
 }

@@ -60,3 +60,9 @@ test "every tool's verb agrees with its name" (kind: Kind) {
   expect description(Attempt(layout, seed.station_stock))
     .ends_with(" The {kind.name} {verb} 35 mm from the hub at 98°.")
 }
+
+test "a loss of several parts names each" {
+  expect loss([:plant, :seeds]) == "Your save was damaged, and the plant and some seeds were lost."
+  expect loss([:plant, :stars, :seeds])
+    == "Your save was damaged, and the plant, some stars and some seeds were lost."
+}

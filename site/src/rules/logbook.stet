@@ -36,7 +36,8 @@ pub Logbook is Json
 pub fn Logbook.new() -> Logbook { Logbook {} }
 
 // The logbook has each of these parts that could be read, which are those that aren't none. It has
-// nothing else but a new sprout. Of two bests for one mission, the quicker may not have been earned.
+// nothing else but a new sprout. Of two bests for one mission, the quicker may not have been
+// earned.
 pub spec fn has_just(book: Logbook, plant: Diary?, bests: [(Job, Best)?], tin: [Seed?]) -> Bool {
   book.diary == (plant else Diary {})
     and (every kind: Seed { book.tin.has(kind) == tin.has(some(kind)) })

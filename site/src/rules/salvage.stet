@@ -16,6 +16,8 @@ const part_names: List<Text> = ["diary", "bests", "tin"]
 const options = json.Options { allow_duplicates: true, keep_deeper_raw: true }
 
 pub fn read(text: Str) -> Salvage {
+  if sound_book(text) is some(book) { return Salvage { book, lost: [] } }
+
   nothing = Salvage { book: Logbook(), lost: [:everything] }
   document = json.parse_with(text, options) catch _ { return nothing }
   root = document.root()
@@ -23,6 +25,13 @@ pub fn read(text: Str) -> Salvage {
 
   plant = if is_left_out(root, "diary") { some(Diary {}) } else { plant_in(root.at("diary")) }
   assembled(plant, list_in(root, "bests", best_in), list_in(root, "tin", decoded<Seed>))
+}
+
+// Text that's just as the game would write it needn't be taken apart.
+fn sound_book(text: Str) -> Logbook? {
+  book = json.decode_saved<Logbook>(text) catch _ { return none }
+  is_sound = json.encode(book) == text and book.bests.all((_, best) => is_possible(best))
+  if is_sound { book } else { none }
 }
 
 // Each part is none if it couldn't be read.
@@ -52,9 +61,11 @@ fn list_in<T: Owned>(root: Node, name: Str, item_in: fn(Node) -> T?) -> List<T?>
 }
 
 // A finish in no days at all would earn three stars.
+fn is_possible(best: Best) -> Bool { best.days >= 1 }
+
 fn best_in(node: Node) -> (Job, Best)? {
   (job, best) = try decoded<(Job, Best)>(node)
-  if best.days >= 1 { (job, best) } else { none }
+  if is_possible(best) { (job, best) } else { none }
 }
 
 // A field that's missing reads as its default, which would grow a stem that the player never grew.

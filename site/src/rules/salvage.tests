@@ -1,5 +1,3 @@
-import ./tray { Settings }
-
 const diary_text = `{"job":"cargo_day","luck":7,"seed":{"light":6,"pull":5,"straightening":5},`
   + `"moves":[{"grow":{"lamp":90,"brightness":100,"spin":20}},{"prune":12}],`
   + `"saved_seed":{"light":8,"pull":5,"straightening":4}}`
@@ -81,7 +79,9 @@ test "whatever the game saves is read whole" (plant: Diary, tin: List<Seed>, job
     [some((job, Best { ..best, days: max(best.days, 1) }))],
     tin.map(kind => some(kind)),
   )
-  expect read(json.encode(book)) == Salvage { book, lost: [] } and book.tin == tin
+  for text in [json.encode(book), json.pretty(json.encode(book))] {
+    expect read(text) == Salvage { book, lost: [] } and book.tin == tin
+  }
 }
 
 test "a save that has extra fields, or leaves out what's empty, is sound" {
