@@ -14,7 +14,7 @@ import ./rules/logbook { Logbook }
 import ./rules/planting { Planting }
 import ./saved
 import ./seeds { Sown, Tin }
-import ./sound
+import ./sound { Speaker }
 import ./stage { Stage }
 
 // These cover every handler, action and task. The plant follows the saved diary, and only the
@@ -45,6 +45,12 @@ claim before saved.sow(given_up, _, _, _) {
     or dialog.confirm("Leave these seeds?") returned true
     or (game.is_showing_day returned true and dialog.confirm("Pull up this plant?") returned true)
 }
+
+// A tone is only played by way of `ring`, which heeds the mute switch.
+claim never uses Speaker except [sound.ring]
+claim never uses sound.play_tone except [Speaker]
+
+with Speaker = sound.WebAudio {}
 
 type Overlay = missions | seeds | help
 

@@ -23,6 +23,21 @@ pub fn chime() {
 
 fn ring(frequency: F64, delay: F64, loudness: F64) {
   if not @is_on { return }
+  Speaker.play(frequency, delay, loudness)
+}
+
+// It's a port so that a test can listen.
+pub port Speaker {
+  play(frequency: F64, delay: F64, loudness: F64)
+}
+
+pub data WebAudio {}
+
+pub WebAudio is Speaker {
+  fn play(self, frequency: F64, delay: F64, loudness: F64) { play_tone(frequency, delay, loudness) }
+}
+
+fn play_tone(frequency: F64, delay: F64, loudness: F64) {
   if @audio is none and window.supports("AudioContext") { @audio = AudioContext() }
   context = @audio else return
 
