@@ -25,8 +25,8 @@ Prune cuts off a mistake, but doesn't give its days back. Show me plays the grou
 
 **Hardened segments never bend again, and their number never falls unless the player prunes.**
 - Proved of a plant: everything that can be done to it, other than a cut, leaves each hardened segment exactly where it was and still hard. A cut keeps just the segments that it was asked to, as they were, and one that's refused changes nothing. At most 14 segments are ever young, and none hardens early.
-- Proved of the saved diary: a replay makes each of its moves once, in order, and gives the same plant as was grown move by move. Until a new plant is sown, no move is changed or taken back. A move or a sowing is accepted just if it was made to the plant in the logbook, so a tab that's behind can't put its own plant back.
-- Proved of the whole page: only the Cut button saves a cut, and a plant that has begun to grow and hasn't finished, or whose last day is still playing, is only pulled up after a yes in a dialog. Nothing writes to storage but the mute switch and the three small functions in saved.stet.
+- Proved of the saved diary: a replay makes each of its moves once, in order, and gives the same plant as was grown move by move. Until a new plant is sown, no move is changed or taken back. A move or a sowing is accepted just if it was made to the plant in the logbook, so a tab that's behind can't put its own plant back. A move, a pick or a sowing that's refused always calls for the notice.
+- Proved of the whole page: only the Cut button saves a cut, and a plant that has begun to grow and hasn't finished, or whose last day is still playing, is only pulled up after a yes in a dialog. Nothing writes to storage but the mute switch and the three changes in saved.stet, which also set damaged text aside.
 - The page's plant is derived from the saved diary, through a cache that's proved not to change the answer, so a handler can't set it. That the two agree on the page is a `tested claim`, which tests and development builds check after each event.
 - Only tested: that the sliders and the shears give the move that's saved, what the dialog says, telling whether a day is still playing, and that saved.stet hands each change to the logbook and the browser keeps it. Starting over sows a new plant, and there's no undo.
 
@@ -35,13 +35,23 @@ Prune cuts off a mistake, but doesn't give its days back. Show me plays the grou
 - Proved of that meaning of "encloses": the handle can't be slid out along any path, in moves of 0.01 mm, without running into the stretch. There's stem above, below, left and right of its center. A mouth counts as narrow just if it's under the handle's diameter, and the stem between two joints counts as clear just if no point of it is inside the handle.
 - Only tested: where the tools drift to, how large their handles are, and the converse, that a handle which can't be slid out counts as enclosed. A model tries that to within 2 mm, on spirals, on grown stems with every size of handle, and at each of the ground crew's catches.
 
+**Sowing only throws away a pod with no seed picked after the player says yes.**
+- Proved of the whole page: such a plant is only replaced after a yes to "Leave these seeds?", or to "Pull up this plant?" while its last day is playing.
+- Only tested: the dialog's buttons, that going back changes nothing, and that it isn't asked needlessly.
+
+**Damage to one part of a save never costs another part that can be read, and never gives a star, a seed or a stem that wasn't in the save, other than a new sprout.**
+- Proved, given the parts that could be read: the logbook has that plant or else a new game's sprout, just those seeds, and one of those bests for each mission that has any. Each part that couldn't be read is counted as lost.
+- Only tested: splitting the text into parts and telling which are damaged, by spoiling each value and name of a save in turn, and cutting it off at each byte. The notice, and setting the text aside, are only tested too.
+
+**The four seeds in a pod are all different.** That's proved for every parent, and so is each seed's leaning. That only repeats differ from the first release's pods is tested.
+
 It's also proved that a finished plant with a tool has four seeds, each within two levels of its own, and that those and no others can be saved. Sowing puts the saved seed in the tin, nothing takes one out, and the tin's list has them all. A finish is recorded for its own mission unless there's been one as quick, and a slower one changes nothing. Counting its days and stars, and which seed is sown next, are only tested.
 
 Tests show that each of the nine missions can be done within par. Nothing shows that for every open tray.
 
-The drawing, its description for a screen reader, the layout in windows down to 320 by 256, the controls, the demonstration's playback and the missions' layouts are only tested. No test listens to the sound.
+The drawing, its description for a screen reader, the layout in windows down to 320 by 256, the controls, the notices, the demonstration's playback and the missions' layouts are only tested. So is Mute, by a test that hears each tone that's sent to the speaker. Nothing tests how the browser makes a tone sound, or tries a real screen reader.
 
-**Where the proofs stop.** They're about calls that return: an index, a range or a `require` that the compiler couldn't prove is checked at run time. Those about the page assume Stet's experimental model of pages. None covers the browser's storage, which has no lock, so of two moves that two tabs save within a few milliseconds, one may be lost. A save that's damaged or cleared gives a new game, with no stars or saved seeds.
+**Where the proofs stop.** They're about calls that return: an index, a range or a `require` that the compiler couldn't prove is checked at run time. Those about the page assume Stet's experimental model of pages. None covers the browser's storage, which has no lock, so of two moves that two tabs save within a few milliseconds, one may be lost. A save has no checksum, so damage that leaves a likely save, such as one digit changed to another or a list that's cleanly removed, isn't noticed. A save that's cleared looks like a first visit.
 
 ## Where the brief was silent
 
@@ -51,7 +61,8 @@ The drawing, its description for a screen reader, the layout in windows down to 
 - Stowage bags stop light, but not the stem.
 - A plant sets seed when its mission ends, if it retrieved at least one tool. Its pod has four different seeds.
 - If a plant has a pod and no seed is picked, every way of sowing first asks "Leave these seeds?". While its last day is still playing, the only question is whether to pull it up.
-- A damaged save keeps what it can. The plant, each mission's best and each seed in the tin stand or fall separately. The plant and the seed picked from it are kept whole, or else give way to a new game's sprout. If the text can't be read at all, everything starts new. A notice says what was lost, and the next save sets the damaged text aside, under `seedling-in-orbit.unread`.
+- A damaged save keeps what it can. The plant, each mission's best and each seed in the tin stand or fall separately. The plant and the seed picked from it are kept whole, or else give way to a new game's sprout. If the text can't be read at all, everything starts new. A notice says what was lost, and the next save sets the damaged text aside, under `seedling-in-orbit.unread`, or `.unread.2` and so on if that's taken.
+- A grown plant that lacks a setting, its mission, its luck or its seed counts as damaged, and so does a best of less than one day. Of two bests for one mission, the slower is kept.
 - Tabs that are open together share one plant. If it has changed in another tab since the player saw it, their day, cut, pick or sowing is dropped, a notice says so, and they're shown the plant as it is now. A tab that couldn't save says so, and goes on with its own plant.
 - The notices of a loss and of a dropped move each stay until they're dismissed, or the player's next day, cut, pick or sowing is accepted. Neither blocks play.
 
@@ -59,6 +70,6 @@ The drawing, its description for a screen reader, the layout in windows down to 
 
 - site/src/rules/ has the rules and their claims, with no vars or views. Start with segment.stet, stem.stet and snare.stet. The lemmas about "encloses" that don't fit there are in its proofs/ folder.
 - site/src/paint/ draws a frame on the canvas.
-- site/src/game.stet has the state. The files beside it are the views, the day's animation, the demonstration, the sound and the saving.
+- site/src/game.stet has the state. The files beside it are the views, the day's animation, the demonstration, the sound, the saving and the notices.
 
-The page uses Stet's look, icons, dialogs and shortcuts. It leaves out extra/undo, which would unharden the stem, and extra/zoomable and extra/gestures, since the whole tray is always in view and a drag moves the lamp. It has no toasts or tooltips, since the astronaut's advice says those things in one place.
+The page uses Stet's look, icons, dialogs, toasts and shortcuts. It leaves out extra/undo, which would unharden the stem, and extra/zoomable and extra/gestures, since the whole tray is always in view and a drag moves the lamp. It has no tooltips, since the astronaut's advice says those things in one place.
