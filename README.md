@@ -11,11 +11,25 @@ It's written in Stet, whose pages are experimental. It has only been tried in Ch
 ## How to play
 
 1. Drag the lamp round the rim, and set its brightness and the tray's spin. The green stem turns toward the lamp, and toward the hub when the tray spins. The dotted line is tomorrow's stem.
-2. Grow a day. The oldest green stem turns brown, and keeps its shape.
-3. Close a loop or a hook round each handle before the water runs out. Par earns three stars, and half as long again earns two.
-4. Save one seed from the plant's pod, to breed a shoot that turns more tightly.
+2. Add days to the plan, up to six, and set each one. The tray shows the stem that they'd grow, and a line says what it would retrieve.
+3. Grow a day, or the whole plan. The oldest green stem turns brown, and keeps its shape.
+4. Close a loop or a hook round each handle before the water runs out. Par earns three stars, and half as long again earns two.
+5. Save one seed from the plant's pod, to breed a shoot that turns more tightly.
 
-Prune cuts off a mistake, but doesn't give its days back. Show me plays the ground crew's answer. Help lists the keys. The browser keeps your plant, seeds and stars.
+Prune cuts off a mistake, but doesn't give its days back. Show me plays the ground crew's answer. Help lists the keys. The browser keeps your plant, plan, seeds and stars.
+
+## Planning
+
+- A plan has one to six days, each within the gear's limits, and never outlasts the water. The sliders, their keys and the lamp change the picked day alone. The lamp, the shade and "The tip feels" are that day's, at its start.
+- Grow a day grows the plan's first day, and takes it off. The last day's settings stay for the next.
+- Grow the plan grows each day in turn, until they run out or the plant finishes, and the plan can't be edited meanwhile. Stop, Escape, a reload, asking to sow and another tab's change each leave the rest planned.
+- A cut and Show me keep the plan. Sowing starts a new one of one day, except that picking from the seed tin on day 0 keeps it.
+- The plan is saved with its plant, and tabs share it. Editing or growing one that's out of date is dropped, with a notice. A damaged plan is lost whole and alone, and a lost plant takes its plan with it.
+
+These must always hold:
+- A plan that's grown unchanged gives exactly the stem and the catches that its preview showed.
+- Planning alone never changes the plant, its water, the stars or the seeds.
+- However a growing plan is stopped, no planned day is skipped or grown twice.
 
 ## The rules, and how they're kept
 
