@@ -90,6 +90,8 @@ pub fn Diary.replay(self) -> Attempt {
   plant
 }
 
+pub fn Diary.days_grown(self) -> Int { @moves.count(move => move is :grow(_)) }
+
 // The settings of the latest day. Before the first, the lamp is at the top and the tray is still.
 pub fn Diary.settings(self) -> Settings {
   gear = @job.mission(@luck).gear

@@ -1,0 +1,62 @@
+// The coming days' settings, and what they would do to the plant.
+import ./attempt { Attempt }
+import ./diary { Diary }
+import ./tray { Settings }
+
+pub const most_days = 6
+
+pub type Plan = List<Settings> where 1 <= it.size <= most_days
+
+// How many days the water leaves room for. Once it has run out, one still holds the lamp's place.
+pub fn room(entry: Diary) -> Int {
+  (entry.job.mission(entry.luck).water_days - entry.days_grown()).clamp(1, most_days)
+}
+
+pub fn fits(days: [Settings], entry: Diary) -> Bool {
+  gear = entry.job.mission(entry.luck).gear
+  days.size <= room(entry) and days.all(day => gear.allows(day))
+}
+
+pub fn with_settings(days: Plan, at: Int, settings: Settings) -> Plan {
+  require 0 <= at < days.size
+  claim result.size == days.size
+  claim every i, day in result {
+    day == if i == at { settings } else { days[i] }
+  }
+
+  days[..at] + [settings] + days[at + 1..]
+}
+
+pub fn with_day_added(days: Plan) -> Plan {
+  require days.size < most_days
+  claim result.size == days.size + 1
+  claim every i, day in result { day == days[min(i, days.size - 1)] }
+
+  days + [days[days.size - 1]]
+}
+
+pub fn without_day(days: Plan, at: Int) -> Plan {
+  require days.size > 1 and 0 <= at < days.size
+  claim result.size == days.size - 1
+  claim every i, day in result {
+    day == days[if i < at { i } else { i + 1 }]
+  }
+
+  days[..at] + days[at + 1..]
+}
+
+// The plant as it is now, and as each planned day would leave it.
+pub fn preview(start: Attempt, days: [Settings]) -> List<Attempt> {
+  claim is_preview(result, start, days)
+
+  var stages: List<Attempt> = [start]
+  for at, day in days { stages.push(diary.after_move(stages[at], :grow(day))) }
+
+  stages
+}
+
+pub spec fn is_preview(stages: [Attempt], start: Attempt, days: [Settings]) -> Bool {
+  stages.size == days.size + 1 and identical(stages[0], start) and every i, day in days {
+    identical(diary.known_outcome(stages[i], :grow(day)), some(stages[i + 1]))
+  }
+}
