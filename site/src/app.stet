@@ -18,13 +18,20 @@ import ./sound { Speaker }
 import ./stage { Stage }
 
 // These cover every handler, action and task. The plant follows the saved diary, and only the
-// logbook's three changes can write that.
-claim never uses Storage.set except [saved.record, saved.save_seed, saved.sow, sound.toggle]
+// logbook's four changes can write that.
+claim never uses Storage.set except [
+  saved.replan,
+  saved.record,
+  saved.save_seed,
+  saved.sow,
+  sound.toggle,
+]
+
 claim never uses Logbook.record except [saved.record]
 claim never uses Logbook.sow except [saved.sow]
 
 // Only the Cut button cuts.
-claim before saved.record(move, _) { move is :grow(_) or Planting.prune returned _ }
+claim before saved.record(move, _, _) { move is :grow(_) or Planting.prune returned _ }
 claim never uses Planting.prune except [pruning.CutButton]
 
 // A plant that has begun to grow and hasn't finished is only pulled up if the player agrees.

@@ -4,6 +4,7 @@ import ./demo
 import ./reel
 import ./rules/attempt
 import ./rules/diary { Move }
+import ./rules/plan { Plan }
 import ./rules/planting { Planting }
 import ./rules/roster { Job }
 import ./rules/seed { Seed }
@@ -21,7 +22,7 @@ pub live plant = @planting.plant
 
 tested claim @remembered.diary == saved.book.diary and @plant == @remembered.plant
 
-var chosen = saved.book.diary.settings()
+pub live days = saved.book.plan()
 pub live job = saved.book.diary.job
 
 // While the shears are out, this is how many segments their cut would keep.
@@ -29,7 +30,7 @@ pub var shears: Int? = none
 
 // A day takes effect at once, but the screen catches up with it a step at a time.
 pub live shown = reel.current else demo.plant else @plant
-pub live settings = if demo.is_on { demo.settings } else { @chosen }
+pub live settings = if demo.is_on { demo.settings } else { @days[0] }
 
 pub live is_busy = reel.is_playing or demo.is_on
 pub live is_idle = @plant.status() == :growing and not @is_busy
@@ -38,17 +39,22 @@ pub live can_grow = @is_idle and @shears is none
 pub live can_prune = @is_idle and @plant.can_prune(1)
 pub live can_watch = @job != :open_tray and not @is_busy
 pub live pod = saved.book.diary.pod(@plant)
-pub live forecast = attempt.after_day(@plant, @chosen)
+pub live forecast = attempt.after_day(@plant, @days[0])
 
 // Takes any numbers, and gets as near to them as the gear allows.
 pub fn adjust(lamp: Int? = none, brightness: Int? = none, spin: Int? = none) {
   if demo.is_on { return }
-  @chosen = @plant.mission.gear.limit(Settings {
+  wanted = @plant.mission.gear.limit(Settings {
     lamp: (lamp else @settings.lamp).floor_mod(360),
     brightness: (brightness else @settings.brightness).clamp(0, 100),
     spin: (spin else @settings.spin).clamp(0, tray.top_rpm),
   })
+
+  if wanted != @settings { _ = replan(plan.with_settings(@days, 0, wanted)) }
 }
+
+// Returns false if the plant or its plan had moved on in another tab.
+fn replan(next: Plan) -> Bool { saved.replan(next, @planting.diary, @days) }
 
 pub action grow() {
   skip if running
@@ -86,9 +92,9 @@ pub fn watch() {
   demo.watch(@job)
 }
 
-// Returns false if the plant had moved on in another tab.
+// Returns false if the plant or its plan had moved on in another tab.
 fn log(move: Move, outcome: Planting) -> Bool {
-  is_recorded = saved.record(move, outcome)
+  is_recorded = saved.record(move, outcome, @days)
   if is_recorded { @remembered = outcome }
   is_recorded
 }
@@ -137,12 +143,16 @@ action replant(next: Job, luck: u32, kind: Seed) {
   resume()
 }
 
+// A new plan for the same plant needn't interrupt a day, a demonstration or the shears.
+pub fn catch_up() {
+  if @remembered.diary != saved.book.diary { resume() }
+}
+
 // Drops whatever was going on, and takes up the plant in the saved diary.
-pub fn resume() {
+fn resume() {
   grow.stop()
   demo.stop()
   reel.clear()
   @shears = none
   @remembered = @planting
-  @chosen = saved.book.diary.settings()
 }

@@ -82,13 +82,22 @@ pub fn lamp_days(lamps: [Int]) -> List<Settings> {
 pub fn logbook_after(job: Job, days: [Settings]) -> Logbook {
   var book = Logbook()
   expect book.sow(Planting(book.diary), job, 0, seed.station_stock)
+  grow_in(edit book, days)
+  book
+}
+
+// Each day is planned by itself, and then grown.
+pub fn grow_in(edit book: Logbook, days: [Settings]) {
   var grown = Planting(book.diary)
   for settings in days {
+    plan_in(edit book, [settings])
     _ = grown.grow(settings)
-    expect book.record(:grow(settings), grown)
+    expect book.record(:grow(settings), grown, [settings])
   }
+}
 
-  book
+pub fn plan_in(edit book: Logbook, days: [Settings]) {
+  expect book.replan(days, book.diary, book.plan())
 }
 
 pub fn winning_logbook() -> Logbook { logbook_after(:first_light, lamp_days(round_the_mug)) }

@@ -3,8 +3,9 @@ import json
 import storage
 import ./game
 import ./notice
-import ./rules/diary { Move }
+import ./rules/diary { Diary, Move }
 import ./rules/logbook { Logbook }
+import ./rules/plan { Plan }
 import ./rules/planting { Planting }
 import ./rules/roster { Job }
 import ./rules/salvage { Loss }
@@ -12,9 +13,9 @@ import ./rules/seed { Seed }
 
 const slot_key = "seedling-in-orbit"
 
-// If another tab makes a move, this one takes up that tab's plant.
+// If another tab makes a move or a plan, this one takes up that tab's.
 live slot = storage.slot(slot_key, Logbook(), from_text: book_in, on.outside_change: {
-  game.resume()
+  game.catch_up()
   look_for_damage()
 })
 
@@ -31,7 +32,14 @@ task check_on_opening {
   look_for_damage()
 }
 
-pub fn record(move: Move, outcome: Planting) -> Bool { change(it => it.record(move, outcome)) }
+// This leaves the notices up, or the rest of a drag would take down the one for its dropped start.
+pub fn replan(days: Plan, seen: Diary, seen_plan: Plan) -> Bool {
+  change(it => it.replan(days, seen, seen_plan), clears_notices: false)
+}
+
+pub fn record(move: Move, outcome: Planting, seen_plan: Plan) -> Bool {
+  change(it => it.record(move, outcome, seen_plan))
+}
 
 pub fn save_seed(child: Seed, seen: Planting) { _ = change(it => it.save_seed(child, seen)) }
 
@@ -39,8 +47,8 @@ pub fn sow(given_up: Planting, job: Job, luck: u32, kind: Seed) {
   _ = change(it => it.sow(given_up, job, luck, kind))
 }
 
-// `make_change` returns false if it was meant for a plant that's out of date.
-fn change(make_change: pure fn(edit Logbook) -> Bool) -> Bool {
+// `make_change` returns false if it was meant for a plant or a plan that's out of date.
+fn change(make_change: pure fn(edit Logbook) -> Bool, clears_notices: Bool = true) -> Bool {
   claim result or notice.tell_of_drop called
 
   // A tab that was asleep may first meet the damage here, and its move mustn't hide that.
@@ -51,7 +59,7 @@ fn change(make_change: pure fn(edit Logbook) -> Bool) -> Bool {
 
   // The slot doesn't save a change that changes nothing, such as starting a sprout over.
   if is_accepted and damage is not none { _ = Storage.set(:local, slot_key, json.encode(@book)) }
-  if is_accepted { notice.clear() } else { notice.tell_of_drop() }
+  if not is_accepted { notice.tell_of_drop() } else if clears_notices { notice.clear() }
   if is_news { report(damage) }
   is_accepted
 }

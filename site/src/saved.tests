@@ -1,8 +1,8 @@
 import json
 import test_tabs { BrowserTab, css, open_tab, wait }
 import ./helpers {
-  color_on_tray, grow_day, grow_toward, is_woody, is_in_view, load, load_text, logbook_after,
-  logbook_key, notices, open_on_phone, winning_logbook, open_game, readings,
+  color_on_tray, grow_day, grow_in, grow_toward, is_woody, is_in_view, load, load_text,
+  logbook_after, logbook_key, notices, open_on_phone, winning_logbook, open_game, readings,
 }
 import ./rules/tray { Settings }
 
@@ -22,6 +22,16 @@ test "a reload keeps the plant, its cuts and the lamp, even in the middle of a d
   wait(1s)
   expect tab.texts(css(".day strong")) == ["Day 3"] and readings(tab) == ["45°", "0%", "Locked"]
   expect is_woody(color_on_tray(tab, -40.0, 110.0)) and color_on_tray(tab, -40.0, -25.0).g < 100
+}
+
+test "a day that's set and not yet grown outlasts a reload, and shows in another tab" {
+  first = open_game()
+  second = open_game()
+  second.click("Prune")
+  first.type("Lamp position", "45")
+  second.click("Cancel")
+  first.reload()
+  expect [first, second].all(tab => readings(tab) == ["45°", "100%", "Locked"])
 }
 
 test "two tabs tend one plant" {
@@ -181,9 +191,7 @@ fn sound_save() -> Text {
   picked = Seed { light: 6, pull: 5, straightening: 5 }
   expect latest.save_seed(picked, Planting(latest.diary))
   expect latest.sow(Planting(latest.diary), :loose_spanner, 7, picked)
-  var grown = Planting(latest.diary)
-  _ = grown.grow(Settings { brightness: 100 })
-  expect latest.record(:grow(Settings { brightness: 100 }), grown)
+  grow_in(edit latest, [Settings { brightness: 100 }])
   json.encode(latest)
 }
 

@@ -2,6 +2,7 @@
 import json { Json }
 import ./attempt { Attempt }
 import ./diary { Diary, Move }
+import ./plan { Plan }
 import ./plane { Spot }
 import ./planting { Planting }
 import ./roster { Job }
@@ -16,7 +17,11 @@ pub type Logbook {
   pub readonly diary: Diary = Diary {},
   pub readonly bests: Map<Job, Best> = Map(),
   pub readonly tin: List<Seed> = [],
+  // Until the player plans something else, this is none, and the latest day's settings stay.
+  pub readonly planned: Plan? = none,
 }
+  // The plan is within the gear's limits, and never outlasts the water.
+  claim if @planned is some(days) { plan.fits(days, @diary) }
   // Until a new plant is sown, no move is ever changed or taken back.
   claim every method except [sow] { @diary.continues(old @diary) }
   claim every method except [sow, record] { @diary.moves == (old @diary).moves }
@@ -31,7 +36,7 @@ pub type Logbook {
     every kept in old @tin { @tin.has(kept) }
   }
 
-pub Logbook is Json
+pub Logbook is Json { planned as "plan" }
 
 pub fn Logbook.new() -> Logbook { Logbook {} }
 
@@ -60,13 +65,43 @@ pub fn Logbook.restored(plant: Diary?, bests: [(Job, Best)?], tin: [Seed?]) -> L
   Logbook { diary: plant else Diary {}, bests: kept, tin: tin.filter_map(kind => kind) }
 }
 
-// `outcome` is the plant that the player saw, after their move. A tab that was asleep may not have
-// seen the latest plant, so this and the other changes are refused unless it had.
-pub fn Logbook.record(edit self, move: Move, outcome: Planting) -> Bool {
-  claim result == outcome.diary.follows(old @diary, move)
+pub fn Logbook.plan(self) -> Plan {
+  claim plan.fits(result, @diary)
+
+  @planned else [@diary.settings()]
+}
+
+// A tab that was asleep may not have seen the latest plant or plan, so this and the other changes
+// are refused unless it had.
+pub fn Logbook.replan(edit self, days: Plan, seen: Diary, seen_plan: Plan) -> Bool {
+  require plan.fits(days, seen)
+  claim result == (seen == old @diary and seen_plan == old @plan())
+  claim if result { @plan() == days } else { identical(self, old self) }
+
+  // Planning alone never changes the plant, its water, the stars or the seeds.
+  claim @diary == old @diary and identical(@bests, old @bests) and @tin == old @tin
+
+  if seen != @diary or seen_plan != @plan() { return false }
+  @planned = days
+  true
+}
+
+// `outcome` is the plant that the player saw, after their move. Only the plan's first day can be
+// grown, and it leaves the plan in the same change, so no stop can come between the two.
+pub fn Logbook.record(edit self, move: Move, outcome: Planting, seen_plan: Plan) -> Bool {
+  spec is_planned = if move is :grow(day) { seen_plan == old @plan() and day == seen_plan[0] }
+  claim result == (outcome.diary.follows(old @diary, move) and is_planned)
   claim if result { @diary == outcome.diary } else { identical(self, old self) }
   claim if result { @diary.moves == (old @diary).moves + [move] }
   claim if outcome.plant.status() != :complete { identical(@bests, old @bests) }
+
+  // No planned day is skipped or grown twice. After the last, its settings stay.
+  claim if result and move is :grow(day) {
+    has_more = (old @plan()).size > 1 and outcome.plant.status() == :growing
+    if has_more { @plan() == (old @plan())[1..] } else { @plan() == [day] }
+  }
+
+  claim if move is :prune(_) { @plan() == old @plan() }
 
   // A finish is kept unless there's been one as quick, and only counts for its own mission.
   claim if result and outcome.plant.status() == :complete {
@@ -85,6 +120,11 @@ pub fn Logbook.record(edit self, move: Move, outcome: Planting) -> Bool {
   }
 
   if not outcome.diary.follows(@diary, move) { return false }
+  if move is :grow(day) {
+    if seen_plan != @plan() or day != seen_plan[0] { return false }
+    @planned = if outcome.plant.status() == :growing { Plan.of(seen_plan[1..]) } else { none }
+  }
+
   @diary = outcome.diary
   if outcome.plant.status() == :complete { @note_finish(outcome.plant) }
   true
@@ -118,12 +158,15 @@ pub fn Logbook.sow(edit self, given_up: Planting, job: Job, luck: u32, kind: See
   claim result == (given_up.diary == old @diary)
   claim if result { @diary == Diary { job, luck, seed: kind } } else { identical(self, old self) }
 
+  claim if result { @planned is none }
+
   // The seed that was saved from the old plant isn't lost with it.
   claim if result and given_up.diary.saved_seed is some(child) { @tin.has(child) }
 
   if given_up.diary != @diary { return false }
   if @diary.saved_seed is some(child) and not @tin.has(child) { @tin.push(child) }
   @diary = Diary { job, luck, seed: kind }
+  @planned = none
   true
 }
 

@@ -2,9 +2,44 @@ import ./demonstration
 import ./tray { Settings }
 
 fn grow(edit book: Logbook, settings: Settings) {
+  expect book.replan([settings], book.diary, book.plan())
+  expect try_day(edit book, settings, [settings])
+}
+
+fn try_day(edit book: Logbook, settings: Settings, seen_plan: Plan) -> Bool {
   var grown = Planting(book.diary)
   _ = grown.grow(settings)
-  expect book.record(:grow(settings), grown)
+  book.record(:grow(settings), grown, seen_plan)
+}
+
+const east = Settings { lamp: 90, brightness: 100 }
+const west = Settings { lamp: 270, brightness: 40 }
+
+test "only the first day of the latest plan is grown, and the last one's settings stay" {
+  var book = Logbook()
+  expect book.replan([east, west], book.diary, book.plan())
+  expect not try_day(edit book, west, [east, west]) and not try_day(edit book, east, [east, east])
+  expect try_day(edit book, east, [east, west]) and book.plan() == [west]
+  expect try_day(edit book, west, [west]) and book.plan() == [west]
+  expect book.diary.moves == [:grow(east), :grow(west)]
+}
+
+test "an edit is refused if the plan has changed, or the plant has" {
+  var book = Logbook()
+  (sprout, first_plan) = (book.diary, book.plan())
+  grow(edit book, first_plan[0])
+  expect book.plan() == first_plan and not book.replan([east], sprout, first_plan)
+  expect book.replan([west], book.diary, first_plan)
+  expect not book.replan([east], book.diary, first_plan) and book.plan() == [west]
+}
+
+test "a cut keeps the latest plan, even one that its tab hadn't seen" {
+  var book = Logbook()
+  first_plan = book.plan()
+  expect book.replan([east, west], book.diary, first_plan)
+  var pruned = Planting(book.diary)
+  pruned.prune(5)
+  expect book.record(:prune(5), pruned, first_plan) and book.plan() == [east, west]
 }
 
 test "a seed is saved only from the pod of the plant that's in the logbook" {
@@ -33,4 +68,5 @@ test "a logbook that the first release saved still reads" {
   expect book.diary
     == Diary { job: :cargo_day, luck: 7, moves: [:grow(Settings { lamp: 90, brightness: 100 })] }
   expect book.tin == [Seed { light: 6, pull: 4, straightening: 5 }]
+  expect book.plan() == [east]
 }
