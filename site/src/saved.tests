@@ -199,6 +199,7 @@ fn damaged_save(loss: Loss) -> Text {
   text = sound_save()
   match loss {
     :plant => text.replace(`"brightness":100`, `"brightness":"x"`)
+    :plan => text.replace(`"tin"`, `"plan":[{"lamp":"x","brightness":100,"spin":0}],"tin"`)
     :stars => text.replace(`"days":8`, `"days":"x"`)
     :seeds => text.replace(`"tin":[{"light":6`, `"tin":[{"light":"x"`)
     :everything => text.first_bytes(text.size / 2)
@@ -224,6 +225,7 @@ test "a damaged save keeps what it can, says what was lost, and is set aside by 
 
   (loss, what, kept) = each(
     (Loss.plant, "the plant was", "Day 0, First light, 3 of 30 stars, 655, 445"),
+    (Loss.plan, "the plan was", "Day 1, A loose spanner, 3 of 30 stars, 655, 445"),
     (Loss.stars, "some stars were", "Day 1, A loose spanner, 0 of 30 stars, 655, 445"),
     (Loss.seeds, "some seeds were", "Day 1, A loose spanner, 3 of 30 stars, 655, 445"),
     (Loss.everything, "everything was", "Day 0, First light, 0 of 30 stars, 445"),

@@ -107,12 +107,13 @@ pub fn loss(lost: [Loss]) -> Text {
   names = lost.map(part => Text(name_of(part)))
   (others, last) = (names[..names.size - 1], names[names.size - 1])
   list = if others.is_empty() { copy last } else { "{others.join(", ")} and {last}" }
-  verb = if lost is [:plant] | [:everything] { "was" } else { "were" }
+  verb = if lost is [:plant] | [:plan] | [:everything] { "was" } else { "were" }
   "Your save was damaged, and {list} {verb} lost."
 }
 
 table name_of(part: Loss) -> Str {
   :plant      => "the plant"
+  :plan       => "the plan"
   :stars      => "some stars"
   :seeds      => "some seeds"
   :everything => "everything"

@@ -63,6 +63,7 @@ test "every tool's verb agrees with its name" (kind: Kind) {
 
 test "a loss of several parts names each" {
   expect loss([:plant, :seeds]) == "Your save was damaged, and the plant and some seeds were lost."
+  expect loss([:plan, :stars]) == "Your save was damaged, and the plan and some stars were lost."
   expect loss([:plant, :stars, :seeds])
     == "Your save was damaged, and the plant, some stars and some seeds were lost."
 }

@@ -52,8 +52,14 @@ pub spec fn has_just(book: Logbook, plant: Diary?, bests: [(Job, Best)?], tin: [
     }
 }
 
-pub fn Logbook.restored(plant: Diary?, bests: [(Job, Best)?], tin: [Seed?]) -> Logbook {
-  claim has_just(result, plant, bests, tin)
+// A plan is kept whole or not at all, and only with a plant that it fits.
+pub spec fn has_just_plan(book: Logbook, plant: Diary?, days: Plan?) -> Bool {
+  is_kept = plant is some(entry) and days is some(whole) and plan.fits(whole, entry)
+  book.planned == if is_kept { days } else { none }
+}
+
+pub fn Logbook.restored(plant: Diary?, days: Plan?, bests: [(Job, Best)?], tin: [Seed?]) -> Logbook {
+  claim has_just(result, plant, bests, tin) and has_just_plan(result, plant, days)
 
   var kept = Map<Job, Best>()
   for entry in bests {
@@ -62,7 +68,13 @@ pub fn Logbook.restored(plant: Diary?, bests: [(Job, Best)?], tin: [Seed?]) -> L
     kept[job] = best
   }
 
-  Logbook { diary: plant else Diary {}, bests: kept, tin: tin.filter_map(kind => kind) }
+  fits = plant is some(entry) and days is some(whole) and plan.fits(whole, entry)
+  Logbook {
+    diary: plant else Diary {},
+    bests: kept,
+    tin: tin.filter_map(kind => kind),
+    planned: if fits { days } else { none },
+  }
 }
 
 pub fn Logbook.plan(self) -> Plan {

@@ -2,15 +2,16 @@
 import json { Json, Node }
 import ./diary { Diary }
 import ./logbook { Best, Logbook }
+import ./plan { Plan }
 import ./roster { Job }
 import ./seed { Seed }
 
-pub type Loss = plant | stars | seeds | everything
+pub type Loss = plant | plan | stars | seeds | everything
 
 // Nothing is `lost` from a sound save.
 pub data Salvage { book: Logbook, lost: List<Loss> }
 
-const part_names: List<Text> = ["diary", "bests", "tin"]
+const part_names: List<Text> = ["diary", "bests", "tin", "plan"]
 
 // A name that's repeated, or a value that's too deep, only spoils the part that it's in.
 const options = json.Options { allow_duplicates: true, keep_deeper_raw: true }
@@ -24,7 +25,8 @@ pub fn read(text: Str) -> Salvage {
   if root.as_object() is none { return nothing }
 
   plant = if is_left_out(root, "diary") { some(Diary {}) } else { plant_in(root.at("diary")) }
-  assembled(plant, list_in(root, "bests", best_in), list_in(root, "tin", decoded<Seed>))
+  (bests, tin) = (list_in(root, "bests", best_in), list_in(root, "tin", decoded<Seed>))
+  assembled(plant, had_plan(root), plan_in(root.at("plan")), bests, tin)
 }
 
 // Text that's just as the game would write it needn't be taken apart.
@@ -35,15 +37,25 @@ fn sound_book(text: Str) -> Logbook? {
 }
 
 // Each part is none if it couldn't be read.
-fn assembled(plant: Diary?, bests: [(Job, Best)?], tin: [Seed?]) -> Salvage {
+fn assembled(
+  plant: Diary?,
+  was_planned: Bool,
+  days: Plan?,
+  bests: [(Job, Best)?],
+  tin: [Seed?],
+) -> Salvage {
   claim logbook.has_just(result.book, plant, bests, tin)
+  claim logbook.has_just_plan(result.book, plant, days)
   claim result.lost.has(:plant) == (plant is none)
+  claim result.lost.has(:plan)
+    == (plant is not none and was_planned and result.book.planned is none)
   claim result.lost.has(:seeds) == tin.has(none)
   claim if bests.has(none) { result.lost.has(:stars) }
 
-  book = Logbook.restored(plant, bests, tin)
+  book = Logbook.restored(plant, days, bests, tin)
   var lost = List<Loss>()
   if plant is none { lost.push(:plant) }
+  if plant is not none and was_planned and book.planned is none { lost.push(:plan) }
   if bests.has(none) or book.bests.size < bests.size { lost.push(:stars) }
   if tin.has(none) { lost.push(:seeds) }
   Salvage { book, lost }
@@ -83,7 +95,19 @@ fn plant_in(node: Node) -> Diary? {
 
 fn is_whole_move(node: Node) -> Bool {
   settings = node.get("grow") else return true
-  has_all(settings, ["lamp", "brightness", "spin"])
+  is_whole_day(settings)
+}
+
+fn is_whole_day(node: Node) -> Bool { has_all(node, ["lamp", "brightness", "spin"]) }
+
+// A sound save may have no plan, so under any other name it's known by its shape.
+fn had_plan(root: Node) -> Bool {
+  members(root).any(member => member.name == "plan" or plan_in(member.value) is not none)
+}
+
+fn plan_in(node: Node) -> Plan? {
+  days = try node.as_list()
+  if days.all(is_whole_day) { decoded<Plan>(node) } else { none }
 }
 
 fn has_misnamed_pick(plant: Node) -> Bool {

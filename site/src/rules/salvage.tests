@@ -1,3 +1,5 @@
+import ./tray
+
 const diary_text = `{"job":"cargo_day","luck":7,"seed":{"light":6,"pull":5,"straightening":5},`
   + `"moves":[{"grow":{"lamp":90,"brightness":100,"spin":20}},{"prune":12}],`
   + `"saved_seed":{"light":8,"pull":5,"straightening":4}}`
@@ -73,9 +75,16 @@ test "any number of parts can be lost at once" (is_damaged: [Bool; 5]) {
     == [is_damaged[0], is_damaged[1..3].has(true), is_damaged[3..].has(true), false]
 }
 
-test "whatever the game saves is read whole" (plant: Diary, tin: List<Seed>, job: Job, best: Best) {
+test "whatever the game saves is read whole" (
+  plant: Diary,
+  days: List<tray.Settings>,
+  tin: List<Seed>,
+  job: Job,
+  best: Best,
+) {
   book = Logbook.restored(
     plant,
+    Plan.of(days.map(day => plant.job.mission(plant.luck).gear.limit(day))),
     [some((job, Best { ..best, days: max(best.days, 1) }))],
     tin.map(kind => some(kind)),
   )
@@ -115,5 +124,44 @@ test "text that's cut off anywhere, or isn't a logbook, starts everything new" {
   whole = save_of(parts)
   for text in List.filled_by(whole.size, size => whole.first_bytes(size)) + ["[]", "null", "7"] {
     expect read(text) == Salvage { book: Logbook(), lost: [:everything] }
+  }
+}
+
+const day_text = `{"lamp":60,"brightness":80,"spin":5}`
+const plan_text = `[{"lamp":0,"brightness":100,"spin":0},` + day_text + "]"
+
+fn with_plan(save: Str, text: Str) -> Text { save.replace(`"tin"`, `"plan":` + text + `,"tin"`) }
+
+fn without_plan(save: Str) -> Salvage {
+  Salvage { book: json.decode<Logbook>(save), lost: [:plan] }
+}
+
+fn days_text(count: Int) -> Text { "[{List.filled(count, Text(day_text)).join(",")}]" }
+
+test "any damage to the plan loses all of it and nothing else, and says so" {
+  save = save_of(parts)
+  for bad in spoilings(json.parse(plan_text).root()) + ["null", "[]", days_text(7)] {
+    expect read(with_plan(save, bad)) == without_plan(save)
+  }
+
+  expect read(with_plan(save, plan_text).replace(`"plan"`, `"x"`)) == without_plan(save)
+}
+
+test "a plan that's beyond the gear, or outlasts the water, is damaged" {
+  unspun = save_of(parts).replace("cargo_day", "loose_spanner")
+  expect read(with_plan(unspun, plan_text)) == without_plan(unspun)
+
+  // Cargo day has 24 days of water.
+  dry = Diary { job: :cargo_day, moves: List.filled(21, diary.Move.grow(tray.Settings {})) }
+  late = with_part(0, json.encode(dry))
+  expect read(with_plan(late, days_text(4))) == without_plan(late)
+  expect read(with_plan(late, days_text(3))).book.plan().size == 3
+}
+
+test "the plan outlasts damage to any part but its plant" {
+  for at in 0..parts.size {
+    found = read(with_plan(with_part(at, "0"), plan_text))
+    expect found.lost == without_part(at).lost
+    expect found.book.planned == if at == 0 { none } else { some(json.decode<Plan>(plan_text)) }
   }
 }
