@@ -88,7 +88,34 @@
 }
 .advice.promising { border-color: var(--lamp); color: var(--lamp) }
 
-.controls { display: grid; gap: clamp(6px, 2vh - 8px, 12px) }
+.controls, .controls [role=tabpanel] { display: grid; gap: clamp(4px, 3vh - 16px, 12px) }
+.controls [role=tabpanel] { margin: 0; padding: 0 }
+
+/* Each day and button has a place of its own, so that none moves as days come and go. */
+.plan { display: flex; flex-wrap: wrap; justify-content: end; gap: 3px }
+.plan.put-away { visibility: hidden }
+.plan button { height: 42px; min-height: 0; padding: 0; border-radius: 7px; font-size: 0.72rem; line-height: 1.1; white-space: normal }
+.plan > button { width: 4.3em }
+.plan > button:last-child { width: 3.3em; padding-inline: 3px }
+.plan [role=tablist] {
+  flex: 1 1 230px;
+  display: grid;
+  grid-template-columns: repeat(6, minmax(0, 1fr));
+  gap: 2px;
+  margin: 0;
+  padding: 0;
+  border: 0;
+  border-radius: 7px;
+  background: #ffffff08;
+  box-shadow: none;
+  overflow: visible;
+}
+.plan [role=tab] { display: grid; place-content: center; gap: 2px; margin: 0; border: 1px solid var(--edge); background: var(--raised); box-shadow: none }
+.plan [role=tab][aria-selected=true] { border-color: var(--leaf); background: #1c3326; box-shadow: 0 0 0 1px var(--leaf) }
+.plan b { font-weight: 600; letter-spacing: -0.04em; white-space: nowrap; color: var(--foreground) }
+.plan small { font-size: 0.95em; letter-spacing: -0.03em }
+.plan .needless { line-height: 0.95; color: var(--muted-foreground) }
+
 .slider { display: grid; grid-template-columns: 6.6em 1fr 4em; align-items: center; gap: 8px; --ring: var(--lamp) }
 .slider.spin { --ring: var(--pull) }
 .slider.shears { --ring: #ff8a80 }
@@ -185,7 +212,8 @@ dialog > header { display: flex; flex-wrap: nowrap; align-items: start; justify-
 @media (max-width: 559px), (max-width: 760px) and (orientation: portrait) {
   .station { display: block; height: auto }
   .stage { height: min(100vw, 60svh) }
-  .console { border-left: 0; padding-top: 12px }
+  .console { gap: 8px; border-left: 0; padding-top: 8px }
+  .controls, .controls [role=tabpanel] { gap: 4px }
   .toasts { --toasts-inset: 40px 12px auto; width: auto; max-width: none }
 }
 
@@ -194,7 +222,7 @@ dialog > header { display: flex; flex-wrap: nowrap; align-items: start; justify-
   /* Before the first day, the player needs to know the goal. */
   .console > .briefing.unbegun { order: -2; gap: 2px; font-size: 0.875rem }
   .console > .unbegun h2 { font-size: 1.2rem }
-  .console > .unbegun ~ .advice { min-height: 0; font-size: 0.875rem }
+  .console > .unbegun ~ .advice { min-height: 0; padding-block: 3px; font-size: 0.875rem }
   .console > :is(.advice, .actions) { order: -1 }
   .console > :is(header, nav) { order: 1 }
   .help { grid-template-columns: 1fr }

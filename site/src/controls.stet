@@ -1,44 +1,49 @@
 // The lamp's and the tray's sliders, and the button that grows a day.
 import icons { Icon }
+import widgets/tabs
 import ./demo
 import ./game
+import ./planner { PlanRow }
 
 // The sliders and the pointer all move in steps of this many degrees, percent or rpm.
 pub const notch = 5
 
 pub view Controls() {
   live gear = game.shown.mission.gear
-  live felt = game.shown.conditions(game.settings)
-  live tip = game.shown.stem.tip().middle()
+  live felt = game.shown.conditions(game.tray_settings)
+  live tip = game.lit_plant.stem.tip().middle()
   live light = (@felt.light_at(@tip).length() * 100.0).to_fixed(0)
 
-  <section class="controls" aria-label="Today's settings">
-    <Slider
-      label="Lamp position"
-      reading={if @gear.brightest == 0 { "Blown" } else { "{game.settings.lamp}°" }}
-      level={(game.settings.lamp - @gear.rail_start).floor_mod(360)}
-      most={@gear.rail_span}
-      on.slide={game.adjust(lamp: @gear.rail_start + value)}
-    />
-    <Slider
-      label="Brightness"
-      reading="{game.settings.brightness}%"
-      level={game.settings.brightness}
-      most={@gear.brightest}
-      on.slide={game.adjust(brightness: value)}
-    />
-    <Slider
-      class="spin"
-      label="Spin"
-      reading={if @gear.fastest == 0 { "Locked" } else { "{game.settings.spin} rpm" }}
-      level={game.settings.spin}
-      most={@gear.fastest}
-      on.slide={game.adjust(spin: value)}
-    />
-    <p class="felt">
-      "The tip feels " <b class="lit">"{@light}% light"</b> " and "
-      <b class="pull">"{@felt.pull_at(@tip).length().to_fixed(2)} g"</b>
-    </p>
+  <section class="controls" aria-label="The coming days">
+    <PlanRow/>
+    <tabs.Panel id="plan">
+      <Slider
+        label="Lamp position"
+        reading={if @gear.brightest == 0 { "Blown" } else { "{game.settings.lamp}°" }}
+        level={(game.settings.lamp - @gear.rail_start).floor_mod(360)}
+        most={@gear.rail_span}
+        on.slide={game.adjust(lamp: @gear.rail_start + value)}
+      />
+      <Slider
+        label="Brightness"
+        reading="{game.settings.brightness}%"
+        level={game.settings.brightness}
+        most={@gear.brightest}
+        on.slide={game.adjust(brightness: value)}
+      />
+      <Slider
+        class="spin"
+        label="Spin"
+        reading={if @gear.fastest == 0 { "Locked" } else { "{game.settings.spin} rpm" }}
+        level={game.settings.spin}
+        most={@gear.fastest}
+        on.slide={game.adjust(spin: value)}
+      />
+      <p class="felt">
+        "The tip feels " <b class="lit">"{@light}% light"</b> " and "
+        <b class="pull">"{@felt.pull_at(@tip).length().to_fixed(2)} g"</b>
+      </p>
+    </tabs.Panel>
     if demo.is_on {
       <button class="grow" autofocus on.click={demo.stop()}>"Back to my plant"</button>
     } else {

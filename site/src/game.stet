@@ -22,24 +22,44 @@ pub live plant = @planting.plant
 
 tested claim @remembered.diary == saved.book.diary and @plant == @remembered.plant
 
-pub live days = saved.book.plan()
 pub live job = saved.book.diary.job
+pub live days = saved.book.plan()
+pub live stages = plan.preview(@plant, @days)
+
+// A finished plant has no coming day, so its plan stands for the one that it finished on.
+pub live first_day = @plant.days_used() + (if @plant.status() == :growing { 1 } else { 0 })
+
+// Each tab has its own pick. It's kept as a day's number, which growing the days before can't
+// change.
+var wanted_day = 0
+pub live picked = (@wanted_day - @first_day).clamp(0, @days.size - 1)
+pub live picked_day = @first_day + @picked
+
+// The settings of the day that's playing, unless the player has gone on to set another.
+var playing: Settings? = none
 
 // While the shears are out, this is how many segments their cut would keep.
 pub var shears: Int? = none
 
 // A day takes effect at once, but the screen catches up with it a step at a time.
 pub live shown = reel.current else demo.plant else @plant
-pub live settings = if demo.is_on { demo.settings } else { @days[0] }
+pub live settings = if demo.is_on { demo.settings } else { @days[@picked] }
+pub live tray_settings = @playing else @settings
+
+// The plant that feels the tray's settings.
+pub live lit_plant = if @can_grow { @stages[@picked] } else { @shown }
 
 pub live is_busy = reel.is_playing or demo.is_on
 pub live is_idle = @plant.status() == :growing and not @is_busy
 pub live is_over = @plant.status() != :growing and not @is_busy
 pub live can_grow = @is_idle and @shears is none
 pub live can_prune = @is_idle and @plant.can_prune(1)
+live can_plan = @plant.status() == :growing and not demo.is_on and @shears is none
+pub live can_add_day = @can_plan and @days.size < plan.room(@planting.diary)
+pub live can_remove_day = @can_plan and @days.size > 1
 pub live can_watch = @job != :open_tray and not @is_busy
 pub live pod = saved.book.diary.pod(@plant)
-pub live forecast = attempt.after_day(@plant, @days[0])
+pub live forecast = @stages[1]
 
 // Takes any numbers, and gets as near to them as the gear allows.
 pub fn adjust(lamp: Int? = none, brightness: Int? = none, spin: Int? = none) {
@@ -50,7 +70,22 @@ pub fn adjust(lamp: Int? = none, brightness: Int? = none, spin: Int? = none) {
     spin: (spin else @settings.spin).clamp(0, tray.top_rpm),
   })
 
-  if wanted != @settings { _ = replan(plan.with_settings(@days, 0, wanted)) }
+  @playing = none
+  if wanted != @settings { _ = replan(plan.with_settings(@days, @picked, wanted)) }
+}
+
+pub fn pick(day: Int) {
+  if @can_plan {
+    @wanted_day = day.clamp(@first_day, @first_day + @days.size - 1)
+  }
+}
+
+pub fn add_day() {
+  if @can_add_day and replan(plan.with_day_added(@days)) { pick(@first_day + @days.size - 1) }
+}
+
+pub fn remove_day() {
+  if @can_remove_day and replan(plan.without_day(@days, @picked)) { pick(@picked_day) }
 }
 
 // Returns false if the plant or its plan had moved on in another tab.
@@ -61,10 +96,13 @@ pub action grow() {
 
   if not @can_grow { return }
   var grown = copy @planting
-  steps = grown.grow(@settings)
-  if not log(:grow(@settings), grown) { return }
+  today = @days[0]
+  steps = grown.grow(today)
+  if not log(:grow(today), grown) { return }
   sound.day(@plant.days_used())
+  @playing = today
   await reel.play(steps, day_length)
+  @playing = none
   if @plant.retrieved() > steps[0].retrieved() { sound.chime() }
 }
 
@@ -146,6 +184,7 @@ action replant(next: Job, luck: u32, kind: Seed) {
 // A new plan for the same plant needn't interrupt a day, a demonstration or the shears.
 pub fn catch_up() {
   if @remembered.diary != saved.book.diary { resume() }
+  @wanted_day = @picked_day
 }
 
 // Drops whatever was going on, and takes up the plant in the saved diary.
@@ -153,6 +192,8 @@ fn resume() {
   grow.stop()
   demo.stop()
   reel.clear()
+  @playing = none
   @shears = none
   @remembered = @planting
+  @wanted_day = @picked_day
 }

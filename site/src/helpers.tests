@@ -114,3 +114,37 @@ pub fn pick_mission(tab: BrowserTab, title: Str) {
   tab.click("Missions")
   tab.click(css(".mission strong", text: title))
 }
+
+// Each day in the row, such as "Day 3 60°".
+pub fn planned(tab: BrowserTab) -> List<Text> { tab.texts(css(".plan [role=tab]")) }
+
+pub fn picked_day(tab: BrowserTab) -> Text {
+  tab.texts(css(".plan [aria-selected=true] b")).join(", ")
+}
+
+pub fn pick_day(tab: BrowserTab, number: Int) { tab.click(css(".plan b", text: "Day {number}")) }
+
+// Sets the picked day, and adds the others after it.
+pub fn lay_out(tab: BrowserTab, lamps: [Int]) {
+  for at, lamp in lamps {
+    if at > 0 { tab.click("Add a day") }
+    tab.type("Lamp position", "{lamp}")
+  }
+}
+
+// First light on day 2, with the rest of the loop round the mug planned.
+pub fn loop_logbook() -> Logbook {
+  var book = logbook_after(:first_light, lamp_days(round_the_mug[..2]))
+  plan_in(edit book, lamp_days(round_the_mug[2..]))
+  book
+}
+
+pub const the_loop: List<Text> = [
+  "Day 3 0°", "Day 4 60°", "Day 5 120°", "Day 6 180°", "Day 7 240°", "Day 8 300°",
+]
+
+pub fn open_loop() -> BrowserTab {
+  tab = open_game()
+  load(tab, loop_logbook())
+  tab
+}

@@ -4,7 +4,16 @@ import ./controls { notch }
 import ./demo
 import ./game
 
-pub type Order = grow | lamp(Int) | brightness(Int) | spin(Int) | prune | cancel
+pub type Order =
+  | grow
+  | lamp(Int)
+  | brightness(Int)
+  | spin(Int)
+  | pick(Int)
+  | add_day
+  | remove_day
+  | prune
+  | cancel
 
 // These are letters, so that the arrows, Space and Enter are left to the sliders and the buttons.
 // It isn't a const, since the claims in app.stet would then have to prove that each key is valid.
@@ -16,6 +25,10 @@ pub live commands: List<Command<Order>> = [
   Command { id: :brightness(-notch), label: "Dimmer", keys: "q" },
   Command { id: :spin(notch), label: "Spin faster", keys: "w" },
   Command { id: :spin(-notch), label: "Spin slower", keys: "s" },
+  Command { id: :pick(-1), label: "Pick the day before", keys: "j" },
+  Command { id: :pick(1), label: "Pick the day after", keys: "k" },
+  Command { id: :add_day, label: "Add a day", keys: "n" },
+  Command { id: :remove_day, label: "Remove this day", keys: "x" },
   Command { id: :prune, label: "Prune", keys: "p" },
   Command { id: :cancel, label: "Stop pruning or watching", keys: "escape" },
 ]
@@ -25,11 +38,14 @@ var listener = shortcuts.Listener()
 pub fn press(event: KeyEvent) {
   order = @listener.press(event, @commands) else return
   match order {
-    // A key that's held down would use up all the water.
+    // A key that's held down would use up all the water, or remove the whole plan.
     :grow => if not event.repeat { game.grow() }
     :lamp(change) => game.adjust(lamp: game.settings.lamp + change)
     :brightness(change) => game.adjust(brightness: game.settings.brightness + change)
     :spin(change) => game.adjust(spin: game.settings.spin + change)
+    :pick(change) => game.pick(game.picked_day + change)
+    :add_day => game.add_day()
+    :remove_day => if not event.repeat { game.remove_day() }
     :prune => game.pick_up_shears()
     :cancel => {
       game.put_down_shears()

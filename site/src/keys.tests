@@ -1,5 +1,5 @@
 import test_tabs { css, wait }
-import ./helpers { open_game, pick_mission, readings }
+import ./helpers { open_game, pick_mission, picked_day, planned, readings }
 
 with test_tabs
 
@@ -14,6 +14,19 @@ test "the keys work the lamp, the spin and the shears" {
   expect tab.is_visible("Cut off 60 mm") and tab.texts(css(".day strong")) == ["Day 0"]
   tab.press("escape")
   expect not tab.is_visible("Cut off 60 mm")
+}
+
+test "the keys pick, add and remove days, and holding X removes just one" {
+  tab = open_game()
+  for key in ["x", "n", "d", "n", "d", "n", "d", "k", "j", "j", "d"] { tab.press(key) }
+
+  expect planned(tab) == ["Day 1 0°", "Day 2 10°", "Day 3 10°", "Day 4 15°"]
+  for key in ["j", "j", "k"] { tab.press(key) }
+
+  tab.key_down("x")
+  tab.key_repeat("x")
+  tab.key_up("x")
+  expect planned(tab) == ["Day 1 0°", "Day 2 10°", "Day 3 15°"] and picked_day(tab) == "Day 2"
 }
 
 test "holding G grows just one day" {

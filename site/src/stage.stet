@@ -52,7 +52,7 @@ fn current_scene() -> Scene {
     plant: game.shown,
     upcoming: reel.upcoming,
     blend: reel.blend,
-    settings: game.settings,
+    settings: game.tray_settings,
     shears: game.shears,
     forecast: if game.can_grow { game.forecast } else { none },
   }

@@ -58,7 +58,12 @@ pub spec fn has_just_plan(book: Logbook, plant: Diary?, days: Plan?) -> Bool {
   book.planned == if is_kept { days } else { none }
 }
 
-pub fn Logbook.restored(plant: Diary?, days: Plan?, bests: [(Job, Best)?], tin: [Seed?]) -> Logbook {
+pub fn Logbook.restored(
+  plant: Diary?,
+  days: Plan?,
+  bests: [(Job, Best)?],
+  tin: [Seed?],
+) -> Logbook {
   claim has_just(result, plant, bests, tin) and has_just_plan(result, plant, days)
 
   var kept = Map<Job, Best>()

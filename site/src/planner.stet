@@ -1,0 +1,40 @@
+// The row of planned days.
+import widgets/tabs
+import ./demo
+import ./game
+
+// Its tabs go with the sliders, which are in the panel of the same id.
+pub view PlanRow() {
+  live numbers = List.filled_by(game.days.size, at => game.first_day + at)
+
+  <div class="plan" class.put-away={demo.is_on}>
+    <tabs.Tabs
+      id="plan"
+      aria-label="Planned days"
+      items={@numbers}
+      selected={game.picked_day}
+      on.select={game.pick(value)}
+    >
+      view label(number) { <DayLabel number={number}/> }
+    </tabs.Tabs>
+    <button aria-disabled={not game.can_remove_day} on.click={game.remove_day()}>
+      "Remove this day"
+    </button>
+    <button aria-disabled={not game.can_add_day} on.click={game.add_day()}>"Add a day"</button>
+  </div>
+}
+
+view DayLabel(number: Int) {
+  at = number - game.first_day
+  day = game.days.get(at) else return
+
+  <b>"Day {number}"</b>
+  " "
+  if at > 0 and game.stages[at].status() != :growing {
+    <small class="needless">"not needed"</small>
+  } else if game.plant.mission.gear.brightest == 0 {
+    <small class="pull">"{day.spin} rpm"</small>
+  } else {
+    <small class="lit">"{day.lamp}°"</small>
+  }
+}

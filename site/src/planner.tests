@@ -1,0 +1,92 @@
+import test_tabs { BrowserTab, css, wait }
+import ./helpers {
+  color_on_tray, grow_day, lamp_days, lay_out, load, logbook_after, open_game, open_loop, pick_day,
+  pick_mission, picked_day, planned, point_on_tray, readings, the_loop,
+}
+
+with test_tabs
+
+test "a day is added as a copy of the last, and the controls change just the picked one" {
+  tab = open_game()
+  pick_mission(tab, "Cargo day")
+  expect planned(tab) == ["Day 1 0°"] and tab.is_disabled("Remove this day")
+  tab.click("Add a day")
+  tab.type("Lamp position", "45")
+  tab.type("Spin", "20")
+  pick_day(tab, 1)
+  tab.type("Brightness", "50")
+  tab.click("Add a day")
+  expect picked_day(tab) == "Day 3" and readings(tab) == ["45°", "100%", "20 rpm"]
+
+  point_on_tray(tab, -200.0, 0.0)
+  tab.pointer_down()
+  tab.pointer_up()
+  expect planned(tab) == ["Day 1 0°", "Day 2 45°", "Day 3 270°"]
+  pick_day(tab, 1)
+  expect readings(tab) == ["0°", "50%", "0 rpm"]
+}
+
+test "removing a day picks the one that takes its number, or else the last" {
+  tab = open_loop()
+  pick_day(tab, 5)
+  tab.click("Remove this day")
+  expect picked_day(tab) == "Day 5" and readings(tab)[0] == "180°"
+  pick_day(tab, 7)
+  tab.click("Remove this day")
+  expect picked_day(tab) == "Day 6"
+  expect planned(tab) == ["Day 3 0°", "Day 4 60°", "Day 5 180°", "Day 6 240°"]
+}
+
+test "the plan never outlasts the water" {
+  tab = open_game()
+  load(tab, logbook_after(:first_light, lamp_days(List.filled(17, 0))))
+  for _ in 0..5 { tab.press("n") }
+
+  expect planned(tab) == ["Day 18 0°", "Day 19 0°", "Day 20 0°"] and tab.is_disabled("Add a day")
+  for _ in 0..2 { grow_day(tab) }
+
+  tab.click("Grow a day")
+  expect planned(tab) == ["Day 20 0°"] and tab.is_disabled("Add a day")
+}
+
+test "the lamp, the shade and what the tip feels are the picked day's, at its start" {
+  set_time_limit(120s)
+
+  tab = open_game()
+  pick_mission(tab, "Cargo day")
+  tab.type("Spin", "30")
+  lay_out(tab, [0, 300])
+  wait(1s)
+
+  // This is in a bag's shadow only while the lamp is at the top.
+  expect color_on_tray(tab, -68.0, -125.0).r > 60
+  foretold = tab.texts(css(".felt"))
+  pick_day(tab, 1)
+  wait(1s)
+  expect color_on_tray(tab, -68.0, -125.0).r < 25 and tab.texts(css(".felt")) != foretold
+
+  // While a day plays, the tray has that day's lamp.
+  pick_day(tab, 2)
+  tab.click("Grow a day")
+  wait(500ms)
+  expect color_on_tray(tab, -68.0, -125.0).r < 25
+  wait(1s)
+  expect tab.texts(css(".felt")) == foretold
+}
+
+test "growing a day takes the first off the plan, and the picked day stays picked if it can" {
+  tab = open_loop()
+  pick_day(tab, 4)
+  grow_day(tab)
+  expect planned(tab) == the_loop[1..] and picked_day(tab) == "Day 4"
+  grow_day(tab)
+  expect planned(tab) == the_loop[2..] and picked_day(tab) == "Day 5"
+}
+
+test "with one day, the next can be set while this one plays" {
+  tab = open_game()
+  tab.click("Grow a day")
+  tab.type("Lamp position", "90")
+  wait(2s)
+  expect planned(tab) == ["Day 2 90°"]
+}
