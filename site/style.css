@@ -112,7 +112,7 @@
 }
 .plan [role=tab] { display: grid; place-content: center; gap: 2px; margin: 0; border: 1px solid var(--edge); background: var(--raised); box-shadow: none }
 .plan [role=tab][aria-selected=true] { border-color: var(--leaf); background: #1c3326; box-shadow: 0 0 0 1px var(--leaf) }
-.plan b { font-weight: 600; letter-spacing: -0.04em; white-space: nowrap; color: var(--foreground) }
+.plan b { font-weight: 600; letter-spacing: -0.04em; word-spacing: -0.1em; white-space: nowrap; color: var(--foreground) }
 .plan small { font-size: 0.95em; letter-spacing: -0.03em }
 .plan .needless { line-height: 0.95; color: var(--muted-foreground) }
 

@@ -3,6 +3,7 @@ import browser
 import ./controls { notch }
 import ./game
 import ./paint/camera { Camera }
+import ./paint/preview { Preview }
 import ./paint/scene { Ambience, Scene }
 import ./reel
 import ./rules/plane { Vector }
@@ -54,7 +55,7 @@ fn current_scene() -> Scene {
     blend: reel.blend,
     settings: game.tray_settings,
     shears: game.shears,
-    forecast: if game.can_grow { game.forecast } else { none },
+    plan: if game.can_grow { Preview { stages: game.stages, picked: game.picked } } else { none },
   }
 }
 

@@ -1,7 +1,11 @@
-import test_tabs { BrowserTab, css, open_blank_tab, wait }
-import ./helpers { color_on_tray, grow_day, is_young_green, open_game, pick_mission, readings }
+import test_tabs { BrowserTab, TestColor, css, open_blank_tab, wait }
+import ./helpers {
+  color_on_tray, grow_day, is_young_green, lay_out, loop_logbook, open_game, open_loop, pick_day,
+  pick_mission, readings,
+}
 import ./rules/attempt { Attempt }
-import ./rules/plane
+import ./rules/plan
+import ./rules/plane { Vector }
 import ./rules/roster { Job }
 import ./rules/seed
 import ./rules/tray { Settings }
@@ -30,6 +34,84 @@ test "the forecast is drawn where the stem then grows" {
   expect color_on_tray(tab, hardening.x, hardening.y).b > 130
   grow_day(tab)
   expect is_young_green(color_on_tray(tab, young.x, young.y))
+}
+
+fn is_chalk(tab: BrowserTab, place: Vector) -> Bool {
+  color = color_on_tray(tab, place.x, place.y)
+  color.g > 245 and color.b > 215
+}
+
+// How many of 36 points on a circle have such a color.
+fn count_round(
+  tab: BrowserTab,
+  center: Vector,
+  radius: F64,
+  is_meant: fn(TestColor) -> Bool,
+) -> Int {
+  List
+    .filled_by(36, i => center + plane.toward(F64(i) * 10.0) * radius)
+    .count(place => is_meant(color_on_tray(tab, place.x, place.y)))
+}
+
+test "the picked day's growth and its number stand out, where the whole plan would leave them" {
+  set_time_limit(120s)
+
+  book = loop_logbook()
+  stem = plan.preview(book.diary.replay(), book.plan())[6].stem
+  joints = stem.joints().map(joint => joint.vector())
+  tab = open_loop()
+  for day in [4, 7] {
+    pick_day(tab, day)
+    wait(1s)
+
+    // A sprout has 15 segments, and each day adds 10. The loop turns right, so numbers are on its
+    // left.
+    expect [4, 7].filter(other => every i in 2..9 { is_chalk(tab, joints[5 + other * 10 + i]) })
+      == [day]
+    middle = 10 + day * 10
+    label =
+      joints[middle] + plane.toward(F64(stem.segments[middle - 1].heading) / 1000.0 - 90.0) * 20.0
+    expect count_round(tab, label, 9.0, color => color.b > 215) >= 30
+  }
+}
+
+test "a tool shows faintly where it will be at the picked day's end" {
+  set_time_limit(120s)
+
+  tab = open_game()
+  pick_mission(tab, "The runaway")
+  lay_out(tab, [0, 0, 0])
+  spanner = Job.runaway.mission(0).tools[0]
+  for day in [2, 3] {
+    pick_day(tab, day)
+    wait(1s)
+
+    // The ring of its handle is 9 mm out.
+    shown = [2, 3].filter(
+      other => count_round(tab, spanner.position(F64(other)), 8.5, color => 75 < color.b < 150)
+        >= 30
+    )
+    expect shown == [day]
+  }
+}
+
+test "a coming catch is ringed with gold where it would happen" {
+  set_time_limit(120s)
+
+  // After nearly eight days the mug's handle has drifted to (26, 7).
+  tab = open_loop()
+  for (lamp, is_caught) in [(60, true), (0, false)] {
+    pick_day(tab, 4)
+    tab.type("Lamp position", "{lamp}")
+    wait(1s)
+    gold = count_round(
+      tab,
+      Vector { x: 26.0, y: 7.0 },
+      22.0,
+      color => color.r > 240 and 200 < color.g < 230 and color.b < 140,
+    )
+    expect if is_caught { gold >= 30 } else { gold == 0 }
+  }
 }
 
 test "a bag's shadow is drawn on the side away from the lamp" {

@@ -36,6 +36,19 @@ pub fn paint_tomorrow(pen: Pen, tool: Tool, days: F64) {
   pen.restore()
 }
 
+pub fn paint_faintly(pen: Pen, tool: Tool, days: F64, seconds: F64) {
+  pen.save()
+  pen.global_alpha = 0.3
+  paint_tool(pen, tool.kind, tool.position(days), tumble(tool, days, seconds), 1.0)
+  pen.restore()
+}
+
+// A gold ring goes round the place where the handle would be caught.
+pub fn paint_coming_catch(pen: Pen, tool: Tool, coming: Catch) {
+  place = tool.position(attempt.days_in(coming.step))
+  ink.circle(pen, place, F64(tool.kind.handle_radius) + 3.0, "rgb({gold})", 3.0)
+}
+
 pub fn paint_loop(pen: Pen, caught: Catch, strength: F64) {
   ink.trace_line(pen, caught.ring().map(joint => joint.vector()))
   pen.fill_style = "rgb(255 190 40 / {strength})"

@@ -29,6 +29,16 @@ pub fn paint_cues(pen: Pen, shape: Shape, conditions: Conditions) {
   }
 }
 
+// A later day starts from a stem that isn't there yet, so its arrows are on a sketch of the young
+// part.
+pub fn paint_later_cues(pen: Pen, start: Attempt, conditions: Conditions) {
+  if start.status() != :growing { return }
+
+  (joints, hardened) = (start.stem.joints().map(joint => joint.vector()), start.stem.hardened)
+  ink.line(pen, joints[hardened..], "rgb(169 242 107 / 0.45)", 1.5)
+  paint_cues(pen, Shape { joints, hardened, length: F64(joints.size - 1) }, conditions)
+}
+
 fn paint_arrow(pen: Pen, from: Vector, cue: Vector, rgb: Str) {
   if cue.length() < 0.02 { return }
 

@@ -9,6 +9,7 @@ import ./drifters
 import ./foliage { Shape }
 import ./guides
 import ./ink { Pen }
+import ./preview { Preview }
 import ./space
 
 const haul_seconds = 2.4
@@ -19,7 +20,7 @@ pub data Scene {
   upcoming: Attempt?,
   blend: F64,
   settings: Settings,
-  forecast: Attempt?,
+  plan: Preview?,
   shears: Int?,
 }
 
@@ -54,8 +55,7 @@ pub fn paint(pen: Pen, camera: Camera, scene: Scene, ambience: Ambience) {
   deck.paint_floor(pen, conditions, seconds)
   deck.paint_rim(pen, plant.mission.gear)
   paint_loops(pen, scene, ambience)
-  if scene.forecast is some(forecast) { guides.paint_forecast(pen, plant, forecast, seconds) }
-  if plant.status() == :growing { guides.paint_cues(pen, shape, conditions) }
+  paint_guides(pen, scene, shape, seconds)
   foliage.paint(pen, shape, seconds)
   if plant.status() == :complete {
     foliage.paint_flower(pen, shape, ambience.hauls.min() else 1.0)
@@ -70,14 +70,35 @@ pub fn paint(pen: Pen, camera: Camera, scene: Scene, ambience: Ambience) {
   }
 
   deck.paint_lamp(pen, scene.settings)
+  if scene.plan is some(plan) and plan.has_several_days() {
+    preview.paint_numbers(pen, camera, plan)
+  }
 }
 
-// A loop is filled with gold the day before it takes a tool, and again as it does.
+fn paint_guides(pen: Pen, scene: Scene, shape: Shape, seconds: F64) {
+  conditions = scene.plant.conditions(scene.settings)
+  if scene.plan is some(plan) {
+    if plan.has_several_days() {
+      preview.paint_stem(pen, plan, seconds)
+    } else {
+      guides.paint_forecast(pen, scene.plant, plan.outcome(), seconds)
+    }
+
+    if plan.picked > 0 {
+      guides.paint_later_cues(pen, plan.picked_start(), conditions)
+      return
+    }
+  }
+
+  if scene.plant.status() == :growing { guides.paint_cues(pen, shape, conditions) }
+}
+
+// A loop is filled with gold when it's planned to take a tool, and again as it does.
 fn paint_loops(pen: Pen, scene: Scene, ambience: Ambience) {
   for i, outcome in scene.plant.catches {
     if outcome is some(caught) {
       drifters.paint_loop(pen, caught, 0.5 * (1.0 - ambience.hauls[i]))
-    } else if scene.forecast is some(forecast) and forecast.catches[i] is some(coming) {
+    } else if scene.plan is some(plan) and plan.outcome().catches[i] is some(coming) {
       drifters.paint_loop(pen, coming, 0.3 + 0.06 * (ambience.seconds * 4.0).sin())
     }
   }
@@ -99,11 +120,19 @@ fn paint_tools(pen: Pen, scene: Scene, ambience: Ambience, keeper: Astronaut) {
     }
 
     drifters.paint_track(pen, tool, days)
-    if scene.forecast is some(forecast) {
-      drifters.paint_tomorrow(pen, tool, attempt.days_in(forecast.step))
+    if scene.plan is some(plan) {
+      // A tool drifts no further once it's caught.
+      later = attempt.days_in(plan.picked_end().catches[i]?.step else plan.picked_end().step)
+      if plan.has_several_days() { drifters.paint_faintly(pen, tool, later, ambience.seconds) }
+      drifters.paint_tomorrow(pen, tool, later)
     }
 
     drifters.paint_adrift(pen, tool, days, ambience.seconds)
+    if scene.plan is some(plan)
+        and plan.has_several_days()
+        and plan.outcome().catches[i] is some(coming) {
+      drifters.paint_coming_catch(pen, tool, coming)
+    }
   }
 }
 
