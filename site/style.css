@@ -123,6 +123,9 @@
 .slider .reading { color: var(--ring); font-variant-numeric: tabular-nums; text-align: right }
 .slider:has([max="0"]) { opacity: 0.55 }
 
+.result { padding-top: 2px; font-size: 0.95rem; text-align: center }
+.result.promising { color: var(--lamp) }
+
 .felt { font-size: 0.85rem; color: var(--muted-foreground) }
 .felt b { font-weight: 500; font-variant-numeric: tabular-nums }
 .lit { color: var(--lamp) }

@@ -3,7 +3,7 @@ import icons { Icon }
 import widgets/tabs
 import ./demo
 import ./game
-import ./planner { PlanRow }
+import ./planner { PlanResult, PlanRow }
 
 // The sliders and the pointer all move in steps of this many degrees, percent or rpm.
 pub const notch = 5
@@ -58,6 +58,7 @@ pub view Controls() {
         <kbd class="wide-only" aria-hidden="true">"G"</kbd>
       </button>
     }
+    <PlanResult/>
   </section>
 }
 

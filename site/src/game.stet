@@ -60,6 +60,7 @@ pub live can_remove_day = @can_plan and @days.size > 1
 pub live can_watch = @job != :open_tray and not @is_busy
 pub live pod = saved.book.diary.pod(@plant)
 pub live forecast = @stages[1]
+pub live planned_plant = @stages[@days.size]
 
 // Takes any numbers, and gets as near to them as the gear allows.
 pub fn adjust(lamp: Int? = none, brightness: Int? = none, spin: Int? = none) {

@@ -148,3 +148,5 @@ pub fn open_loop() -> BrowserTab {
   load(tab, loop_logbook())
   tab
 }
+
+pub fn plan_result(tab: BrowserTab) -> Text { tab.texts(css(".result[role=status]")).join("") }

@@ -1,7 +1,8 @@
-// The row of planned days.
+// The row of planned days, and the line that gives their result.
 import widgets/tabs
 import ./demo
 import ./game
+import ./words
 
 // Its tabs go with the sliders, which are in the panel of the same id.
 pub view PlanRow() {
@@ -37,4 +38,14 @@ view DayLabel(number: Int) {
   } else {
     <small class="lit">"{day.lamp}°"</small>
   }
+}
+
+// It's there even when it's empty, since a screen reader only announces a change to one that is.
+pub view PlanResult() {
+  live is_shown = game.days.size > 1 and not demo.is_on
+  live is_promising = game.planned_plant.retrieved() > game.plant.retrieved()
+
+  <p class="result" class.promising={@is_promising} class.sr-only={not @is_shown} role="status">
+    if @is_shown { {words.plan_result(game.plant, game.planned_plant)} }
+  </p>
 }

@@ -1,8 +1,9 @@
-import test_tabs { BrowserTab, css, wait }
+import test_tabs { becomes_true, css, wait }
 import ./helpers {
   color_on_tray, grow_day, lamp_days, lay_out, load, logbook_after, open_game, open_loop, pick_day,
-  pick_mission, picked_day, planned, point_on_tray, readings, the_loop,
+  pick_mission, picked_day, plan_in, plan_result, planned, point_on_tray, readings, the_loop,
 }
+import ./rules/demonstration
 
 with test_tabs
 
@@ -89,4 +90,69 @@ test "with one day, the next can be set while this one plays" {
   tab.type("Lamp position", "90")
   wait(2s)
   expect planned(tab) == ["Day 2 90°"]
+}
+
+test "the result follows each edit" {
+  tab = open_loop()
+  pick_day(tab, 4)
+  tab.type("Lamp position", "0")
+  expect plan_result(tab) == "Plan: nothing retrieved by day 8"
+  expect planned(tab) == the_loop[..1] + ["Day 4 0°"] + the_loop[2..]
+  tab.type("Lamp position", "90")
+  expect plan_result(tab) == "Plan: mug on day 8"
+
+  tab.type("Lamp position", "60")
+  pick_day(tab, 3)
+  tab.click("Remove this day")
+  expect planned(tab) == ["Day 3 60°", "Day 4 120°", "Day 5 180°", "Day 6 240°", "Day 7 300°"]
+  expect picked_day(tab) == "Day 3" and plan_result(tab) == "Plan: nothing retrieved by day 7"
+
+  for _ in 0..3 { tab.press("x") }
+
+  expect plan_result(tab) == "Plan: nothing retrieved by day 4"
+  tab.press("x")
+  expect plan_result(tab) == ""
+}
+
+test "the result names each catch until it's made, and the advice just the first day's" {
+  days = demonstration.plan(:two_at_once)
+  var book = logbook_after(:two_at_once, days[..6])
+  plan_in(edit book, days[6..])
+  tab = open_game()
+  load(tab, book)
+  pick_day(tab, 12)
+  expect plan_result(tab) == "Plan: scissors on day 7, mug on day 12"
+  expect tab.texts(css(".advice")) == ["That's it! Grow now, and the stem encloses the scissors."]
+
+  grow_day(tab)
+  expect tab.texts(css(".checklist li")) == ["scissors: day 7", "mug: adrift"]
+  expect plan_result(tab) == "Plan: mug on day 12"
+    and not tab.has_text(css(".advice"), "That's it!")
+}
+
+test "a cut keeps the plan, Show me only hides it, and starting over begins a new one" {
+  set_time_limit(120s)
+
+  tab = open_game()
+  load(tab, logbook_after(:first_light, lamp_days([0, 0, 0, 0])))
+  lay_out(tab, [60, 120, 180, 240, 300])
+  expect plan_result(tab) == "Plan: mug on day 9"
+  days = planned(tab)
+  tab.click("Prune")
+  tab.type("Stem to keep", "30")
+  tab.click("Cut off 150 mm")
+  expect planned(tab) == days and plan_result(tab) == "Plan: nothing retrieved by day 9"
+
+  pick_day(tab, 7)
+  screen = tab.screen()
+  tab.click("Show me")
+  for key in ["n", "x", "j", "d"] { tab.press(key) }
+
+  expect not tab.is_visible("Add a day") and planned(tab) == [] and plan_result(tab) == ""
+  expect becomes_true(20s, () => tab.is_visible("Grow a day"))
+  expect tab.screen() == screen and picked_day(tab) == "Day 7"
+
+  tab.click("Start over")
+  tab.click("Pull it up")
+  expect planned(tab) == ["Day 1 0°"]
 }

@@ -81,6 +81,24 @@ fn names_where(plant: Attempt, is_meant: fn(Int) -> Bool) -> Text {
   names.join(" and ")
 }
 
+// What a plan retrieves, which takes the plant to `outcome`.
+pub fn plan_result(plant: Attempt, outcome: Attempt) -> Text {
+  var coming = List<(Int, Text)>()
+  for i, tool in plant.mission.tools {
+    if plant.catches[i] is none and outcome.catches[i] is some(caught) {
+      coming.push(
+        (caught.step, "{tool.kind.name} on day {caught.step.ceil_div(attempt.steps_a_day)}")
+      )
+    }
+  }
+
+  if coming.is_empty() {
+    return "Plan: nothing retrieved by day {outcome.days_used()}"
+  }
+
+  "Plan: {coming.sorted_by(entry => entry.0).map(entry => entry.1).join(", ")}"
+}
+
 // The picture in words, for someone who can't see it.
 pub fn description(plant: Attempt) -> Text {
   tip = plant.stem.tip()

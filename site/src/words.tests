@@ -43,6 +43,16 @@ test "she explains a loop that closes across a handle" {
   expect plant.retrieved() == 0 and said(plant, lit).starts_with("So close. The handle of the mug")
 }
 
+test "a plan's catches are in the order that they'd happen, without those already made" {
+  days = demonstration.plan(:two_at_once)
+  var layout = Job.two_at_once.mission(0)
+  if each(false, true) { layout.tools.reverse() }
+  on_day = List.filled_by(13, day => after(Attempt(layout, seed.station_stock), days[..day]))
+  expect plan_result(on_day[6], on_day[12]) == "Plan: scissors on day 7, mug on day 12"
+  expect plan_result(on_day[7], on_day[12]) == "Plan: mug on day 12"
+  expect plan_result(on_day[7], on_day[11]) == "Plan: nothing retrieved by day 11"
+}
+
 test "the tray is described" {
   expect description(sown(:first_light))
     == "The tray. The tip is 131 mm from the hub at 198°, and heads toward 0°. The mug is 35 mm from the hub at 98°."
