@@ -136,6 +136,8 @@
 .choices > button { flex: auto; padding-inline: 4px }
 
 button.grow { min-height: 46px; font-size: 1.05rem }
+.growing { flex-wrap: wrap }
+.growing > button { flex: 1 1 8em }
 
 .outcome { display: grid; gap: 10px; padding-top: 14px; border-top: 1px solid var(--edge) }
 .outcome [role=status] { display: flex; align-items: baseline; justify-content: space-between }

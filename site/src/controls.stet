@@ -1,4 +1,4 @@
-// The lamp's and the tray's sliders, and the button that grows a day.
+// The lamp's and the tray's sliders, and the buttons that grow the plant.
 import icons { Icon }
 import widgets/tabs
 import ./demo
@@ -47,19 +47,41 @@ pub view Controls() {
     if demo.is_on {
       <button class="grow" autofocus on.click={demo.stop()}>"Back to my plant"</button>
     } else {
-      <button
-        class="primary grow"
-        aria-label="Grow a day"
-        aria-disabled={not game.can_grow}
-        on.click={game.grow()}
-      >
-        <Icon name={icons.sprout}/>
-        "Grow a day"
-        <kbd class="wide-only" aria-hidden="true">"G"</kbd>
-      </button>
+      <GrowButtons/>
     }
     <PlanResult/>
   </section>
+}
+
+// The second half of a double click mustn't take back the first.
+fn grow_or_stop(event: PointerEvent) {
+  if event.click_count == 2 { return }
+  if game.is_growing_plan { game.stop_plan() } else { game.grow_plan() }
+}
+
+view GrowButtons() {
+  <div class="choices growing">
+    <button
+      class="primary grow"
+      aria-label="Grow a day"
+      aria-disabled={not game.can_grow}
+      on.click={game.grow()}
+    >
+      <Icon name={icons.sprout}/>
+      "Grow a day"
+      <kbd class="wide-only" aria-hidden="true">"G"</kbd>
+    </button>
+    // It's one button, so that it keeps the focus as the plan starts and ends.
+    <button
+      class="grow"
+      autofocus={game.is_growing_plan}
+      aria-disabled={if game.is_growing_plan { game.is_stopping } else { not game.can_grow }}
+      on.click={grow_or_stop(event)}
+    >
+      <Icon name={if game.is_growing_plan { icons.square } else { icons.fast_forward }}/>
+      if game.is_growing_plan { "Stop" } else { "Grow the plan" }
+    </button>
+  </div>
 }
 
 pub view Slider(
@@ -81,7 +103,7 @@ pub view Slider(
       min={least}
       max={most}
       step={step}
-      disabled={most <= least or demo.is_on}
+      disabled={most <= least or game.is_locked}
       value={level}
       on.input={on.slide(value)}
     />

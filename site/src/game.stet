@@ -49,14 +49,19 @@ pub live tray_settings = @playing else @settings
 // The plant that feels the tray's settings.
 pub live lit_plant = if @can_grow { @stages[@picked] } else { @shown }
 
-pub live is_busy = reel.is_playing or demo.is_on
+// Once it's asked to stop, a plan still counts as growing until the day that's playing ends.
+pub live is_growing_plan = grow_each_day.running
+pub var is_stopping = false
+
+pub live is_busy = reel.is_playing or demo.is_on or @is_growing_plan
+pub live is_locked = demo.is_on or @is_growing_plan
 pub live is_idle = @plant.status() == :growing and not @is_busy
 pub live is_over = @plant.status() != :growing and not @is_busy
 pub live can_grow = @is_idle and @shears is none
 pub live can_prune = @is_idle and @plant.can_prune(1)
-live can_plan = @plant.status() == :growing and not demo.is_on and @shears is none
-pub live can_add_day = @can_plan and @days.size < plan.room(@planting.diary)
-pub live can_remove_day = @can_plan and @days.size > 1
+live can_pick = @plant.status() == :growing and not demo.is_on and @shears is none
+pub live can_add_day = @can_pick and not @is_locked and @days.size < plan.room(@planting.diary)
+pub live can_remove_day = @can_pick and not @is_locked and @days.size > 1
 pub live can_watch = @job != :open_tray and not @is_busy
 pub live pod = saved.book.diary.pod(@plant)
 pub live forecast = @stages[1]
@@ -64,7 +69,7 @@ pub live planned_plant = @stages[@days.size]
 
 // Takes any numbers, and gets as near to them as the gear allows.
 pub fn adjust(lamp: Int? = none, brightness: Int? = none, spin: Int? = none) {
-  if demo.is_on { return }
+  if @is_locked { return }
   wanted = @plant.mission.gear.limit(Settings {
     lamp: (lamp else @settings.lamp).floor_mod(360),
     brightness: (brightness else @settings.brightness).clamp(0, 100),
@@ -76,7 +81,7 @@ pub fn adjust(lamp: Int? = none, brightness: Int? = none, spin: Int? = none) {
 }
 
 pub fn pick(day: Int) {
-  if @can_plan {
+  if @can_pick {
     @wanted_day = day.clamp(@first_day, @first_day + @days.size - 1)
   }
 }
@@ -95,19 +100,40 @@ fn replan(next: Plan) -> Bool { saved.replan(next, @planting.diary, @days) }
 pub action grow() {
   skip if running
 
-  if not @can_grow { return }
+  if @can_grow { _ = await grow_first_day() }
+}
+
+pub fn grow_plan() {
+  if @can_grow { grow_each_day() }
+}
+
+action grow_each_day() {
+  skip if running
+
+  @is_stopping = false
+  for _ in 0..@days.size {
+    is_grown = await grow_first_day()
+    if not is_grown or @is_stopping or @plant.status() != :growing { return }
+  }
+}
+
+pub fn stop_plan() { @is_stopping = true }
+
+// Returns false if the day was dropped.
+fn grow_first_day() -> Bool {
   var grown = copy @planting
   today = @days[0]
   steps = grown.grow(today)
-  if not log(:grow(today), grown) { return }
+  if not log(:grow(today), grown) { return false }
   sound.day(@plant.days_used())
   @playing = today
   await reel.play(steps, day_length)
   @playing = none
   if @plant.retrieved() > steps[0].retrieved() { sound.chime() }
+  true
 }
 
-pub fn is_showing_day() -> Bool { grow.running }
+pub fn is_showing_day() -> Bool { grow.running or grow_each_day.running }
 
 // The shears start a day's growth back from the tip.
 pub fn pick_up_shears() {
@@ -155,6 +181,8 @@ pub fn start_over(kind: Seed? = none) {
 action replant(next: Job, luck: u32, kind: Seed) {
   skip if running
 
+  stop_plan()
+
   // The player's answer is about this plant, and another tab may grow it while they think.
   seen = @planting
   if seen.is_under_way() or is_showing_day() {
@@ -184,6 +212,7 @@ action replant(next: Job, luck: u32, kind: Seed) {
 
 // A new plan for the same plant needn't interrupt a day, a demonstration or the shears.
 pub fn catch_up() {
+  stop_plan()
   if @remembered.diary != saved.book.diary { resume() }
   @wanted_day = @picked_day
 }
@@ -191,6 +220,7 @@ pub fn catch_up() {
 // Drops whatever was going on, and takes up the plant in the saved diary.
 fn resume() {
   grow.stop()
+  grow_each_day.stop()
   demo.stop()
   reel.clear()
   @playing = none

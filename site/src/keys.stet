@@ -6,6 +6,7 @@ import ./game
 
 pub type Order =
   | grow
+  | grow_plan
   | lamp(Int)
   | brightness(Int)
   | spin(Int)
@@ -19,6 +20,7 @@ pub type Order =
 // It isn't a const, since the claims in app.stet would then have to prove that each key is valid.
 pub live commands: List<Command<Order>> = [
   Command { id: :grow, label: "Grow a day", keys: "g" },
+  Command { id: :grow_plan, label: "Grow the plan", keys: "shift+g" },
   Command { id: :lamp(-notch), label: "Lamp counterclockwise", keys: "a" },
   Command { id: :lamp(notch), label: "Lamp clockwise", keys: "d" },
   Command { id: :brightness(notch), label: "Brighter", keys: "e" },
@@ -30,7 +32,7 @@ pub live commands: List<Command<Order>> = [
   Command { id: :add_day, label: "Add a day", keys: "n" },
   Command { id: :remove_day, label: "Remove this day", keys: "x" },
   Command { id: :prune, label: "Prune", keys: "p" },
-  Command { id: :cancel, label: "Stop pruning or watching", keys: "escape" },
+  Command { id: :cancel, label: "Stop the plan, pruning or watching", keys: "escape" },
 ]
 
 var listener = shortcuts.Listener()
@@ -40,6 +42,7 @@ pub fn press(event: KeyEvent) {
   match order {
     // A key that's held down would use up all the water, or remove the whole plan.
     :grow => if not event.repeat { game.grow() }
+    :grow_plan => if not event.repeat { game.grow_plan() }
     :lamp(change) => game.adjust(lamp: game.settings.lamp + change)
     :brightness(change) => game.adjust(brightness: game.settings.brightness + change)
     :spin(change) => game.adjust(spin: game.settings.spin + change)
@@ -48,6 +51,7 @@ pub fn press(event: KeyEvent) {
     :remove_day => if not event.repeat { game.remove_day() }
     :prune => game.pick_up_shears()
     :cancel => {
+      game.stop_plan()
       game.put_down_shears()
       demo.stop()
     }
