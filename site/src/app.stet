@@ -35,18 +35,18 @@ claim before saved.record(move, _, _) { move is :grow(_) or Planting.prune retur
 claim never uses Planting.prune except [pruning.CutButton]
 
 // A plant that has begun to grow and hasn't finished is only pulled up if the player agrees.
-claim before saved.sow(given_up, _, _, _) {
+claim before saved.sow(given_up, _, _, _, _) {
   Planting.is_under_way(given_up) returned false or dialog.confirm returned true
 }
 
 // A day is saved before it's shown, so until then even a finished plant looks unfinished.
-claim before saved.sow(_, _, _, _) {
+claim before saved.sow(_, _, _, _, _) {
   game.is_showing_day returned false or dialog.confirm returned true
 }
 
 // A pod with no seed picked is only thrown away if the player agrees to leave it, or to pull up its
 // plant before the last day has played.
-claim before saved.sow(given_up, _, _, _) {
+claim before saved.sow(given_up, _, _, _, _) {
   Planting.has_unpicked_pod(given_up) returned false
     or Planting.is_under_way(given_up) returned true
     or dialog.confirm("Leave these seeds?") returned true

@@ -173,12 +173,12 @@ pub fn sow(next: Job) {
   replant(next, u32(Random.below(1 << 32)), saved.book.diary.next_seed())
 }
 
-// The tools start where they did before, even on the open tray.
+// The tools start where they did before, even on the open tray. `kind` is a seed from the tin.
 pub fn start_over(kind: Seed? = none) {
-  replant(@job, saved.book.diary.luck, kind else saved.book.diary.next_seed())
+  replant(@job, saved.book.diary.luck, kind else saved.book.diary.next_seed(), is_from_tin: kind is not none)
 }
 
-action replant(next: Job, luck: u32, kind: Seed) {
+action replant(next: Job, luck: u32, kind: Seed, is_from_tin: Bool = false) {
   skip if running
 
   stop_plan()
@@ -206,7 +206,7 @@ action replant(next: Job, luck: u32, kind: Seed) {
     if not is_sure { return }
   }
 
-  saved.sow(seen, next, luck, kind)
+  saved.sow(seen, next, luck, kind, is_from_tin)
   resume()
 }
 

@@ -43,8 +43,8 @@ pub fn record(move: Move, outcome: Planting, seen_plan: Plan) -> Bool {
 
 pub fn save_seed(child: Seed, seen: Planting) { _ = change(it => it.save_seed(child, seen)) }
 
-pub fn sow(given_up: Planting, job: Job, luck: u32, kind: Seed) {
-  _ = change(it => it.sow(given_up, job, luck, kind))
+pub fn sow(given_up: Planting, job: Job, luck: u32, kind: Seed, is_from_tin: Bool) {
+  _ = change(it => it.sow(given_up, job, luck, kind, is_from_tin: is_from_tin))
 }
 
 // `make_change` returns false if it was meant for a plant or a plan that's out of date.

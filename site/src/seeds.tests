@@ -1,7 +1,7 @@
 import test_tabs { BrowserTab, css, wait }
 import ./helpers {
-  grow_day, grow_toward, lamp_days, load, logbook_after, logbook_key, open_game, pick_mission,
-  round_the_mug, winning_logbook,
+  grow_day, grow_toward, lamp_days, load, logbook_after, lay_out, logbook_key, open_game,
+  pick_mission, plan_result, planned, round_the_mug, winning_logbook,
 }
 import ./rules/demonstration
 import ./rules/logbook { Logbook }
@@ -167,4 +167,29 @@ test "escaping from the question doesn't stop a demonstration" {
   sow_by(tab, :start_over)
   tab.press("escape")
   expect tab.is_visible("Back to my plant") and not tab.is_visible("Leave these seeds?")
+}
+
+test "picking from the tin on day 0 keeps the plan, and any other sowing starts a new one" {
+  set_time_limit(120s)
+
+  tab = open_game()
+  tab.store(:local, logbook_key, `{"tin":[{"light":9,"pull":9,"straightening":1}]}`)
+  lay_out(tab, [0, 330, 30, 60, 180, 240])
+  days = planned(tab)
+  expect plan_result(tab) == "Plan: nothing retrieved by day 6"
+  tab.click("Seed tin")
+  tab.click(css("dialog .packet:not([aria-current=true])"))
+  expect planned(tab) == days and plan_result(tab) == "Plan: mug on day 6"
+
+  match each(Way.start_over, :mission, :tin) {
+    :start_over => tab.click("Start over")
+    :mission => pick_mission(tab, "First light")
+    else => {
+      grow_day(tab)
+      sow_by(tab, :tin)
+      tab.click("Pull it up")
+    }
+  }
+
+  expect planned(tab) == ["Day 1 0°"] and tab.count(css("dialog[open]")) == 0
 }
