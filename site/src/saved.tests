@@ -1,8 +1,10 @@
 import json
 import test_tabs { BrowserTab, css, open_tab, wait }
 import ./helpers {
-  color_on_tray, grow_day, grow_in, grow_toward, is_woody, is_in_view, load, load_text,
-  logbook_after, logbook_key, notices, open_on_phone, winning_logbook, open_game, readings,
+  color_on_tray, grow_day, grow_in, grow_toward, is_woody, is_in_view, lamp_days, loop_logbook,
+  open_loop, pick_day, picked_day, plan_in, plan_result, planned, point_on_tray, the_loop, load,
+  load_text, logbook_after, logbook_key, notices, open_on_phone, winning_logbook, open_game,
+  readings,
 }
 import ./rules/tray { Settings }
 
@@ -88,6 +90,69 @@ test "a tab that missed some days catches up, and doesn't put its own plant back
   grown = tab.name_of(css("canvas"))
   tab.reload()
   expect tab.texts(css(".day strong")) == ["Day 5"] and tab.name_of(css("canvas")) == grown
+}
+
+// The tab shows the loop, but it missed another tab moving day 4's lamp to 0.
+fn tab_that_missed_an_edit() -> BrowserTab {
+  tab = open_loop()
+  var latest = loop_logbook()
+  plan_in(edit latest, lamp_days([0, 0, 120, 180, 240, 300]))
+  tab.store(:local, logbook_key, json.encode(latest), is_heard: false)
+  tab
+}
+
+test "growing or editing a plan that's out of date is dropped, and shows the latest" {
+  set_time_limit(120s)
+
+  tab = tab_that_missed_an_edit()
+  latest = tab.stored(:local, logbook_key)
+  step = each("Grow the plan", "Grow a day", "Remove this day", "Brightness")
+  if step == "Brightness" { tab.type(step, "50") } else { tab.click(step) }
+  wait(2s)
+  expect tab.stored(:local, logbook_key) == latest and tab.texts(css(".day strong")) == ["Day 2"]
+  expect notices(tab) == [dropped] and plan_result(tab) == "Plan: nothing retrieved by day 8"
+  expect tab.value("Brightness") == "100" and tab.is_enabled("Grow the plan")
+}
+
+test "the rest of a drag doesn't take down the notice that its start was dropped" {
+  tab = tab_that_missed_an_edit()
+  point_on_tray(tab, 200.0, 0.0)
+  tab.pointer_down()
+  point_on_tray(tab, 200.0, 200.0)
+  tab.pointer_up()
+  expect notices(tab) == [dropped] and planned(tab)[..2] == ["Day 3 135°", "Day 4 0°"]
+}
+
+test "tabs share a plan but not a pick, and one's change stops the other's growing" {
+  set_time_limit(120s)
+
+  first = open_loop()
+  second = open_game()
+  pick_day(first, 7)
+  pick_day(second, 8)
+  first.click("Grow the plan")
+  second.type("Lamp position", "305")
+  wait(4s)
+  rest = the_loop[1..5] + ["Day 8 305°"]
+  expect [first, second].all(tab => planned(tab) == rest and notices(tab) == [])
+  expect [first, second].map(picked_day) == ["Day 7", "Day 8"]
+
+  // Each grows in turn, and takes over from the other.
+  first.click("Grow the plan")
+  second.click("Grow the plan")
+  first.click("Grow a day")
+  wait(4s)
+  expect [first, second].all(tab => planned(tab) == rest[3..] and notices(tab) == [])
+}
+
+test "a growing plan stops at a change that its tab didn't hear of" {
+  tab = open_loop()
+  tab.click("Grow the plan")
+  var latest = json.decode<Logbook>(tab.stored(:local, logbook_key) else "")
+  plan_in(edit latest, lamp_days([15, 30]))
+  tab.store(:local, logbook_key, json.encode(latest), is_heard: false)
+  wait(4s)
+  expect planned(tab) == ["Day 4 15°", "Day 5 30°"] and notices(tab) == [dropped]
 }
 
 test "a tab that only missed a change to the tin still grows its day" {
@@ -241,6 +306,25 @@ test "a damaged save keeps what it can, says what was lost, and is set aside by 
   tab.reload()
   expect notices(tab) == []
   expect belongings(tab) == kept.replace("Day 1", "Day 2").replace("Day 0", "Day 1")
+}
+
+test "a plan with one spoiled day is lost whole, and its plant is kept" {
+  tab = open_loop()
+  tray = tab.name_of(css("canvas"))
+  load_text(tab, json.encode(loop_logbook()).replace(`"lamp":120`, `"lamp":"x"`))
+  expect tab.texts(css(".day strong")) == ["Day 2"] and tab.name_of(css("canvas")) == tray
+  expect planned(tab) == ["Day 3 0°"] and notices(tab) == [told("the plan was")]
+}
+
+test "a save from before there were plans opens with one day, and no notice" {
+  tab = open_game()
+  load_text(
+    tab,
+    `{"diary":{"job":"cargo_day","luck":7,"seed":{"light":4,"pull":4,"straightening":5},`
+      + `"moves":[{"grow":{"lamp":90,"brightness":80,"spin":20}}]},"bests":[],"tin":[]}`,
+  )
+  expect planned(tab) == ["Day 2 90°"] and readings(tab) == ["90°", "80%", "20 rpm"]
+  expect notices(tab) == []
 }
 
 test "a first visit and a sound save get no notice" {
