@@ -175,7 +175,12 @@ pub fn sow(next: Job) {
 
 // The tools start where they did before, even on the open tray. `kind` is a seed from the tin.
 pub fn start_over(kind: Seed? = none) {
-  replant(@job, saved.book.diary.luck, kind else saved.book.diary.next_seed(), is_from_tin: kind is not none)
+  replant(
+    @job,
+    saved.book.diary.luck,
+    kind else saved.book.diary.next_seed(),
+    is_from_tin: kind is not none,
+  )
 }
 
 action replant(next: Job, luck: u32, kind: Seed, is_from_tin: Bool = false) {

@@ -4,6 +4,8 @@ import ./helpers {
   pick_mission, picked_day, plan_in, plan_result, planned, point_on_tray, readings, the_loop,
 }
 import ./rules/demonstration
+import ./rules/plane
+import ./rules/tray { Settings }
 
 with test_tabs
 
@@ -155,4 +157,24 @@ test "a cut keeps the plan, Show me only hides it, and starting over begins a ne
   tab.click("Start over")
   tab.click("Pull it up")
   expect planned(tab) == ["Day 1 0°"]
+}
+
+// This is the longest stem with the most tools adrift, so it's the test to give `stet profile`.
+test "the lamp is dragged round with six days planned, at the end of Spring cleaning" {
+  set_time_limit(120s)
+
+  days = List.filled_by(40, day => Settings { lamp: day * 45 % 360, brightness: 100, spin: 60 })
+  var book = logbook_after(:spring_cleaning, days[..34])
+  plan_in(edit book, days[34..])
+  tab = open_game()
+  load(tab, book)
+  expect plan_result(tab) == "Plan: nothing retrieved by day 40"
+  point_on_tray(tab, 0.0, -200.0)
+  tab.pointer_down()
+  for bearing in 0..360 by 10 {
+    place = plane.toward(F64(bearing)) * 200.0
+    point_on_tray(tab, place.x, place.y)
+  }
+
+  expect planned(tab)[..2] == ["Day 35 350°", "Day 36 135°"]
 }

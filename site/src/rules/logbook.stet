@@ -172,20 +172,30 @@ pub fn Logbook.save_seed(edit self, child: Seed, seen: Planting) -> Bool {
 }
 
 // A seed from the tin keeps the plan of a sprout that hasn't grown, so that seeds can be compared.
-pub fn Logbook.sow(edit self, given_up: Planting, job: Job, luck: u32, kind: Seed, is_from_tin: Bool = false) -> Bool {
+pub fn Logbook.sow(
+  edit self,
+  given_up: Planting,
+  job: Job,
+  luck: u32,
+  kind: Seed,
+  is_from_tin: Bool = false,
+) -> Bool {
   claim result == (given_up.diary == old @diary)
   claim if result { @diary == Diary { job, luck, seed: kind } } else { identical(self, old self) }
 
   spec is_same_tray = job == given_up.diary.job and luck == given_up.diary.luck
   spec is_comparing = is_from_tin and is_same_tray and given_up.diary.days_grown() == 0
-  claim if result { @planned == if is_comparing { old @planned } else { none } }
+  claim if result {
+    @planned == if is_comparing { old @planned } else { none }
+  }
 
   // The seed that was saved from the old plant isn't lost with it.
   claim if result and given_up.diary.saved_seed is some(child) { @tin.has(child) }
 
   if given_up.diary != @diary { return false }
   if @diary.saved_seed is some(child) and not @tin.has(child) { @tin.push(child) }
-  keeps_plan = is_from_tin and job == @diary.job and luck == @diary.luck and @diary.days_grown() == 0
+  keeps_plan =
+    is_from_tin and job == @diary.job and luck == @diary.luck and @diary.days_grown() == 0
   if not keeps_plan { @planned = none }
   @diary = Diary { job, luck, seed: kind }
   true

@@ -39,50 +39,76 @@ pub fn find(joints: [Spot], handle: Handle) -> Stretch? {
   claim if result is some(found) { encloses(joints, found.first, found.last, handle) }
   claim if result is none { is_loose(joints, handle) }
 
-  edges = survey(joints, handle)
-  for first in reverse 0..joints.size {
-    if find_from(joints, edges, first, handle) is some(last) { return Stretch { first, last } }
+  center = handle.center
+  route = survey(joints, center)
+
+  // A stretch from `first` has to get to the center's other side both ways, as it first does at
+  // `across` and at `down`. It can't get to `blocked` without cutting into the handle.
+  var across = joints.size, down = joints.size, blocked = joints.size
+  for first in reverse 0..joints.size - 1 {
+    (here, next) = (joints[first], joints[first + 1])
+    if (here.x > center.x) != (next.x > center.x) { across = first + 1 }
+    if (here.y > center.y) != (next.y > center.y) { down = first + 1 }
+    if not is_clear(here, next, handle) { blocked = first + 1 }
+    if find_end(joints, route, first, max(across, down), blocked, handle) is some(last) {
+      return Stretch { first, last }
+    }
   }
 
   none
 }
 
-// How the line from one joint to the next lies. The search asks this many times about each.
-data Edge { is_clear: Bool, crosses_ray: Bool }
+// What the search asks many times: whether the stem has crossed the ray an odd number of times by
+// each joint, and the furthest that it goes along either axis from one joint to the next.
+data Route { is_odd: List<Bool>, stride: Int }
 
-spec fn is_survey(edges: [Edge], joints: [Spot], handle: Handle) -> Bool {
-  every i, edge in edges {
-    i + 1 < joints.size
-      and edge.is_clear == is_clear(joints[i], joints[i + 1], handle)
-      and edge.crosses_ray == crosses_ray(joints[i], joints[i + 1], handle.center)
+spec fn is_survey(route: Route, joints: [Spot], center: Spot) -> Bool {
+  route.is_odd.size == joints.size
+    and route.stride >= 1
+    and (every i in 0..joints.size { route.is_odd[i] == has_odd_crossings(joints, 0, i, center) })
+    and every i in 1..joints.size { spread(joints[i - 1], joints[i]) <= route.stride }
+}
+
+fn survey(joints: [Spot], center: Spot) -> Route {
+  claim is_survey(result, joints, center)
+
+  var is_odd = List.filled(joints.size, false), stride = 1
+  for at in 1..joints.size {
+    is_odd[at] = is_odd[at - 1] != crosses_ray(joints[at - 1], joints[at], center)
+    stride = max(stride, spread(joints[at - 1], joints[at]))
   }
+
+  Route { is_odd, stride }
 }
 
-fn survey(joints: [Spot], handle: Handle) -> List<Edge> {
-  claim result.size == max(joints.size - 1, 0) and is_survey(result, joints, handle)
+// How far apart two spots are, along the axis where that's further.
+fn spread(a: Spot, b: Spot) -> Int { max((a.x - b.x).abs(), (a.y - b.y).abs()) }
 
-  List.filled_by(max(joints.size - 1, 0), i => Edge {
-    is_clear: is_clear(joints[i], joints[i + 1], handle),
-    crosses_ray: crosses_ray(joints[i], joints[i + 1], handle.center),
-  })
-}
-
-fn find_from(joints: [Spot], edges: [Edge], first: Int, handle: Handle) -> Int? {
-  require 0 <= first < joints.size
-  proved require edges.size == joints.size - 1 and is_survey(edges, joints, handle)
+// The first joint in `from..to` that closes a stretch from `first` round the handle. A preview asks
+// for sixty searches a tool at each move of the lamp, so this skips joints that can't be near
+// enough.
+fn find_end(joints: [Spot], route: Route, first: Int, from: Int, to: Int, handle: Handle) -> Int? {
+  require 0 <= first < from and to <= joints.size
+  proved require is_survey(route, joints, handle.center)
+  proved require every i in first..to - 1 { is_clear(joints[i], joints[i + 1], handle) }
   claim if result is some(last) { encloses(joints, first, last, handle) }
   claim if result is none {
-    every last in 0..joints.size { not encloses(joints, first, last, handle) }
+    every last in from..to { not encloses(joints, first, last, handle) }
   }
 
-  var is_odd = false
-  for last in first + 1..joints.size {
-    invariant is_odd == has_odd_crossings(joints, first, last - 1, handle.center)
+  start = joints[first]
+  var last = from
+  while last < to {
+    excess = spread(joints[last], start) - 2 * handle.radius.abs()
+    if excess >= 0 {
+      last += 1 + excess / route.stride
+      continue
+    }
 
-    if not edges[last - 1].is_clear { return none }
-    is_odd = is_odd != edges[last - 1].crosses_ray
-    is_inside = is_odd != crosses_ray(joints[last], joints[first], handle.center)
-    if is_inside and is_too_narrow(joints[last], joints[first], handle) { return last }
+    is_odd = route.is_odd[first] != route.is_odd[last]
+    is_inside = is_odd != crosses_ray(joints[last], start, handle.center)
+    if is_inside and is_too_narrow(joints[last], start, handle) { return last }
+    last += 1
   }
 
   none

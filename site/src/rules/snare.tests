@@ -213,3 +213,41 @@ test "each of the ground crew's tools is trapped when it's retrieved, and wasn't
   // The runaway spanner drifts in over the stem. Each of the others could slide out a step earlier.
   expect held == 13 and were_on_stem == [:runaway]
 }
+
+// Tries every pair of joints, and skips nothing.
+fn find_slowly(joints: [Spot], handle: Handle) -> Stretch? {
+  for first in reverse 0..joints.size {
+    var is_odd = false
+    for last in first + 1..joints.size {
+      if not is_clear(joints[last - 1], joints[last], handle) { break }
+      is_odd = is_odd != crosses_ray(joints[last - 1], joints[last], handle.center)
+      is_inside = is_odd != crosses_ray(joints[last], joints[first], handle.center)
+      if is_inside and is_too_narrow(joints[last], joints[first], handle) {
+        return Stretch { first, last }
+      }
+    }
+  }
+
+  none
+}
+
+test "the search's shortcuts don't change which stretch it finds" {
+  set_time_limit(120s)
+
+  var rng = random.new(1), held = 0
+  for _ in 0..2000 {
+    // A path that curls one way in uneven strides, round and across a handle at the hub.
+    var place = Vector { x: -F64(rng.between(5, 50)) }, heading = 0.0
+    joints = List.filled_by(rng.below(80), _ => {
+      heading += F64(rng.between(-10, 35))
+      place += plane.toward(heading) * F64(rng.between(0, 10))
+      place.spot()
+    })
+
+    handle = handle_at(0.0, 0.0, rng.between(1, 19))
+    expect find(joints, handle) == find_slowly(joints, handle)
+    if find(joints, handle) is not none { held += 1 }
+  }
+
+  expect held >= 100
+}
