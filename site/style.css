@@ -92,7 +92,7 @@
 .controls [role=tabpanel] { margin: 0; padding: 0 }
 
 /* Each day and button has a place of its own, so that none moves as days come and go. */
-.plan { display: flex; flex-wrap: wrap; justify-content: end; gap: 3px }
+.plan { display: flex; flex-wrap: wrap; gap: 3px; container-type: inline-size }
 .plan.put-away { visibility: hidden }
 .plan button { height: 42px; min-height: 0; padding: 0; border-radius: 7px; font-size: 0.72rem; line-height: 1.1; white-space: normal }
 .plan > button { width: 4.3em }
@@ -112,9 +112,15 @@
 }
 .plan [role=tab] { display: grid; place-content: center; gap: 2px; margin: 0; border: 1px solid var(--edge); background: var(--raised); box-shadow: none }
 .plan [role=tab][aria-selected=true] { border-color: var(--leaf); background: #1c3326; box-shadow: 0 0 0 1px var(--leaf) }
-.plan b { font-weight: 600; letter-spacing: -0.04em; word-spacing: -0.1em; white-space: nowrap; color: var(--foreground) }
+.plan b { font-weight: 600; letter-spacing: -0.04em; word-spacing: -0.03em; white-space: nowrap; color: var(--foreground) }
 .plan small { font-size: 0.95em; letter-spacing: -0.03em }
 .plan .needless { line-height: 0.95; color: var(--muted-foreground) }
+
+/* In a narrow console the two buttons have a line of their own. */
+@container (width < 326px) {
+  .plan [role=tablist] { flex-basis: 100% }
+  .plan > button { flex: 1; height: 24px }
+}
 
 .slider { display: grid; grid-template-columns: 6.6em 1fr 4em; align-items: center; gap: 8px; --ring: var(--lamp) }
 .slider.spin { --ring: var(--pull) }
@@ -137,7 +143,7 @@
 
 button.grow { min-height: 46px; font-size: 1.05rem }
 .growing { flex-wrap: wrap }
-.growing > button { flex: 1 1 8em }
+.growing > button.grow { flex: 1 1 8em; font-size: 1rem }
 
 .outcome { display: grid; gap: 10px; padding-top: 14px; border-top: 1px solid var(--edge) }
 .outcome [role=status] { display: flex; align-items: baseline; justify-content: space-between }

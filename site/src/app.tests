@@ -2,9 +2,10 @@ import json
 import random
 import test_tabs { BrowserTab, css, open_blank_tab, role, wait }
 import ./helpers {
-  color_on_tray, grow_day, grow_toward, is_in_view, is_young_green, logbook_key, open_game,
-  open_on_phone, pick_mission, round_the_mug,
+  color_on_tray, grow_day, grow_toward, is_in_view, is_young_green, load, logbook_after,
+  logbook_key, plan_in, planned, open_game, open_on_phone, pick_mission, round_the_mug,
 }
+import ./rules/demonstration
 import ./rules/diary { Diary, Move }
 import ./rules/roster { Job }
 import ./rules/tray { Settings }
@@ -85,6 +86,24 @@ test "a phone's first screen has the goal, the advice and the button that grows 
   tab = open_on_phone()
   expect tab.has_text(css(".briefing"), "My mug has floated out")
   expect [css(".briefing"), css(".advice"), "Grow a day"].all(part => is_in_view(tab, part))
+}
+
+test "a phone shows the tray, a full plan and its result, the sliders and both ways to grow" {
+  days = demonstration.plan(:spring_cleaning)
+  var book = logbook_after(:spring_cleaning, days[..22])
+  plan_in(edit book, days[22..] + days[22..])
+  tab = open_on_phone()
+  if each(false, true) {
+    load(tab, book)
+    expect planned(tab)[5] == "Day 28 not needed" and is_in_view(tab, css(".result"))
+  }
+
+  parts = [
+    css("canvas"), css(".plan"), "Lamp position", "Brightness", "Spin", "Grow a day",
+    "Grow the plan",
+  ]
+  expect parts.all(part => is_in_view(tab, part))
+  expect not tab.overflows_horizontally(css("html, .plan button, .growing button"))
 }
 
 test "a phone's counters are clear of the rim" { expect are_counters_clear_of_rim(open_on_phone()) }

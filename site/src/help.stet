@@ -16,7 +16,13 @@ pub view Help(on.close) {
           "The green stem turns toward the " <span class="lit">"lamp"</span>
           ", and more where it's near. " <span class="pull">"Spin"</span>
           " pulls outward, so the stem turns toward the hub, and more near the rim. "
-          "Left alone, it straightens. The dotted line shows where today's settings will take it."
+          "Left alone, it straightens. The dotted line shows where your settings will take it."
+        </p>
+        <h3>"Plan"</h3>
+        <p>
+          "A loop takes several days, so add up to six, and pick each in turn to set it. "
+          "The tray numbers each day's growth, and marks a coming catch in gold. Planning uses no water. "
+          "Grow a day grows the first, and Grow the plan grows them all, unless you stop it."
         </p>
         <h3>"Harden"</h3>
         <p>

@@ -43,7 +43,14 @@ test "the keys can't start what's locked, and do nothing behind the help" {
   tab = open_game()
   tab.press("w")
   tab.click("Help")
-  expect tab.is_visible("Lamp clockwise")
+  expect tab.is_visible("Lamp clockwise") and tab.is_visible(css("dialog h3", text: "Plan"))
+  expect [
+    "Pick the day before",
+    "Pick the day after",
+    "Add a day",
+    "Remove this day",
+    "Grow the plan",
+  ].all(label => tab.has_text(css("dialog .shortcuts"), label))
   tab.press("d")
   tab.press("escape")
   expect readings(tab) == ["0°", "100%", "Locked"] and not tab.is_visible("Lamp clockwise")

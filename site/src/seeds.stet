@@ -27,7 +27,7 @@ pub view Tin(on.close) {
       <hgroup>
         <h2>"Seed tin"</h2>
         <p>
-          "Pick a seed to start this mission again with it. A plant that has retrieved a tool sets new seed when it finishes. "
+          "Pick a seed to start this mission again with it. On day 0 you keep your plan. A plant that has retrieved a tool sets new seed when it finishes. "
           "Each packet shows how far its sprout leans to a "
           <span class="lit">"dim lamp"</span>
           " and in a "

@@ -20,8 +20,9 @@ pub table briefing(job: Job) -> Str {
   :open_tray       => "Three things have got loose, in new places each time that you pick this mission. Grow whatever you like."
 }
 
-// `forecast` is the plant after a day at these settings.
-pub fn advice(job: Job, plant: Attempt, forecast: Attempt, settings: Settings) -> Text {
+// `stages` has the plant as it is now and after each planned day. `settings` are the picked day's.
+pub fn advice(job: Job, stages: [Attempt], picked: Int, settings: Settings) -> Text {
+  (plant, forecast) = (stages[0], stages[1])
   coming = names_where(plant, i => plant.catches[i] is none and forecast.catches[i] is not none)
   if not coming.is_empty() {
     return "That's it! Grow now, and the stem encloses {coming}."
@@ -43,7 +44,7 @@ pub fn advice(job: Job, plant: Attempt, forecast: Attempt, settings: Settings) -
     return "So close. The handle of {snagged} is lying across the stem, and has to be wholly inside."
   }
 
-  light = plant.conditions(settings).light_at(plant.stem.tip().middle())
+  light = plant.conditions(settings).light_at(stages[picked].stem.tip().middle())
   if settings.brightness > 0 and light.length() == 0.0 {
     return "The tip is in shade, and can't feel the lamp."
   }
@@ -52,18 +53,23 @@ pub fn advice(job: Job, plant: Attempt, forecast: Attempt, settings: Settings) -
     return "With no light and no spin, the young stem just straightens."
   }
 
+  has_several_days = stages.size > 2
   if job == :first_light {
-    lesson(plant.days_used())
+    lesson(plant.days_used(), has_several_days, stages[stages.size - 1].retrieved() > 0)
+  } else if has_several_days {
+    "The dotted line is the stem that the plan would grow. Pick a day to change it."
   } else {
     "The dotted line is tomorrow's stem. Only the green part can still bend."
   }
 }
 
-table lesson(day: Int) -> Str {
-  0     => "Drag the lamp round the rim, and watch the dotted line. That's tomorrow's stem. Then grow a day."
-  1..=2 => "Brown stem has hardened for good. Steer the green tip just past the mug, on one side."
-  3..=9 => "Now move the lamp about 60° further round each day, and the tip will follow it in a loop."
-  else  => "Gone astray? Prune the stem back to where it was right, or watch how the ground crew did it."
+table lesson(day: Int, has_several_days: Bool, gets_mug: Bool) -> Str {
+  _     | _    | true => "That loop gets the mug. Grow the plan, and it will turn out just as you see it."
+  0..=9 | true | _    => "Pick a day and move its lamp. Head just past the mug, then go about 60° further round each day."
+  0     | _    | _    => "Drag the lamp round the rim, and watch the dotted stem. Grow a day, or add a day to plan ahead."
+  1..=2 | _    | _    => "Brown stem has hardened for good. Steer just past the mug, and add days to plan a loop round it."
+  3..=9 | _    | _    => "Now add days to the plan, each with the lamp about 60° further round, and the tip will loop."
+  _     | _    | _    => "Gone astray? Prune the stem back to where it was right, or watch how the ground crew did it."
 }
 
 // A much smaller handle in the same place would be enclosed.

@@ -1,4 +1,5 @@
 import ./rules/demonstration
+import ./rules/plan as planning
 import ./rules/plane { Vector }
 import ./rules/seed
 import ./rules/tool { Kind }
@@ -13,7 +14,7 @@ fn after(start: Attempt, days: [Settings]) -> Attempt {
 fn sown(job: Job) -> Attempt { Attempt(job.mission(0), seed.station_stock) }
 
 fn said(plant: Attempt, settings: Settings) -> Text {
-  advice(:cargo_day, plant, attempt.after_day(plant, settings), settings)
+  advice(:cargo_day, [plant, attempt.after_day(plant, settings)], 0, settings)
 }
 
 const lit = Settings { brightness: 100 }
@@ -33,6 +34,31 @@ test "she says why a shoot isn't turning or growing" {
   expect said(sown(:cargo_day), Settings { lamp: 180, brightness: 100 }).contains("dotted line")
   expect said(sown(:cargo_day), Settings {}).contains("just straightens")
   expect said(after(sown(:first_light), List.filled(9, lit)), lit).contains("against the rim")
+}
+
+test "the shade that she speaks of is the picked day's, at its start" {
+  side = Settings { lamp: 45, brightness: 100 }
+  stages = planning.preview(sown(:cargo_day), [lit, lit, lit, side])
+  expect said(stages[0], side).contains("in shade")
+  expect advice(:cargo_day, stages, 3, side).contains("the stem that the plan would grow")
+}
+
+test "in the first mission she teaches planning, and says when a plan will do" {
+  days = demonstration.plan(:first_light)
+  lines = [(0, 1), (2, 3), (4, 5), (2, 7), (2, 8), (7, 8)].map(((grown, planned)) => {
+    stages = planning.preview(after(sown(:first_light), days[..grown]), days[grown..planned])
+    advice(:first_light, stages, 0, days[grown])
+  })
+
+  phrases = [
+    "add a day to plan",
+    "add days to plan",
+    "add days to the plan",
+    "Pick a day",
+    "Grow the plan",
+    "That's it!",
+  ]
+  for i, line in lines { expect line.contains(phrases[i]) }
 }
 
 test "she explains a loop that closes across a handle" {
