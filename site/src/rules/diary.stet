@@ -33,7 +33,11 @@ pub spec fn is_move(was: Attempt, now: Attempt, move: Move) -> Bool {
 pub fn after_move(plant: Attempt, move: Move) -> Attempt {
   claim is_move(plant, result, move)
   claim if plant.status() != :growing { identical(result, plant) }
-  claim attempt.keeps_catches(plant, result)
+  claim attempt.keeps_catches(plant, result) and identical(result.mission, plant.mission)
+  claim if result.status() == :growing {
+    result.step == plant.step + (if move is :grow(_) { attempt.steps_a_day } else { 0 })
+  }
+
   claim move is :prune(_) or stem.keeps_hardened(plant.stem, result.stem)
 
   match move {
@@ -77,12 +81,43 @@ pub proof fn one_move_more(earlier: Diary, was: Attempt, move: Move, later: Diar
   claim later.leads_to(now)
 }
 
+// Whether this is `earlier` with these days grown, and no other move.
+pub spec fn Diary.adds_days(self, earlier: Diary, days: [Settings]) -> Bool {
+  @continues(earlier)
+    and @moves.size == earlier.moves.size + days.size
+    and every i, day in days { @moves[earlier.moves.size + i] == :grow(day) }
+}
+
+pub proof fn days_more(earlier: Diary, later: Diary, days: [Settings], stages: [Attempt]) {
+  require later.adds_days(earlier, days), stages.size == days.size + 1, earlier.leads_to(stages[0])
+  require every i, day in days {
+    identical(known_outcome(stages[i], :grow(day)), some(stages[i + 1]))
+  }
+
+  claim later.leads_to(stages[days.size])
+
+  if days.size > 0 {
+    spec before_last = Diary { ..later, moves: later.moves[..later.moves.size - 1] }
+    days_more(earlier, before_last, days[..days.size - 1], stages[..days.size])
+  }
+}
+
+// Until a plant finishes, each day in its diary is a whole day of its own mission.
+pub spec fn Diary.counts_days_of(self, plant: Attempt) -> Bool {
+  identical(plant.mission, @job.mission(@luck))
+    and if plant.status() == :growing { plant.step == @days_grown() * attempt.steps_a_day }
+}
+
 pub fn Diary.replay(self) -> Attempt {
-  claim @leads_to(result)
+  claim @leads_to(result) and @counts_days_of(result)
 
   var plant = Attempt(@job.mission(@luck), @seed)
   for made, move in @moves {
     invariant identical(after_moves(known_sprout(@job, @luck, @seed), @moves[..made]), some(plant))
+    invariant identical(plant.mission, @job.mission(@luck))
+    invariant if plant.status() == :growing {
+      plant.step == days_among(@moves[..made]) * attempt.steps_a_day
+    }
 
     plant = after_move(plant, move)
   }
@@ -90,7 +125,9 @@ pub fn Diary.replay(self) -> Attempt {
   plant
 }
 
-pub fn Diary.days_grown(self) -> Int { @moves.count(move => move is :grow(_)) }
+pub fn Diary.days_grown(self) -> Int { days_among(@moves) }
+
+fn days_among(moves: [Move]) -> Int { moves.count(move => move is :grow(_)) }
 
 // The settings of the latest day. Before the first, the lamp is at the top and the tray is still.
 pub fn Diary.settings(self) -> Settings {

@@ -118,7 +118,7 @@ pub fn Logbook.record(edit self, move: Move, outcome: Planting, seen_plan: Plan)
     if has_more { @plan() == (old @plan())[1..] } else { @plan() == [day] }
   }
 
-  claim if move is :prune(_) { @plan() == old @plan() }
+  claim if move is :prune(_) { @planned == old @planned }
 
   // A finish is kept unless there's been one as quick, and only counts for its own mission.
   claim if result and outcome.plant.status() == :complete {

@@ -1,6 +1,7 @@
 // The coming days' settings, and what they would do to the plant.
 import ./attempt { Attempt }
 import ./diary { Diary }
+import ./planting { Planting }
 import ./tray { Settings }
 
 pub const most_days = 6
@@ -59,4 +60,26 @@ pub spec fn is_preview(stages: [Attempt], start: Attempt, days: [Settings]) -> B
   stages.size == days.size + 1 and identical(stages[0], start) and every i, day in days {
     identical(diary.known_outcome(stages[i], :grow(day)), some(stages[i + 1]))
   }
+}
+
+// Whatever plant the diary leads to once some of the plan's days are in it, the preview showed.
+pub proof fn grows_as_previewed(
+  before: Planting,
+  days: [Settings],
+  stages: [Attempt],
+  after: Planting,
+  grown: Int,
+) {
+  require is_preview(stages, before.plant, days), 0 <= grown <= days.size
+  require after.diary.adds_days(before.diary, days[..grown])
+  claim identical(after.plant, stages[grown])
+
+  diary.days_more(before.diary, after.diary, days[..grown], stages[..=grown])
+}
+
+// `fits` goes by the diary, so as not to replay it. This is what that means for the plant.
+pub proof fn lasts(days: [Settings], now: Planting) {
+  require fits(days, now.diary), now.plant.status() == :growing
+  claim now.plant.days_used() + days.size <= now.plant.mission.water_days
+  claim every day in days { now.plant.mission.gear.allows(day) }
 }

@@ -6,6 +6,7 @@ import ./tray { Settings }
 
 pub type Planting { pub readonly diary: Diary, pub readonly plant: Attempt }
   claim @diary.leads_to(@plant)
+  claim @diary.counts_days_of(@plant)
 
 pub fn Planting.new(entry: Diary) -> Planting {
   claim result.diary == entry

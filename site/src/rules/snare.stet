@@ -4,6 +4,7 @@
 import ./plane { Grains, Spot }
 
 part proofs/lines
+part proofs/search
 part proofs/trapped
 
 pub data Handle { center: Spot, radius: Grains }
@@ -46,12 +47,23 @@ pub fn find(joints: [Spot], handle: Handle) -> Stretch? {
   // `across` and at `down`. It can't get to `blocked` without cutting into the handle.
   var across = joints.size, down = joints.size, blocked = joints.size
   for first in reverse 0..joints.size - 1 {
+    invariant joints.is_empty() or is_outlook(joints, first, across, down, blocked, handle)
+    invariant every later in max(first, 0)..joints.size {
+      every last in 0..joints.size { not encloses(joints, later, last, handle) }
+    }
+
     (here, next) = (joints[first], joints[first + 1])
     if (here.x > center.x) != (next.x > center.x) { across = first + 1 }
     if (here.y > center.y) != (next.y > center.y) { down = first + 1 }
     if not is_clear(here, next, handle) { blocked = first + 1 }
     if find_end(joints, route, first, max(across, down), blocked, handle) is some(last) {
       return Stretch { first, last }
+    }
+
+    prove every last in 0..joints.size { not encloses(joints, first, last, handle) } by {
+      if encloses(joints, first, last, handle) {
+        ends_between(joints, first, last, across, down, blocked, handle)
+      }
     }
   }
 
@@ -99,12 +111,22 @@ fn find_end(joints: [Spot], route: Route, first: Int, from: Int, to: Int, handle
   start = joints[first]
   var last = from
   while last < to {
+    invariant from <= last
+      and every tried in from..min(last, to) { not encloses(joints, first, tried, handle) }
+
     excess = spread(joints[last], start) - 2 * handle.radius.abs()
     if excess >= 0 {
+      prove every skipped in last..min(last + 1 + excess / route.stride, to) {
+        not is_too_narrow(joints[skipped], start, handle)
+      } by {
+        stays_wide(joints, route.stride, start, last, skipped, excess, handle)
+      }
+
       last += 1 + excess / route.stride
       continue
     }
 
+    proof crossings_between(joints, first, last, handle.center)
     is_odd = route.is_odd[first] != route.is_odd[last]
     is_inside = is_odd != crosses_ray(joints[last], start, handle.center)
     if is_inside and is_too_narrow(joints[last], start, handle) { return last }
