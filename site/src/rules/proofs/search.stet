@@ -35,7 +35,6 @@ proof fn stays_wide(
   claim not is_too_narrow(joints[to], start, handle)
 
   travels_at_most(joints, stride, from, to)
-  prove (to - from) * stride <= excess
   is_wide(joints[to], start, handle)
 }
 
