@@ -26,11 +26,6 @@ Prune cuts off a mistake, but doesn't give its days back. Show me plays the grou
 - A cut and Show me keep the plan. Sowing starts a new one of one day, except that picking from the seed tin on day 0 keeps it.
 - The plan is saved with its plant, and tabs share it. Editing or growing one that's out of date is dropped, with a notice. A damaged plan is lost whole and alone, and a lost plant takes its plan with it.
 
-These must always hold:
-- A plan that's grown unchanged gives exactly the stem and the catches that its preview showed.
-- Planning alone never changes the plant, its water, the stars or the seeds.
-- However a growing plan is stopped, no planned day is skipped or grown twice.
-
 ## The rules, and how they're kept
 
 **Each young segment bends according to the light, pull and curvature at its own position.**
@@ -39,8 +34,8 @@ These must always hold:
 
 **Hardened segments never bend again, and their number never falls unless the player prunes.**
 - Proved of a plant: everything that can be done to it, other than a cut, leaves each hardened segment exactly where it was and still hard. A cut keeps just the segments that it was asked to, as they were, and one that's refused changes nothing. At most 14 segments are ever young, and none hardens early.
-- Proved of the saved diary: a replay makes each of its moves once, in order, and gives the same plant as was grown move by move. Until a new plant is sown, no move is changed or taken back. A move or a sowing is accepted just if it was made to the plant in the logbook, so a tab that's behind can't put its own plant back. A move, a pick or a sowing that's refused always calls for the notice.
-- Proved of the whole page: only the Cut button saves a cut, and a plant that has begun to grow and hasn't finished, or whose last day is still playing, is only pulled up after a yes in a dialog. Nothing writes to storage but the mute switch and the three changes in saved.stet, which also set damaged text aside.
+- Proved of the saved diary: a replay makes each of its moves once, in order, and gives the same plant as was grown move by move. Until a new plant is sown, no move is changed or taken back. A cut or a sowing is accepted just if it was made to the plant in the logbook, and a day if it's also the first of that plant's plan, so a tab that's behind can't put its own plant back. A move, an edit to the plan, a pick or a sowing that's refused always calls for the notice.
+- Proved of the whole page: only the Cut button saves a cut, and a plant that has begun to grow and hasn't finished, or whose last day is still playing, is only pulled up after a yes in a dialog. Nothing writes to storage but the mute switch and the four changes in saved.stet, which also set damaged text aside.
 - The page's plant is derived from the saved diary, through a cache that's proved not to change the answer, so a handler can't set it. That the two agree on the page is a `tested claim`, which tests and development builds check after each event.
 - Only tested: that the sliders and the shears give the move that's saved, what the dialog says, telling whether a day is still playing, and that saved.stet hands each change to the logbook and the browser keeps it. Starting over sows a new plant, and there's no undo.
 
@@ -49,12 +44,24 @@ These must always hold:
 - Proved of that meaning of "encloses": the handle can't be slid out along any path, in moves of 0.01 mm, without running into the stretch. There's stem above, below, left and right of its center. A mouth counts as narrow just if it's under the handle's diameter, and the stem between two joints counts as clear just if no point of it is inside the handle.
 - Only tested: where the tools drift to, how large their handles are, and the converse, that a handle which can't be slid out counts as enclosed. A model tries that to within 2 mm, on spirals, on grown stems with every size of handle, and at each of the ground crew's catches.
 
+**A plan that's grown unchanged gives exactly the stem and the catches that its preview showed.**
+- Proved: once any number of a plan's days are in the diary, with no other move, the plant is just the one that the preview worked out for that day.
+- Only tested: how that's drawn, the line that gives the result, and which days are marked "not needed".
+
+**Planning alone never changes the plant, its water, the stars or the seeds.**
+- Proved: an edit changes nothing in the logbook but the plan, and is accepted just if its tab had seen the latest plant and plan. Setting, adding or removing a day leaves the other days' settings as they were, and in order. A plan has one to six days, and a growing plant's is within the gear's limits and the water that's left.
+- Only tested: that each control makes the right edit to the right day, and which day is picked.
+
+**However a growing plan is stopped, no planned day is skipped or grown twice.**
+- Proved: the logbook only accepts the first day of its latest plan, and takes that off in the same change, so there's no moment between the two. The rest stay, unless the plant has finished. A cut keeps the planned days. Sowing drops them, unless it's from the tin on day 0.
+- Only tested: that Grow the plan goes on to its end, that each way of stopping it does so, and that it can't be edited meanwhile.
+
 **Sowing only throws away a pod with no seed picked after the player says yes.**
 - Proved of the whole page: such a plant is only replaced after a yes to "Leave these seeds?", or to "Pull up this plant?" while its last day is playing.
 - Only tested: the dialog's buttons, that going back changes nothing, and that it isn't asked needlessly.
 
 **Damage to one part of a save never costs another part that can be read, and never gives a star, a seed or a stem that wasn't in the save, other than a new sprout.**
-- Proved, given the parts that could be read: the logbook has that plant or else a new game's sprout, just those seeds, and one of those bests for each mission that has any. Each part that couldn't be read is counted as lost.
+- Proved, given the parts that could be read: the logbook has that plant or else a new game's sprout, just those seeds, and one of those bests for each mission that has any. It has the plan just if that and its plant could be read, and it fits the gear and the water. Each part that couldn't be read is counted as lost, though a plan that goes with its plant isn't named.
 - Only tested: splitting the text into parts and telling which are damaged, by spoiling each value and name of a save in turn, and cutting it off at each byte. The notice, and setting the text aside, are only tested too.
 
 **The four seeds in a pod are all different.** That's proved for every parent, and so is each seed's leaning. That only repeats differ from the first release's pods is tested.
@@ -64,6 +71,8 @@ It's also proved that a finished plant with a tool has four seeds, each within t
 Tests show that each of the nine missions can be done within par. Nothing shows that for every open tray.
 
 The drawing, its description for a screen reader, the layout in windows down to 320 by 256, the controls, the notices, the demonstration's playback and the missions' layouts are only tested. So is Mute, by a test that hears each tone that's sent to the speaker. Nothing tests how the browser makes a tone sound, or tries a real screen reader.
+
+No test times a drag. `stet profile site/src/planner.tests --only "dragged round"` does, with six days planned on the longest stem, where a preview takes about 3 ms.
 
 **Where the proofs stop.** They're about calls that return: an index, a range or a `require` that the compiler couldn't prove is checked at run time. Those about the page assume Stet's experimental model of pages. None covers the browser's storage, which has no lock, so of two moves that two tabs save within a few milliseconds, one may be lost. A save has no checksum, so damage that leaves a likely save, such as one digit changed to another or a list that's cleanly removed, isn't noticed. A save that's cleared looks like a first visit.
 
@@ -78,12 +87,17 @@ The drawing, its description for a screen reader, the layout in windows down to 
 - A damaged save keeps what it can. The plant, each mission's best and each seed in the tin stand or fall separately. The plant and the seed picked from it are kept whole, or else give way to a new game's sprout. If the text can't be read at all, everything starts new. A notice says what was lost, and the next save sets the damaged text aside, under `seedling-in-orbit.unread`, or `.unread.2` and so on if that's taken.
 - A grown plant that lacks a setting, its mission, its luck or its seed counts as damaged, and so does a best of less than one day. Of two bests for one mission, the slower is kept.
 - Tabs that are open together share one plant. If it has changed in another tab since the player saw it, their day, cut, pick or sowing is dropped, a notice says so, and they're shown the plant as it is now. A tab that couldn't save says so, and goes on with its own plant.
-- The notices of a loss and of a dropped move each stay until they're dismissed, or the player's next day, cut, pick or sowing is accepted. Neither blocks play.
+- The notices of a loss and of a dropped move each stay until they're dismissed, or the player's next day, cut, pick or sowing is accepted. Editing the plan leaves them up, so that one isn't gone before the drag that caused it ends. Neither blocks play.
+- Each tab has its own picked day, and a reload picks the first. A day can be picked while the plan grows, and the plan can be edited while a single day plays. The tray has the playing day's lamp meanwhile, and no preview.
+- A plan of one day is saved and shared too, so a reload keeps a lamp that's been moved. It's drawn as it always was, with no number.
+- Another tab's edit stops a growing plan, but not a demonstration or the shears. A cut or a sowing isn't dropped just because the plan is out of date.
+- A saved plan that's beyond the gear or the water counts as damaged. Days that are left when the plant finishes are dropped.
+- Days that add no stem, at the rim, share a number on the tray with the day before, as in "8–11".
 
 ## The code
 
-- site/src/rules/ has the rules and their claims, with no vars or views. Start with segment.stet, stem.stet and snare.stet. The lemmas about "encloses" that don't fit there are in its proofs/ folder.
+- site/src/rules/ has the rules and their claims, with no vars or views. Start with segment.stet, stem.stet and snare.stet. The lemmas about "encloses" and its search that don't fit there are in its proofs/ folder.
 - site/src/paint/ draws a frame on the canvas.
 - site/src/game.stet has the state. The files beside it are the views, the day's animation, the demonstration, the sound, the saving and the notices.
 
-The page uses Stet's look, icons, dialogs, toasts and shortcuts. It leaves out extra/undo, which would unharden the stem, and extra/zoomable and extra/gestures, since the whole tray is always in view and a drag moves the lamp. It has no tooltips, since the astronaut's advice says those things in one place.
+The page uses Stet's look, icons, dialogs, tabs, toasts and shortcuts. It leaves out extra/undo, which would unharden the stem, and extra/zoomable and extra/gestures, since the whole tray is always in view and a drag moves the lamp. It has no tooltips, since the astronaut's advice says those things in one place.
