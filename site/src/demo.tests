@@ -48,6 +48,16 @@ test "a double click on the way back doesn't spend a day" {
   expect tab.texts(css(".day strong")) == ["Day 0"]
 }
 
+// The middle of that button is the gap between the two that take its place.
+test "nor does one that lands on either way to grow" {
+  tab = open_game()
+  tab.click("Show me")
+  tab.point_at("Back to my plant", each(60.0, 270.0), 20.0)
+  tab.double_click("Back to my plant")
+  wait(2s)
+  expect tab.texts(css(".day strong")) == ["Day 0"] and tab.is_enabled("Grow the plan")
+}
+
 test "the tray that's described is the ground crew's while their run is showing" {
   set_time_limit(120s)
 
