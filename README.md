@@ -26,6 +26,12 @@ Prune cuts off a mistake, but doesn't give its days back. Show me plays the grou
 - A cut and Show me keep the plan. Sowing starts a new one of one day, except that picking from the seed tin on day 0 keeps it.
 - The plan is saved with its plant, and tabs share it. Editing or growing one that's out of date is dropped, with a notice. A damaged plan is lost whole and alone, and a lost plant takes its plan with it.
 
+## Cargo day's bags
+
+- The bags are at the upper left, at the lower left and on the right. The first used to be at the top, where its shade won the mission with no steering. It's now 180 mm left of the hub and 125 mm above it.
+- The shade that a stem feels is the shade that's drawn on its tray, and Show me retrieves the key within par.
+- A saved plant is grown again from its diary, so moving a bag could bend its hardened stem or take back its key. A plant from before the move that would be changed by it keeps the bag at the top, until the next sowing. Every other plant has the new place, and so do Show me and the map in Missions. Stars that were earned stay.
+
 ## The rules, and how they're kept
 
 **Each young segment bends according to the light, pull and curvature at its own position.**
