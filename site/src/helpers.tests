@@ -2,6 +2,7 @@
 import json
 import test_tabs { BrowserTab, TestColor, css, open_blank_tab, wait }
 import ./rules/logbook { Logbook }
+import ./rules/plane { Vector }
 import ./rules/planting { Planting }
 import ./rules/roster { Job }
 import ./rules/seed
@@ -48,6 +49,40 @@ pub fn is_young_green(color: TestColor) -> Bool {
 pub fn is_woody(color: TestColor) -> Bool {
   165 < color.r < 200 and 120 < color.g < 155 and color.b < 100
 }
+
+// Which of Cargo day's places have a bag drawn on them. It's plain gray 33 mm from its center.
+pub fn bags_on_tray(tab: BrowserTab) -> List<Text> {
+  places: List<(Text, F64, F64)> = [
+    ("top", -40.0, -205.0),
+    ("upper left", -180.0, -125.0),
+    ("lower left", -190.0, 75.0),
+    ("right", 135.0, -45.0),
+  ]
+  places
+    .filter(((_, x, y)) => {
+      edge = plane.toward(Vector { x, y }.bearing() + 20.0) * 33.0
+      color = color_on_tray(tab, x + edge.x, y + edge.y)
+      80 < color.r < color.g < color.b < 140
+    })
+    .map(place => place.0)
+}
+
+pub const the_bags: List<Text> = ["upper left", "lower left", "right"]
+
+// The center and the radius of each bag on Cargo day's map.
+pub fn bags_on_map(tab: BrowserTab) -> List<Text> {
+  tab.click("Missions")
+  map = ".mission:nth-child(5)"
+  bags = List.filled_by(tab.count(css("{map} .bag")), i => {
+    bag = css("{map} :nth-child({i + 1} of .bag)")
+    ["cx", "cy", "r"].map(name => tab.attribute(bag, name) else "none").join(" ")
+  })
+
+  tab.click("Close")
+  bags
+}
+
+pub const the_mapped_bags: List<Text> = ["-180 -125 50", "-190 75 46", "135 -45 52"]
 
 pub fn point_on_tray(tab: BrowserTab, x: F64, y: F64) {
   tab.point_at(css("canvas"), 366.0 + x, 366.0 + y)

@@ -58,10 +58,10 @@ test "the lamp, the shade and what the tip feels are the picked day's, at its st
   tab = open_game()
   pick_mission(tab, "Cargo day")
   tab.type("Spin", "30")
-  lay_out(tab, [0, 300])
+  lay_out(tab, [300, 0])
   wait(1s)
 
-  // This is in a bag's shadow only while the lamp is at the top.
+  // This is in a bag's shadow only while the lamp is at the upper left.
   expect color_on_tray(tab, -68.0, -125.0).r > 60
   foretold = tab.texts(css(".felt"))
   pick_day(tab, 1)

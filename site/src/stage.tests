@@ -119,11 +119,11 @@ test "a bag's shadow is drawn on the side away from the lamp" {
   pick_mission(tab, "Cargo day")
   wait(1s)
 
-  // The bag is at (-40, -205), and the lamp at (0, -326).
-  expect color_on_tray(tab, -68.0, -125.0).r < 25 and color_on_tray(tab, 68.0, -125.0).r > 60
+  // The bag is at (-180, -125), and the lamp at (0, -326).
+  expect color_on_tray(tab, -230.0, -70.0).r < 25 and color_on_tray(tab, -68.0, -125.0).r > 60
   tab.type("Lamp position", "300")
   wait(1s)
-  expect color_on_tray(tab, -68.0, -125.0).r > 60
+  expect color_on_tray(tab, -230.0, -70.0).r > 60 and color_on_tray(tab, -68.0, -125.0).r < 25
 }
 
 test "the pull is drawn only while the tray spins" {

@@ -63,7 +63,7 @@ pub fn Job.mission(self, luck: u32) -> Mission {
       sprout_bearing: 330,
       tools: [bobbing(:key, -70, -50, reach: 12)],
       bags: [
-        Bag { center: at(-40, -205), radius: 50.0 },
+        Bag { center: at(-180, -125), radius: 50.0 },
         Bag { center: at(-190, 75), radius: 46.0 },
         Bag { center: at(135, -45), radius: 52.0 },
       ],
