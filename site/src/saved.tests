@@ -1,10 +1,10 @@
 import json
-import test_tabs { BrowserTab, css, open_tab, wait }
+import test_tabs { BrowserTab, becomes_true, css, open_tab, wait }
 import ./helpers {
   color_on_tray, grow_day, grow_in, grow_toward, is_woody, is_in_view, lamp_days, loop_logbook,
   open_loop, pick_day, picked_day, plan_in, plan_result, planned, point_on_tray, the_loop, load,
   load_text, logbook_after, logbook_key, notices, open_on_phone, winning_logbook, open_game,
-  readings,
+  readings, bags_on_map, bags_on_tray, the_bags, the_mapped_bags, pick_mission,
 }
 import ./rules/tray { Settings }
 
@@ -325,6 +325,83 @@ test "a save from before there were plans opens with one day, and no notice" {
   )
   expect planned(tab) == ["Day 2 90°"] and readings(tab) == ["90°", "80%", "20 rpm"]
   expect notices(tab) == []
+}
+
+// The first edition saved this after these days of Cargo day, at 0° and 60 rpm. It had been won in
+// ten days before.
+fn open_old_cargo_day(grown: Int, planned_days: Int) -> BrowserTab {
+  day = `{"lamp":0,"brightness":100,"spin":60}`
+  tab = open_game()
+  load_text(
+    tab,
+    `{"diary":{"job":"cargo_day","luck":7,"seed":{"light":4,"pull":4,"straightening":5},"moves":[`
+      + List.filled(grown, `{"grow":` + day + "}").join(",")
+      + `]},"bests":[["cargo_day",{"days":10,"outline":[{"x":12000,"y":20000}]}]],"tin":[],"plan":[`
+      + List.filled(planned_days, Text(day)).join(",")
+      + "]}",
+  )
+  wait(1s)
+  tab
+}
+
+const the_old_bags: List<Text> = ["top", "lower left", "right"]
+
+test "a plant that grew under the top bag keeps its stem, its tray and its plan, in every tab" {
+  set_time_limit(120s)
+
+  tab = open_old_cargo_day(4, 6)
+  expect tab.name_of(css("canvas")).contains("101 mm from the hub at 351°, and heads toward 326°")
+  expect bags_on_tray(tab) == the_old_bags and notices(tab) == []
+  expect tab.texts(css(".felt .lit")) == ["0% light"] and plan_result(tab) == "Plan: key on day 10"
+
+  other = open_game()
+  grow_day(other)
+  other.close()
+  tab.click("Grow the plan")
+  wait(6s)
+  expect notices(tab) == []
+  tab.reload()
+  wait(1s)
+  expect tab.is_visible("All retrieved in 10 days") and bags_on_tray(tab) == the_old_bags
+  expect tab.name_of(css("canvas")).contains("45 mm from the hub at 141°, and heads toward 102°")
+}
+
+test "beside such a plant, Show me and the map have the bag's new place" {
+  set_time_limit(120s)
+
+  tab = open_old_cargo_day(4, 1)
+  expect bags_on_map(tab) == the_mapped_bags
+  tab.click("Show me")
+  expect becomes_true(20s, () => tab.texts(css(".checklist li")) == ["key: day 7"])
+  expect bags_on_tray(tab) == the_bags
+  tab.click("Back to my plant")
+  wait(1s)
+  expect bags_on_tray(tab) == the_old_bags
+}
+
+test "each way of sowing moves the bag, and the stars that it earned stay" {
+  set_time_limit(120s)
+
+  tab = open_old_cargo_day(10, 1)
+  expect tab.is_visible("All retrieved in 10 days") and tab.count(css(".pod .packet")) == 4
+  match each("Start over", "Missions", "Seed tin") {
+    "Missions" => pick_mission(tab, "Cargo day")
+    "Seed tin" => {
+      tab.click("Seed tin")
+      tab.click(css("dialog .packet"))
+    }
+    else => tab.click("Start over")
+  }
+
+  tab.click("Leave them")
+  wait(1s)
+  expect bags_on_tray(tab) == the_bags
+  expect belongings(tab) == "Day 0, Cargo day, 3 of 30 stars, 445"
+}
+
+test "an old sprout has the bag in its new place, and keeps its plan" {
+  tab = open_old_cargo_day(0, 6)
+  expect bags_on_tray(tab) == the_bags and planned(tab).size == 6 and notices(tab) == []
 }
 
 test "a first visit and a sound save get no notice" {

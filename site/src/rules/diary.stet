@@ -2,7 +2,8 @@
 // from it, so no saved text can give a stem or a catch that the rules wouldn't have.
 import json { Json }
 import ./attempt { Attempt }
-import ./roster { Job }
+import ./mission { Mission }
+import ./roster { Edition, Job }
 import ./seed { Seed }
 import ./stem
 import ./tray { Settings }
@@ -13,6 +14,8 @@ pub Move is Json
 pub data Diary {
   job: Job = :first_light,
   luck: u32 = 0,
+  // An older save names none, and `carried_over` picks one for it.
+  edition: Edition = :second,
   seed: Seed = seed.station_stock,
   moves: List<Move> = [],
   // The one seed that the player has picked from this plant's pod.
@@ -20,6 +23,8 @@ pub data Diary {
 }
 
 pub Diary is Json
+
+pub fn Diary.mission(self) -> Mission { @job.mission(@luck, edition: @edition) }
 
 // All that a move does. One that isn't possible changes nothing.
 pub spec fn is_move(was: Attempt, now: Attempt, move: Move) -> Bool {
@@ -52,7 +57,7 @@ pub fn after_move(plant: Attempt, move: Move) -> Attempt {
 
 // A new sprout becomes this plant when each move is made once, and in order.
 pub spec fn Diary.leads_to(self, plant: Attempt) -> Bool {
-  identical(after_moves(known_sprout(@job, @luck, @seed), @moves), some(plant))
+  identical(after_moves(known_sprout(@job, @luck, @edition, @seed), @moves), some(plant))
 }
 
 spec fn after_moves(sprout: Attempt?, moves: [Move]) -> Attempt? {
@@ -61,11 +66,14 @@ spec fn after_moves(sprout: Attempt?, moves: [Move]) -> Attempt? {
 }
 
 // These two are for proofs, to which an optional result is none if the call doesn't return.
-fn known_sprout(job: Job, luck: u32, kind: Seed) -> Attempt? { Attempt(job.mission(luck), kind) }
+fn known_sprout(job: Job, luck: u32, edition: Edition, kind: Seed) -> Attempt? {
+  Attempt(job.mission(luck, edition: edition), kind)
+}
+
 pub fn known_outcome(plant: Attempt, move: Move) -> Attempt? { after_move(plant, move) }
 
 pub spec fn Diary.continues(self, earlier: Diary) -> Bool {
-  (@job, @luck, @seed) == (earlier.job, earlier.luck, earlier.seed)
+  (@job, @luck, @edition, @seed) == (earlier.job, earlier.luck, earlier.edition, earlier.seed)
     and earlier.moves.is_prefix_of(@moves)
 }
 
@@ -104,17 +112,20 @@ pub proof fn days_more(earlier: Diary, later: Diary, days: [Settings], stages: [
 
 // Until a plant finishes, each day in its diary is a whole day of its own mission.
 pub spec fn Diary.counts_days_of(self, plant: Attempt) -> Bool {
-  identical(plant.mission, @job.mission(@luck))
+  identical(plant.mission, @mission())
     and if plant.status() == :growing { plant.step == @days_grown() * attempt.steps_a_day }
 }
 
 pub fn Diary.replay(self) -> Attempt {
   claim @leads_to(result) and @counts_days_of(result)
 
-  var plant = Attempt(@job.mission(@luck), @seed)
+  var plant = Attempt(@mission(), @seed)
   for made, move in @moves {
-    invariant identical(after_moves(known_sprout(@job, @luck, @seed), @moves[..made]), some(plant))
-    invariant identical(plant.mission, @job.mission(@luck))
+    invariant identical(
+      after_moves(known_sprout(@job, @luck, @edition, @seed), @moves[..made]),
+      some(plant),
+    )
+    invariant identical(plant.mission, @mission())
     invariant if plant.status() == :growing {
       plant.step == days_among(@moves[..made]) * attempt.steps_a_day
     }
@@ -125,13 +136,54 @@ pub fn Diary.replay(self) -> Attempt {
   plant
 }
 
+// For a diary that was saved on the first edition. It stays there just if moving Cargo day's bag
+// would change its plant, since hardened stem mustn't bend, nor a tool come loose.
+pub fn Diary.carried_over(self) -> Diary {
+  spec as_saved = Diary { ..self, edition: :first }
+  spec moved = Diary { ..self, edition: :second }
+  claim result == as_saved or result == moved
+
+  // The player finds the plant that they left.
+  claim every left: Attempt {
+    every found: Attempt {
+      if as_saved.leads_to(left) and result.leads_to(found) { has_same_growth(left, found) }
+    }
+  }
+
+  // The bag is moved whenever it can be.
+  claim every left: Attempt {
+    every found: Attempt {
+      if as_saved.leads_to(left) and moved.leads_to(found) and has_same_growth(left, found) {
+        result == moved
+      }
+    }
+  }
+
+  (first, second) = (Diary { ..self, edition: :first }, Diary { ..self, edition: :second })
+  if @job != :cargo_day { return second }
+
+  (was, now) = (first.replay(), second.replay())
+  if was.stem == now.stem and was.step == now.step and was.catches == now.catches {
+    second
+  } else {
+    first
+  }
+}
+
+spec fn has_same_growth(was: Attempt, now: Attempt) -> Bool {
+  now.stem.segments == was.stem.segments
+    and now.stem.hardened == was.stem.hardened
+    and now.catches == was.catches
+    and now.step == was.step
+}
+
 pub fn Diary.days_grown(self) -> Int { days_among(@moves) }
 
 fn days_among(moves: [Move]) -> Int { moves.count(move => move is :grow(_)) }
 
 // The settings of the latest day. Before the first, the lamp is at the top and the tray is still.
 pub fn Diary.settings(self) -> Settings {
-  gear = @job.mission(@luck).gear
+  gear = @mission().gear
   for move in reverse @moves {
     if move is :grow(settings) { return gear.limit(settings) }
   }

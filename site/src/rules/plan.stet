@@ -10,11 +10,11 @@ pub type Plan = List<Settings> where 1 <= it.size <= most_days
 
 // How many days the water leaves room for. Once it has run out, one still holds the lamp's place.
 pub fn room(entry: Diary) -> Int {
-  (entry.job.mission(entry.luck).water_days - entry.days_grown()).clamp(1, most_days)
+  (entry.mission().water_days - entry.days_grown()).clamp(1, most_days)
 }
 
 pub fn fits(days: [Settings], entry: Diary) -> Bool {
-  gear = entry.job.mission(entry.luck).gear
+  gear = entry.mission().gear
   days.size <= room(entry) and days.all(day => gear.allows(day))
 }
 

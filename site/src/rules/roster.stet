@@ -23,8 +23,13 @@ pub Job is Json
 
 pub fn Job.following(self) -> Job { Job.all.get(Int(self) + 1) else :open_tray }
 
+// A saved plant is grown again on its own edition of the tray, so changing a tray takes a new one.
+// In the first, Cargo day had a bag at the top.
+pub type Edition = first | second
+pub Edition is Json
+
 // Only the open tray depends on `luck`.
-pub fn Job.mission(self, luck: u32) -> Mission {
+pub fn Job.mission(self, luck: u32, edition: Edition = :second) -> Mission {
   match self {
     :first_light => Mission {
       root: at(-40, 215),
@@ -63,7 +68,10 @@ pub fn Job.mission(self, luck: u32) -> Mission {
       sprout_bearing: 330,
       tools: [bobbing(:key, -70, -50, reach: 12)],
       bags: [
-        Bag { center: at(-180, -125), radius: 50.0 },
+        Bag {
+          center: if edition == :first { at(-40, -205) } else { at(-180, -125) },
+          radius: 50.0,
+        },
         Bag { center: at(-190, 75), radius: 46.0 },
         Bag { center: at(135, -45), radius: 52.0 },
       ],

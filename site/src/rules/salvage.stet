@@ -3,7 +3,7 @@ import json { Json, Node }
 import ./diary { Diary }
 import ./logbook { Best, Logbook }
 import ./plan { Plan }
-import ./roster { Job }
+import ./roster { Edition, Job }
 import ./seed { Seed }
 
 pub type Loss = plant | plan | stars | seeds | everything
@@ -85,12 +85,20 @@ fn plant_in(node: Node) -> Diary? {
   plant = try decoded<Diary>(node)
   if has_all(node, ["job", "luck", "seed"]) {
     moves = try node.at("moves").as_list()
-    return if moves.all(is_whole_move) and not has_misnamed_pick(node) { plant } else { none }
+    if not moves.all(is_whole_move) or has_misnamed_pick(node) { return none }
+    return with_edition(plant, node)
   }
 
   // So only a sprout can leave those out, as one that's typed in by hand may.
   _ = node.decode_strict<Diary>() catch _ { return none }
   if plant.moves.is_empty() { plant } else { none }
+}
+
+// A save with no edition is from before there were two, unless it has one under a damaged name.
+fn with_edition(plant: Diary, node: Node) -> Diary? {
+  if node.get("edition") is not none { return plant }
+  if members(node).any(member => decoded<Edition>(member.value) is not none) { return none }
+  plant.carried_over()
 }
 
 fn is_whole_move(node: Node) -> Bool {
