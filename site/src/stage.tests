@@ -1,12 +1,14 @@
 import test_tabs { BrowserTab, TestColor, css, open_blank_tab, wait }
 import ./helpers {
   color_on_tray, grow_day, is_young_green, lay_out, loop_logbook, open_game, open_loop, pick_day,
-  pick_mission, readings,
+  pick_mission, readings, load,
 }
 import ./rules/attempt { Attempt }
+import ./rules/diary { Diary }
+import ./rules/logbook { Logbook }
 import ./rules/plan
 import ./rules/plane { Vector }
-import ./rules/roster { Job }
+import ./rules/roster { Edition, Job }
 import ./rules/seed
 import ./rules/tray { Settings }
 
@@ -124,6 +126,50 @@ test "a bag's shadow is drawn on the side away from the lamp" {
   tab.type("Lamp position", "300")
   wait(1s)
   expect color_on_tray(tab, -230.0, -70.0).r > 60 and color_on_tray(tab, -68.0, -125.0).r < 25
+}
+
+// Places all over Cargo day's floor that aren't under a bag, the sprout, the key or the lamp's
+// glow.
+fn bare_floor(sprout: Attempt) -> List<Vector> {
+  grid = List.filled_by(100, i => Vector { x: F64(i % 10) - 4.5, y: F64(i / 10) - 4.5 } * 52.0)
+  grid.filter(place => {
+    place.length() < 238.0
+      and sprout.mission.bags.all(bag => (place - bag.center).length() > bag.radius + 3.0)
+      and (place - sprout.stem.tip().middle()).length() > 95.0
+      and (place - sprout.mission.tools[0].center).length() > 55.0
+  })
+}
+
+test "the shade that's drawn is the shade that a stem would feel, on either edition's tray" {
+  set_time_limit(120s)
+
+  entry = Diary { job: :cargo_day, edition: each(Edition.all) }
+  sprout = entry.replay()
+  places = bare_floor(sprout)
+  tab = open_game()
+  load(tab, Logbook.restored(entry, none, [], []))
+  tab.type("Brightness", "0")
+  wait(1s)
+  unlit = places.map(place => color_on_tray(tab, place.x, place.y).r)
+  tab.type("Brightness", "100")
+  for lamp in [0, 90, 255, 305, 345] {
+    tab.type("Lamp position", "{lamp}")
+    wait(1s)
+    felt = sprout.conditions(Settings { lamp, brightness: 100 })
+    var shaded = 0, lit = 0
+    for i, place in places {
+      // A pixel on a shadow's edge is a blend of both.
+      around = [0.0, 90.0, 180.0, 270.0].map(bearing => place + plane.toward(bearing) * 2.0)
+      dark_sides = around.count(side => felt.light_at(side).length() == 0.0)
+      if 0 < dark_sides < 4 { continue }
+
+      gain = color_on_tray(tab, place.x, place.y).r - unlit[i]
+      expect (lamp, place, gain < 5) == (lamp, place, dark_sides == 4)
+      if gain < 5 { shaded += 1 } else { lit += 1 }
+    }
+
+    expect shaded >= 3 and lit >= 3
+  }
 }
 
 test "the pull is drawn only while the tray spins" {
