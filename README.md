@@ -41,9 +41,10 @@ Prune cuts off a mistake, but doesn't give its days back. Show me plays the grou
 **Hardened segments never bend again, and their number never falls unless the player prunes.**
 - Proved of a plant: everything that can be done to it, other than a cut, leaves each hardened segment exactly where it was and still hard. A cut keeps just the segments that it was asked to, as they were, and one that's refused changes nothing. At most 14 segments are ever young, and none hardens early.
 - Proved of the saved diary: a replay makes each of its moves once, in order, and gives the same plant as was grown move by move. Until a new plant is sown, no move is changed or taken back. A cut or a sowing is accepted just if it was made to the plant in the logbook, and a day if it's also the first of that plant's plan, so a tab that's behind can't put its own plant back. A move, an edit to the plan, a pick or a sowing that's refused always calls for the notice.
+- Proved of a diary from before Cargo day's bag was moved: it's carried over with the stem, the catches and the days that the first edition's tray gives it, and has the bag's new place whenever that gives the same.
 - Proved of the whole page: only the Cut button saves a cut, and a plant that has begun to grow and hasn't finished, or whose last day is still playing, is only pulled up after a yes in a dialog. Nothing writes to storage but the mute switch and the four changes in saved.stet, which also set damaged text aside.
 - The page's plant is derived from the saved diary, through a cache that's proved not to change the answer, so a handler can't set it. That the two agree on the page is a `tested claim`, which tests and development builds check after each event.
-- Only tested: that the sliders and the shears give the move that's saved, what the dialog says, telling whether a day is still playing, and that saved.stet hands each change to the logbook and the browser keeps it. Starting over sows a new plant, and there's no undo.
+- Only tested: telling that a save is from before the move, that the first edition's tray is the one that it grew on, that the sliders and the shears give the move that's saved, what the dialog says, telling whether a day is still playing, and that saved.stet hands each change to the logbook and the browser keeps it. Starting over sows a new plant, and there's no undo.
 
 **A tool is retrieved only when the stem actually encloses its handle.** That takes a stretch of stem, from one joint to another, that goes round the handle without cutting into it, and whose ends are closer together than the handle is wide.
 - Proved: after each step of a day, a tool that was adrift is retrieved if there's such a stretch, and not otherwise. Nothing else retrieves one, and one that's retrieved stays so.
@@ -74,13 +75,13 @@ Prune cuts off a mistake, but doesn't give its days back. Show me plays the grou
 
 It's also proved that a finished plant with a tool has four seeds, each within two levels of its own, and that those and no others can be saved. Sowing puts the saved seed in the tin, nothing takes one out, and the tin's list has them all. A finish is recorded for its own mission unless there's been one as quick, and a slower one changes nothing. Counting its days and stars, and which seed is sown next, are only tested.
 
-Tests show that each of the nine missions can be done within par. Nothing shows that for every open tray.
+Tests compare the shade that's drawn with the shade that's felt, across Cargo day's tray with the bag in either place. They show that each of the nine missions can be done within par. Nothing shows that for every open tray.
 
 The drawing, its description for a screen reader, the layout in windows down to 320 by 256, the controls, the notices, the demonstration's playback and the missions' layouts are only tested. So is Mute, by a test that hears each tone that's sent to the speaker. Nothing tests how the browser makes a tone sound, or tries a real screen reader.
 
 No test times a drag. `stet profile site/src/planner.tests --only "dragged round"` does, with six days planned on the longest stem, where a preview takes about 3 ms.
 
-**Where the proofs stop.** They're about calls that return: an index, a range or a `require` that the compiler couldn't prove is checked at run time. Those about the page assume Stet's experimental model of pages. None covers the browser's storage, which has no lock, so of two moves that two tabs save within a few milliseconds, one may be lost. A save has no checksum, so damage that leaves a likely save, such as one digit changed to another or a list that's cleanly removed, isn't noticed. A save that's cleared looks like a first visit.
+**Where the proofs stop.** They're about calls that return: an index, a range or a `require` that the compiler couldn't prove is checked at run time. Those about the page assume Stet's experimental model of pages. None covers the browser's storage, which has no lock, so of two moves that two tabs save within a few milliseconds, one may be lost. A save has no checksum, so damage that leaves a likely save, such as one digit changed to another or a list that's cleanly removed, isn't noticed. A save that's cleared looks like a first visit. One whose "edition" is cleanly removed looks like a save from before Cargo day's bag was moved. A build from before then removes it when it saves, so a tab that's still running one can regrow a newer Cargo day plant with the bag at the top.
 
 ## Where the brief was silent
 
@@ -91,7 +92,7 @@ No test times a drag. `stet profile site/src/planner.tests --only "dragged round
 - A plant sets seed when its mission ends, if it retrieved at least one tool. Its pod has four different seeds.
 - If a plant has a pod and no seed is picked, every way of sowing first asks "Leave these seeds?". While its last day is still playing, the only question is whether to pull it up.
 - A damaged save keeps what it can. The plant, each mission's best and each seed in the tin stand or fall separately. The plant and the seed picked from it are kept whole, or else give way to a new game's sprout. If the text can't be read at all, everything starts new. A notice says what was lost, and the next save sets the damaged text aside, under `seedling-in-orbit.unread`, or `.unread.2` and so on if that's taken.
-- A grown plant that lacks a setting, its mission, its luck or its seed counts as damaged, and so does a best of less than one day. Of two bests for one mission, the slower is kept.
+- A grown plant that lacks a setting, its mission, its luck or its seed counts as damaged, and so do a plant whose edition can't be read and a best of less than one day. Of two bests for one mission, the slower is kept.
 - Tabs that are open together share one plant. If it has changed in another tab since the player saw it, their day, cut, pick or sowing is dropped, a notice says so, and they're shown the plant as it is now. A tab that couldn't save says so, and goes on with its own plant.
 - The notices of a loss and of a dropped move each stay until they're dismissed, or the player's next day, cut, pick or sowing is accepted. Editing the plan leaves them up, so that one isn't gone before the drag that caused it ends. Neither blocks play.
 - Each tab has its own picked day, and a reload picks the first. A day can be picked while the plan grows, and the plan can be edited while a single day plays. The tray has the playing day's lamp meanwhile, and no preview.
