@@ -34,54 +34,66 @@ Prune cuts off a mistake, but doesn't give its days back. Show me plays the grou
 
 ## The rules, and how they're kept
 
+The stem is a chain of 6 mm segments, and a day is grown in ten steps. The save doesn't hold the stem. It holds a diary of the player's days and cuts, from which the plant is grown again.
+
+Most of the proofs are about the rules, and not about the page. **Except where it says "proved of the page", it's only tested that the page uses the rules correctly:** that each control asks for the right thing and nothing more, that a tab passes on what its player last saw, that the browser keeps each change, and that the screen shows the result.
+
 **Each young segment bends according to the light, pull and curvature at its own position.**
-- Proved: a day is ten steps at its own settings, or fewer just if the plant finishes. In every step, a young segment's new curl is its own response, which is worked out from that one segment, the seed and the day's conditions. The stem is always in one piece, and each segment lies along its heading.
-- Only tested: the response's formula, the light and the pull that go into it, where the rim is, and the trigonometry that gives a segment its length and direction. The formula is compared with a separate model of the sine law, at any heading and up to the tightest curl.
+- Proved: in every step, a young segment's bend is worked out from that segment, the seed, the bags and the day's settings, and from no other part of the stem. The stem stays in one piece. A day has all ten steps, unless the plant finishes sooner.
+- Only tested: the formula for the bend, which is compared with a separate model. So are the light and the pull at each place, where the rim is, and each segment's length and direction.
 
 **Hardened segments never bend again, and their number never falls unless the player prunes.**
-- Proved of a plant: everything that can be done to it, other than a cut, leaves each hardened segment exactly where it was and still hard. A cut keeps just the segments that it was asked to, as they were, and one that's refused changes nothing. At most 14 segments are ever young, and none hardens early.
-- Proved of the saved diary: a replay makes each of its moves once, in order, and gives the same plant as was grown move by move. Until a new plant is sown, no move is changed or taken back. A cut or a sowing is accepted just if it was made to the plant in the logbook, and a day if it's also the first of that plant's plan, so a tab that's behind can't put its own plant back. A move, an edit to the plan, a pick or a sowing that's refused always calls for the notice.
-- Proved of a diary from before Cargo day's bag was moved: it's carried over with the stem, the catches and the days that the first edition's tray gives it, and has the bag's new place whenever that gives the same.
-- Proved of the whole page: only the Cut button saves a cut, and a plant that has begun to grow and hasn't finished, or whose last day is still playing, is only pulled up after a yes in a dialog. Nothing writes to storage but the mute switch and the four changes in saved.stet, which also set damaged text aside.
-- The page's plant is derived from the saved diary, through a cache that's proved not to change the answer, so a handler can't set it. That the two agree on the page is a `tested claim`, which tests and development builds check after each event.
-- Only tested: telling that a save is from before the move, that the first edition's tray is the one that it grew on, that the sliders and the shears give the move that's saved, what the dialog says, telling whether a day is still playing, and that saved.stet hands each change to the logbook and the browser keeps it. Starting over sows a new plant, and there's no undo.
+- Proved: a hardened segment stays hard, and exactly where it is, unless it's cut off. A cut leaves the stem below it as it was. At most 14 segments are young, and none hardens early.
+- Proved: a diary gives the same plant as was grown move by move. No move is changed or taken back until a new plant is sown. A move that was made to an out-of-date plant is refused, and anything that's refused calls for a notice.
+- Proved: a diary from before Cargo day's bag was moved keeps the stem, the catches and the days that the old tray gives it. It gets the bag's new place whenever that changes none of those.
+- Proved of the page: only the Cut button cuts. A plant that has begun to grow is only pulled up after the player says yes, until it has finished and its last day has played. There's no undo.
+- Only tested: telling that a save is from before the move, that the old tray is just as it was, and telling whether a day is still playing.
 
 **A tool is retrieved only when the stem actually encloses its handle.** That takes a stretch of stem, from one joint to another, that goes round the handle without cutting into it, and whose ends are closer together than the handle is wide.
-- Proved: after each step of a day, a tool that was adrift is retrieved if there's such a stretch, and not otherwise. Nothing else retrieves one, and one that's retrieved stays so.
-- Proved of that meaning of "encloses": the handle can't be slid out along any path, in moves of 0.01 mm, without running into the stretch. There's stem above, below, left and right of its center. A mouth counts as narrow just if it's under the handle's diameter, and the stem between two joints counts as clear just if no point of it is inside the handle.
-- Only tested: where the tools drift to, how large their handles are, and the converse, that a handle which can't be slid out counts as enclosed. A model tries that to within 2 mm, on spirals, on grown stems with every size of handle, and at each of the ground crew's catches.
+- Proved: after each step, a tool that was adrift is retrieved if there's such a stretch, and not otherwise. Nothing else retrieves one, and one that's retrieved stays so.
+- Proved: such a handle really is trapped. It has stem on all four sides, and can't be slid out along any path without running into the stem.
+- Only tested: where the tools drift, how large their handles are, and that every trapped handle counts as enclosed. The last is checked to within 2 mm.
 
 **A plan that's grown unchanged gives exactly the stem and the catches that its preview showed.**
-- Proved: once any number of a plan's days are in the diary, with no other move, the plant is just the one that the preview worked out for that day.
-- Only tested: how that's drawn, the line that gives the result, and which days are marked "not needed".
+- Proved: growing any number of a plan's days gives just the plant that the preview worked out for that day.
+- Only tested: that the preview on the screen is of the player's own plant and plan, the line that gives its result, and which days are marked "not needed".
 
 **Planning alone never changes the plant, its water, the stars or the seeds.**
-- Proved: an edit changes nothing in the logbook but the plan, and is accepted just if its tab had seen the latest plant and plan. Setting, adding or removing a day leaves the other days' settings as they were, and in order. A plan has one to six days, and a growing plant's is within the gear's limits and the water that's left.
-- Only tested: that each control makes the right edit to the right day, and which day is picked.
+- Proved: saving an edit changes nothing but the plan, and it's refused just if the plant or the plan has changed since it was seen. Setting, adding or removing a day leaves the other days as they were. A plan has one to six days, and a growing plant's is within the gear's limits and the water that's left.
+- Only tested: that the planning controls do nothing but edit the plan, and which day is picked.
 
 **However a growing plan is stopped, no planned day is skipped or grown twice.**
-- Proved: the logbook only accepts the first day of its latest plan, and takes that off in the same change, so there's no moment between the two. The rest stay, unless the plant has finished. A cut keeps the planned days. Sowing drops them, unless it's from the tin on day 0.
+- Proved: only the plan's first day can be grown, and it leaves the plan in the same change. The rest stay, unless the plant has finished. A cut keeps the planned days, and sowing drops them unless it's from the tin on day 0.
 - Only tested: that Grow the plan goes on to its end, that each way of stopping it does so, and that it can't be edited meanwhile.
 
 **Sowing only throws away a pod with no seed picked after the player says yes.**
-- Proved of the whole page: such a plant is only replaced after a yes to "Leave these seeds?", or to "Pull up this plant?" while its last day is playing.
-- Only tested: the dialog's buttons, that going back changes nothing, and that it isn't asked needlessly.
+- Proved of the page: it takes a yes to "Leave these seeds?", or to "Pull up this plant?" while the last day is playing.
+- Only tested: that going back changes nothing, and that it isn't asked needlessly.
 
 **Damage to one part of a save never costs another part that can be read, and never gives a star, a seed or a stem that wasn't in the save, other than a new sprout.**
-- Proved, given the parts that could be read: the logbook has that plant or else a new game's sprout, just those seeds, and one of those bests for each mission that has any. It has the plan just if that and its plant could be read, and it fits the gear and the water. Each part that couldn't be read is counted as lost, though a plan that goes with its plant isn't named.
-- Only tested: splitting the text into parts and telling which are damaged, by spoiling each value and name of a save in turn, and cutting it off at each byte. The notice, and setting the text aside, are only tested too.
+- Proved: the game is put together from just the parts that could be read, and the others are counted as lost. A plan is only kept with its plant, and if it fits the gear and the water.
+- Only tested: telling which parts are damaged, the notice, and setting the damaged text aside. Some damage isn't noticed, as the limits below say.
 
-**The four seeds in a pod are all different.** That's proved for every parent, and so is each seed's leaning. That only repeats differ from the first release's pods is tested.
+**The four seeds in a pod are all different.**
+- Proved: a finished plant that has a tool has four different seeds, each with its leaning and within two levels of its parent. Only those can be picked. Sowing puts the picked one in the tin, and none is ever taken out.
+- Only tested: which seed is sown next, and that only the repeats differ from the first release's pods.
 
-It's also proved that a finished plant with a tool has four seeds, each within two levels of its own, and that those and no others can be saved. Sowing puts the saved seed in the tin, nothing takes one out, and the tin's list has them all. A finish is recorded for its own mission unless there's been one as quick, and a slower one changes nothing. Counting its days and stars, and which seed is sown next, are only tested.
+**Each mission keeps its quickest finish.**
+- Proved: a finish is recorded for its own mission unless there's been one as quick, and a slower one changes nothing.
+- Only tested: counting its days and stars, and that sowing earns none.
 
-Tests compare the shade that's drawn with the shade that's felt, across Cargo day's tray with the bag in either place. They show that each of the nine missions can be done within par. Nothing shows that for every open tray.
+**These are only tested, too:**
+- The shade that's drawn is the shade that's felt, across Cargo day's tray with the bag in either place.
+- Each of the nine missions can be done within par. Nothing shows that for every open tray.
+- The missions' layouts, Show me, Mute, the description for a screen reader, and the layout in windows down to 320 by 256.
 
-The drawing, its description for a screen reader, the layout in windows down to 320 by 256, the controls, the notices, the demonstration's playback and the missions' layouts are only tested. So is Mute, by a test that hears each tone that's sent to the speaker. Nothing tests how the browser makes a tone sound, or tries a real screen reader.
+Nothing tests how a tone sounds, tries a real screen reader or times a drag. `stet profile site/src/planner.tests --only "dragged round"` times one, with six days planned on the longest stem, where a preview takes about 3 ms.
 
-No test times a drag. `stet profile site/src/planner.tests --only "dragged round"` does, with six days planned on the longest stem, where a preview takes about 3 ms.
-
-**Where the proofs stop.** They're about calls that return: an index, a range or a `require` that the compiler couldn't prove is checked at run time. Those about the page assume Stet's experimental model of pages. None covers the browser's storage, which has no lock, so of two moves that two tabs save within a few milliseconds, one may be lost. A save has no checksum, so damage that leaves a likely save, such as one digit changed to another or a list that's cleanly removed, isn't noticed. A save that's cleared looks like a first visit. One whose "edition" is cleanly removed looks like a save from before Cargo day's bag was moved. A build from before then removes it when it saves, so a tab that's still running one can regrow a newer Cargo day plant with the bag at the top.
+**Limits that these rules share.**
+- The proofs say what happens if the code runs to its end, and don't rule out its stopping with an error. Those of the page rely on Stet's experimental model of pages.
+- If two tabs save within a few milliseconds, one move may be lost.
+- Damage that leaves a likely save isn't noticed, such as one digit changed to another, or a list that's cleanly removed. It can change the stem, the stars or the seeds. A save that's cleared looks like a first visit.
+- A save marks which Cargo day tray it's on, as its "edition". A release from before the bag's move drops that mark, so going back to one can regrow a newer Cargo day plant with the bag at the top, and take back its key. When it was tried by hand, an old tab that was merely left open couldn't save, and said so.
 
 ## Where the brief was silent
 
@@ -106,5 +118,6 @@ No test times a drag. `stet profile site/src/planner.tests --only "dragged round
 - site/src/rules/ has the rules and their claims, with no vars or views. Start with segment.stet, stem.stet and snare.stet. The lemmas about "encloses" and its search that don't fit there are in its proofs/ folder.
 - site/src/paint/ draws a frame on the canvas.
 - site/src/game.stet has the state. The files beside it are the views, the day's animation, the demonstration, the sound, the saving and the notices.
+- The page's plant is worked out from the saved diary, through a cache that's proved not to change the answer. It's also proved that only saved.stet and the mute switch write to the browser's storage.
 
 The page uses Stet's look, icons, dialogs, tabs, toasts and shortcuts. It leaves out extra/undo, which would unharden the stem, and extra/zoomable and extra/gestures, since the whole tray is always in view and a drag moves the lamp. It has no tooltips, since the astronaut's advice says those things in one place.
