@@ -1,0 +1,103 @@
+import json
+import test_tabs { BrowserTab, css, wait }
+import ./helpers {
+  lay_out, load, load_text, loop_logbook, notices, open_game, open_loop, open_on_phone, pick_day,
+  plan_result, planned, point_on_tray, readings, the_loop,
+}
+
+with test_tabs
+
+fn click_here(tab: BrowserTab) {
+  tab.pointer_down()
+  tab.pointer_up()
+}
+
+fn click_twice(tab: BrowserTab, target: Str, gap: Duration = 150ms) {
+  tab.hover(target)
+  click_here(tab)
+  wait(gap)
+  click_here(tab)
+}
+
+// A place in the window. `across` and `down` are shares of the target's width and height.
+fn place_in(tab: BrowserTab, target: Str, across: F64, down: F64) -> (F64, F64) {
+  box = tab.bounding_box(target)
+  (box.x + box.width * across, box.y + box.height * down)
+}
+
+// Taps whatever is there.
+fn tap_at(tab: BrowserTab, x: F64, y: F64) {
+  layer = css(if tab.count(css("dialog")) > 0 { "dialog" } else { "html" })
+  box = tab.bounding_box(layer)
+  tab.finger_down(layer, x - box.x, y - box.y)
+  tab.finger_up()
+}
+
+test "a double click on Keep it keeps the plan, and a later click there moves the lamp" {
+  set_time_limit(120s)
+
+  tab = open_loop()
+  tab.click("Start over")
+  click_twice(tab, "Keep it", gap: each(50ms, 150ms, 300ms))
+  expect planned(tab) == the_loop and plan_result(tab) == "Plan: mug on day 8"
+  tab.reload()
+  expect planned(tab) == the_loop
+
+  tab.click("Start over")
+  click_twice(tab, "Keep it")
+  wait(1s)
+  click_here(tab)
+  expect planned(tab) == ["Day 3 100°"] + the_loop[1..]
+}
+
+test "a double click on Pull it up leaves the new sprout's lamp at the top" {
+  tab = open_loop()
+  tab.click("Start over")
+  click_twice(tab, "Pull it up")
+  expect planned(tab) == ["Day 1 0°"]
+}
+
+test "a double click on a seed in the tin keeps the plan" {
+  tab = open_game()
+  load_text(tab, `{"tin":[{"light":9,"pull":9,"straightening":1}]}`)
+  lay_out(tab, [0, 330, 30, 60, 180, 240])
+  pick_day(tab, 1)
+  tab.click("Seed tin")
+  expect tab.texts(css("dialog .trait b")) == ["9", "9", "1", "4", "4", "5"]
+  click_twice(tab, css("dialog .packet:first-child"))
+  expect planned(tab)[0] == "Day 1 0°" and plan_result(tab) == "Plan: mug on day 6"
+}
+
+test "a double click on a notice's Dismiss keeps the plan" {
+  tab = open_game()
+  load_text(tab, json.encode(loop_logbook()).replace(`"tin":[]`, `"tin":[0]`))
+  click_twice(tab, "Dismiss")
+  expect notices(tab) == [] and planned(tab) == the_loop
+}
+
+test "on a phone, a double tap on Keep it or on the shears' Cancel keeps the plan" {
+  set_time_limit(120s)
+
+  (opener, closer, down) = each(("Start over", "Keep it", 0.5), ("Prune", "Cancel", 0.9))
+  tab = open_on_phone()
+  load(tab, loop_logbook())
+  tab.tap(opener)
+  wait(1s)
+  (x, y) = place_in(tab, closer, 0.5, down)
+  tap_at(tab, x, y)
+  wait(150ms)
+  tap_at(tab, x, y)
+  expect not tab.is_visible(closer) and planned(tab) == the_loop
+}
+
+test "both halves of a double click on the tray count, and both on Add a day" {
+  tab = open_game()
+  point_on_tray(tab, 30.0, 0.0)
+  click_here(tab)
+  point_on_tray(tab, 30.0, 3.0)
+  click_here(tab)
+  expect readings(tab)[0] == "95°"
+  click_twice(tab, "Add a day")
+  tab.double_click("Add a day")
+  expect planned(tab).size == 5
+}
