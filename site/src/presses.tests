@@ -2,7 +2,7 @@ import json
 import test_tabs { BrowserTab, css, wait }
 import ./helpers {
   lay_out, load, load_text, loop_logbook, notices, open_game, open_loop, open_on_phone, pick_day,
-  plan_result, planned, point_on_tray, readings, the_loop,
+  plan_result, planned, point_on_tray, readings, the_loop, logbook_key, winning_logbook,
 }
 
 with test_tabs
@@ -25,12 +25,19 @@ fn place_in(tab: BrowserTab, target: Str, across: F64, down: F64) -> (F64, F64) 
   (box.x + box.width * across, box.y + box.height * down)
 }
 
-// Taps whatever is there.
-fn tap_at(tab: BrowserTab, x: F64, y: F64) {
+type Hand = mouse | finger
+
+// Presses whatever is there.
+fn press_at(tab: BrowserTab, hand: Hand, x: F64, y: F64) {
   layer = css(if tab.count(css("dialog")) > 0 { "dialog" } else { "html" })
   box = tab.bounding_box(layer)
-  tab.finger_down(layer, x - box.x, y - box.y)
-  tab.finger_up()
+  if hand == :finger {
+    tab.finger_down(layer, x - box.x, y - box.y)
+    tab.finger_up()
+  } else {
+    tab.point_at(layer, x - box.x, y - box.y)
+    click_here(tab)
+  }
 }
 
 test "a double click on Keep it keeps the plan, and a later click there moves the lamp" {
@@ -84,9 +91,9 @@ test "on a phone, a double tap on Keep it or on the shears' Cancel keeps the pla
   tab.tap(opener)
   wait(1s)
   (x, y) = place_in(tab, closer, 0.5, down)
-  tap_at(tab, x, y)
+  press_at(tab, :finger, x, y)
   wait(150ms)
-  tap_at(tab, x, y)
+  press_at(tab, :finger, x, y)
   expect not tab.is_visible(closer) and planned(tab) == the_loop
 }
 
@@ -100,4 +107,88 @@ test "both halves of a double click on the tray count, and both on Add a day" {
   click_twice(tab, "Add a day")
   tab.double_click("Add a day")
   expect planned(tab).size == 5
+}
+
+type Start = sprout | loop_planned | won | damaged
+
+fn text_of(start: Start) -> Text {
+  match start {
+    :sprout => "\{}"
+    :loop_planned => json.encode(loop_logbook())
+    :won => json.encode(winning_logbook())
+    :damaged => json.encode(loop_logbook()).replace(`"tin":[]`, `"tin":[0]`)
+  }
+}
+
+// The press is at each of a few places on the closer, which may be none, for a dialog's backdrop.
+// Returns the places where a second press, a little way off, did anything at all.
+fn strays(hand: Hand, start: Start, opener: Str?, closer: Str?) -> List<(F64, F64)> {
+  tab = if hand == :finger { open_on_phone() } else { open_game() }
+  wobble = if hand == :finger { 20.0 } else { 3.0 }
+  shares: List<(F64, F64)> = [(0.2, 0.85), (0.7, 0.3)]
+  shares.filter(((across, down)) => {
+    load_text(tab, text_of(start))
+    if opener is some(button) { tab.click(button) }
+    wait(1s)
+    (x, y) = if closer is some(button) {
+      tab.hover(button)
+      place_in(tab, button, across, down)
+    } else {
+      (5.0, 600.0 * down)
+    }
+
+    before = everything(tab)
+    press_at(tab, hand, x, y)
+    wait(250ms)
+    after_one = everything(tab)
+    expect after_one != before
+    press_at(tab, hand, x + wobble, y)
+    everything(tab) != after_one
+  })
+}
+
+fn everything(tab: BrowserTab) -> (Text, List<Text>, Text?) {
+  (tab.screen(), tab.texts(css("button:focus")), tab.stored(:local, logbook_key))
+}
+
+test "a double press on whatever closes a question does no more than a single one" {
+  set_time_limit(120s)
+
+  (start, closer) = each(
+    (Start.loop_planned, "Keep it"),
+    (Start.loop_planned, "Pull it up"),
+    (Start.won, "Go back"),
+    (Start.won, "Leave them"),
+  )
+  expect strays(each(Hand.all), start, "Start over", closer) == []
+}
+
+test "nor does one on whatever closes a list or Help" {
+  set_time_limit(120s)
+
+  (opener, closer) = each(
+    ("Missions", some(css(".mission:nth-child(4)"))),
+    ("Seed tin", some(css("dialog .packet"))),
+    ("Seed tin", some("Close")),
+    ("Help", none),
+  )
+  expect strays(each(Hand.all), :sprout, opener, closer) == []
+}
+
+test "nor does one on whatever puts the shears away" {
+  set_time_limit(120s)
+
+  closer = each("Cancel", "Cut off 60 mm", "Start over", "Show me")
+  expect strays(each(Hand.all), :sprout, "Prune", closer) == []
+}
+
+test "nor does one on whatever closes a notice, a demonstration or an outcome" {
+  set_time_limit(120s)
+
+  (start, opener, closer) = each<(Start, Text?, Text)>(
+    (Start.damaged, none, "Dismiss"),
+    (Start.loop_planned, some("Show me"), "Back to my plant"),
+    (Start.won, some(css(".pod > :first-child")), css(".outcome .grow")),
+  )
+  expect strays(each(Hand.all), start, opener, closer) == []
 }
