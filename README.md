@@ -26,6 +26,13 @@ Prune cuts off a mistake, but doesn't give its days back. Show me plays the grou
 - A cut and Show me keep the plan. Sowing starts a new one of one day, except that picking from the seed tin on day 0 keeps it.
 - The plan is saved with its plant, and tabs share it. Editing or growing one that's out of date is dropped, with a notice. A damaged plan is lost whole and alone, and a lost plant takes its plan with it.
 
+## Stray presses
+
+Closing something or scrolling never changes the plan.
+
+- A double click or double tap on anything that closes a dialog, a notice or the shears does what a single one does, and no more. The same goes for any other press that puts something else under the pointer, such as "Back to my plant".
+- The second press is dropped if it starts within half a second of the first one's end, and within 10 pixels of it, or 48 for a finger. Any other press works as usual, and so do two quick ones on the same control or on the tray.
+
 ## Cargo day's bags
 
 - The bags are at the upper left, at the lower left and on the right. The first used to be at the top, where its shade won the mission with no steering. It's now 180 mm left of the hub and 125 mm above it.
@@ -83,6 +90,7 @@ Most of the proofs are about the rules, and not about the page. **Except where i
 - Only tested: counting its days and stars, and that sowing earns none.
 
 **These are only tested, too:**
+- A second press does nothing after each kind of closing, by mouse and by finger.
 - The shade that's drawn is the shade that's felt, across Cargo day's tray with the bag in either place.
 - Each of the nine missions can be done within par. Nothing shows that for every open tray.
 - The missions' layouts, Show me, Mute, the description for a screen reader, and the layout in windows down to 320 by 256.
@@ -117,7 +125,7 @@ Nothing tests how a tone sounds, tries a real screen reader or times a drag. `st
 
 - site/src/rules/ has the rules and their claims, with no vars or views. Start with segment.stet, stem.stet and snare.stet. The lemmas about "encloses" and its search that don't fit there are in its proofs/ folder.
 - site/src/paint/ draws a frame on the canvas.
-- site/src/game.stet has the state. The files beside it are the views, the day's animation, the demonstration, the sound, the saving and the notices.
+- site/src/game.stet has the state. The files beside it are the views, the day's animation, the demonstration, the sound, the saving, the notices and the guard against stray presses.
 - The page's plant is worked out from the saved diary, through a cache that's proved not to change the answer. It's also proved that only saved.stet and the mute switch write to the browser's storage.
 
 The page uses Stet's look, icons, dialogs, tabs, toasts and shortcuts. It leaves out extra/undo, which would unharden the stem, and extra/zoomable and extra/gestures, since the whole tray is always in view and a drag moves the lamp. It has no tooltips, since the astronaut's advice says those things in one place.

@@ -9,6 +9,7 @@ import ./help { Help }
 import ./keys
 import ./missions { Missions }
 import ./outcome { Outcome }
+import ./presses
 import ./pruning { Pruning }
 import ./rules/logbook { Logbook }
 import ./rules/planting { Planting }
@@ -64,7 +65,7 @@ type Overlay = missions | seeds | help
 var overlay: Overlay? = none
 
 view Page() {
-  <main class="station" on.keydown={keys.press(event)}>
+  <main class="station" on.mount={presses.drop_strays()} on.keydown={keys.press(event)}>
     <Stage/>
     <div class="console">
       <header>
