@@ -1,7 +1,7 @@
 import test_tabs { BrowserTab, css, wait }
 import ./helpers {
   color_on_tray, grow_day, grow_toward, is_woody, is_young_green, open_game, point_on_tray,
-  readings, load, loop_logbook, open_on_phone,
+  readings, load, loop_logbook, open_on_phone, lamp_days, logbook_after, logbook_key,
 }
 
 with test_tabs
@@ -97,4 +97,29 @@ test "a tap sets a slider, and a sideways drag sets it as it goes" {
   expect readings(tab)[1] == "100%"
   tab.finger_up()
   expect readings(tab)[1] == "100%" and tab.value("Brightness") == "100"
+}
+
+test "no swipe from any slider changes the screen or the save, even while the finger is down" {
+  set_time_limit(120s)
+
+  tab = open_on_phone()
+  load(tab, logbook_after(:cargo_day, lamp_days([0, 0])))
+  if each(false, true) { tab.click("Prune") }
+  before = (tab.screen(), tab.stored(:local, logbook_key))
+  labels = tab.texts(css(".slider > :first-child"))
+  expect labels.size == tab.count(css("input")) > 0
+  for slider in labels {
+    for (along, right, down) in [(0.3, 0.0, -90.0), (0.6, 70.0, 90.0), (0.9, -90.0, -90.0)] {
+      (was_scrolled, level) = (scrolled(tab), tab.value(slider))
+      stroke(tab, slider, along, right, down)
+      expect (tab.screen(), tab.stored(:local, logbook_key)) == before
+      tab.finger_up()
+      expect scrolled(tab) != was_scrolled and tab.value(slider) == level
+      expect (tab.screen(), tab.stored(:local, logbook_key)) == before
+    }
+  }
+
+  // The slider still heeds a key afterward.
+  tab.press_in(labels[0], "right")
+  expect tab.screen() != before.0
 }
