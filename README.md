@@ -32,6 +32,7 @@ Closing something or scrolling never changes the plan.
 
 - A double click or double tap on anything that closes a dialog, a notice or the shears does what a single one does, and no more. The same goes for any other press that puts something else under the pointer, such as "Back to my plant".
 - The second press is dropped if it starts within half a second of the first one's end, and within 10 pixels of it, or 48 for a finger. Any other press works as usual, and so do two quick ones on the same control or on the tray.
+- A swipe that starts on a slider, the shears' included, and scrolls the page changes no setting. So a finger only sets a slider once it lifts, or has moved sideways.
 
 ## Cargo day's bags
 
@@ -90,7 +91,7 @@ Most of the proofs are about the rules, and not about the page. **Except where i
 - Only tested: counting its days and stars, and that sowing earns none.
 
 **These are only tested, too:**
-- A second press does nothing after each kind of closing, by mouse and by finger.
+- A second press does nothing after each kind of closing, by mouse and by finger. A swipe from each slider changes neither the screen nor the save.
 - The shade that's drawn is the shade that's felt, across Cargo day's tray with the bag in either place.
 - Each of the nine missions can be done within par. Nothing shows that for every open tray.
 - The missions' layouts, Show me, Mute, the description for a screen reader, and the layout in windows down to 320 by 256.

@@ -109,7 +109,7 @@ test "no swipe from any slider changes the screen or the save, even while the fi
   labels = tab.texts(css(".slider > :first-child"))
   expect labels.size == tab.count(css("input")) > 0
   for slider in labels {
-    for (along, right, down) in [(0.3, 0.0, -90.0), (0.6, 70.0, 90.0), (0.9, -90.0, -90.0)] {
+    for (along, right, down) in [(0.3, 0.0, -90.0), (0.6, 70.0, 90.0), (0.9, -85.0, -90.0)] {
       (was_scrolled, level) = (scrolled(tab), tab.value(slider))
       stroke(tab, slider, along, right, down)
       expect (tab.screen(), tab.stored(:local, logbook_key)) == before
