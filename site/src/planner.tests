@@ -1,4 +1,4 @@
-import test_tabs { becomes_true, css, wait }
+import test_tabs { BrowserTab, becomes_true, css, wait }
 import ./helpers {
   color_on_tray, grow_day, lamp_days, lay_out, load, logbook_after, open_game, open_loop, pick_day,
   pick_mission, picked_day, plan_in, plan_result, planned, point_on_tray, readings, the_loop,
@@ -92,6 +92,26 @@ test "with one day, the next can be set while this one plays" {
   tab.type("Lamp position", "90")
   wait(2s)
   expect planned(tab) == ["Day 2 90°"]
+}
+
+// This place is in a bag's shadow while the lamp is at 305°, and is lit while it's at 0°.
+fn is_lit_from_the_top(tab: BrowserTab) -> Bool { color_on_tray(tab, -68.0, -125.0).r > 60 }
+
+test "the tray keeps the playing day's lamp while the next is set, and then takes that up" {
+  set_time_limit(120s)
+
+  tab = open_game()
+  pick_mission(tab, "Cargo day")
+  (slider, level, shown) =
+    each(("Lamp position", "305", "305° 100% 0 rpm"), ("Brightness", "50", "305° 50% 0 rpm"))
+  if slider == "Brightness" { lay_out(tab, [0, 305]) }
+  tab.click("Grow a day")
+  tab.type(slider, level)
+  expect readings(tab).join(" ") == shown and planned(tab) == ["Day 2 305°"]
+  wait(500ms)
+  expect tab.texts(css(".felt .lit")) == ["53% light"] and is_lit_from_the_top(tab)
+  wait(1s)
+  expect tab.texts(css(".felt .lit")) == ["0% light"] and not is_lit_from_the_top(tab)
 }
 
 test "the result follows each edit" {
