@@ -46,6 +46,9 @@ pub live shown = reel.current else demo.plant else @plant
 pub live settings = if demo.is_on { demo.settings } else { @days[@picked] }
 pub live tray_settings = @playing else @settings
 
+// While the player's day plays, the tray is set as it was for the latest day in the diary.
+tested claim if reel.is_playing and not demo.is_on { @tray_settings == saved.book.diary.settings() }
+
 // The plant that feels the tray's settings.
 pub live lit_plant = if @can_grow { @stages[@picked] } else { @shown }
 

@@ -114,6 +114,36 @@ test "the tray keeps the playing day's lamp while the next is set, and then take
   expect tab.texts(css(".felt .lit")) == ["0% light"] and not is_lit_from_the_top(tab)
 }
 
+// What the tip feels, and the light at a place that a bag can shade, in each frame of a day.
+fn day_as_seen(tab: BrowserTab, meanwhile: fn()) -> List<(List<Text>, Bool)> {
+  var book = logbook_after(:cargo_day, [])
+  plan_in(edit book, lamp_days([0, 305, 90]).map(day => Settings { ..day, spin: 30 }))
+  load(tab, book)
+  tab.click("Grow a day")
+  meanwhile()
+  List.filled_by(3, _ => {
+    wait(250ms)
+    (tab.texts(css(".felt")), is_lit_from_the_top(tab))
+  })
+}
+
+test "a day looks the same as it plays, whatever is done to the plan meanwhile" {
+  set_time_limit(120s)
+
+  tab = open_game()
+  left_alone = day_as_seen(tab, () => {})
+  for key in ["a", "q", "w", "k", "n", "x"] {
+    expect day_as_seen(tab, () => tab.press(key)) == left_alone
+  }
+
+  expect day_as_seen(tab, () => tab.type("Spin", "60")) == left_alone
+  expect day_as_seen(tab, () => {
+    point_on_tray(tab, -200.0, -140.0)
+    tab.pointer_down()
+    tab.pointer_up()
+  }) == left_alone
+}
+
 test "the result follows each edit" {
   tab = open_loop()
   pick_day(tab, 4)
