@@ -22,6 +22,7 @@ Prune cuts off a mistake, but doesn't give its days back. Show me plays the grou
 
 - A plan has one to six days, each within the gear's limits, and never outlasts the water. The sliders, their keys and the lamp change the picked day alone. The lamp, the shade and "The tip feels" are that day's, at its start.
 - Grow a day grows the plan's first day, and takes it off. The last day's settings stay for the next.
+- Until a day has played, the tray's lamp, shade and spin, and "The tip feels", are that day's, whatever is edited meanwhile. The sliders and the row of days show an edit at once, and the tray does when the day ends.
 - Grow the plan grows each day in turn, until they run out or the plant finishes, and the plan can't be edited meanwhile. Stop, Escape, a reload, asking to sow and another tab's change each leave the rest planned.
 - A cut and Show me keep the plan. Sowing starts a new one of one day, except that picking from the seed tin on day 0 keeps it.
 - The plan is saved with its plant, and tabs share it. Editing or growing one that's out of date is dropped, with a notice. A damaged plan is lost whole and alone, and a lost plant takes its plan with it.
@@ -93,6 +94,7 @@ Most of the proofs are about the rules, and not about the page. **Except where i
 **These are only tested, too:**
 - A second press does nothing after each kind of closing, by mouse and by finger. A swipe from each slider changes neither the screen nor the save.
 - The shade that's drawn is the shade that's felt, across Cargo day's tray with the bag in either place.
+- The tray has a playing day's own settings. Every page test checks that after each event.
 - Each of the nine missions can be done within par. Nothing shows that for every open tray.
 - The missions' layouts, Show me, Mute, the description for a screen reader, and the layout in windows down to 320 by 256.
 
@@ -116,7 +118,7 @@ Nothing tests how a tone sounds, tries a real screen reader or times a drag. `st
 - A grown plant that lacks a setting, its mission, its luck or its seed counts as damaged, and so do a plant whose edition can't be read and a best of less than one day. Of two bests for one mission, the slower is kept.
 - Tabs that are open together share one plant. If it has changed in another tab since the player saw it, their day, cut, pick or sowing is dropped, a notice says so, and they're shown the plant as it is now. A tab that couldn't save says so, and goes on with its own plant.
 - The notices of a loss and of a dropped move each stay until they're dismissed, or the player's next day, cut, pick or sowing is accepted. Editing the plan leaves them up, so that one isn't gone before the drag that caused it ends. Neither blocks play.
-- Each tab has its own picked day, and a reload picks the first. A day can be picked while the plan grows, and the plan can be edited while a single day plays. The tray has the playing day's lamp meanwhile, and no preview.
+- Each tab has its own picked day, and a reload picks the first. A day can be picked while the plan grows, and the plan can be edited while a single day plays. There's no preview meanwhile.
 - A plan of one day is saved and shared too, so a reload keeps a lamp that's been moved. It's drawn as it always was, with no number.
 - Another tab's edit stops a growing plan, but not a demonstration or the shears. A cut or a sowing isn't dropped just because the plan is out of date.
 - A saved plan that's beyond the gear or the water counts as damaged. Days that are left when the plant finishes are dropped.

@@ -35,7 +35,7 @@ var wanted_day = 0
 pub live picked = (@wanted_day - @first_day).clamp(0, @days.size - 1)
 pub live picked_day = @first_day + @picked
 
-// The settings of the day that's playing, unless the player has gone on to set another.
+// The settings of the day that's playing, which has already left the plan.
 var playing: Settings? = none
 
 // While the shears are out, this is how many segments their cut would keep.
@@ -79,7 +79,6 @@ pub fn adjust(lamp: Int? = none, brightness: Int? = none, spin: Int? = none) {
     spin: (spin else @settings.spin).clamp(0, tray.top_rpm),
   })
 
-  @playing = none
   if wanted != @settings { _ = replan(plan.with_settings(@days, @picked, wanted)) }
 }
 
