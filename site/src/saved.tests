@@ -6,6 +6,7 @@ import ./helpers {
   load_text, logbook_after, logbook_key, notices, open_on_phone, winning_logbook, open_game,
   readings, bags_on_map, bags_on_tray, the_bags, the_mapped_bags, pick_mission,
 }
+import ./rules/seed
 import ./rules/tray { Settings }
 
 with test_tabs
@@ -314,6 +315,42 @@ test "a plan with one spoiled day is lost whole, and its plant is kept" {
   load_text(tab, json.encode(loop_logbook()).replace(`"lamp":120`, `"lamp":"x"`))
   expect tab.texts(css(".day strong")) == ["Day 2"] and tab.name_of(css("canvas")) == tray
   expect planned(tab) == ["Day 3 0°"] and notices(tab) == [told("the plan was")]
+}
+
+// With First light's stars and a seed in the tin, a new sprout grows to 55 segments, is cut back to
+// 25, and grows for two days more.
+fn save_with_cut() -> Text {
+  var latest = json.decode<Logbook>(sound_save())
+  expect latest.sow(Planting(latest.diary), :first_light, 0, seed.station_stock)
+  grow_in(edit latest, lamp_days([0, 0, 90, 90]))
+  var pruned = Planting(latest.diary)
+  expect pruned.plant.stem.segments.size == 55
+  pruned.prune(25)
+  expect latest.record(:prune(25), pruned, latest.plan())
+  grow_in(edit latest, lamp_days([0, 60]))
+  json.encode(latest)
+}
+
+fn open_with_cut(keep: Int) -> BrowserTab {
+  tab = open_game()
+  load_text(tab, save_with_cut().replace(`{"prune":25}`, json.fill(`{"prune":?}`, keep)))
+  tab
+}
+
+test "a cut that the player couldn't have made loses the plant, and keeps the stars and the tin" {
+  set_time_limit(120s)
+
+  tab = open_with_cut(each(-25, 0, 55, 2500))
+  expect notices(tab) == [told("the plant was")]
+  expect belongings(tab) == "Day 0, First light, 3 of 30 stars, 655, 445"
+}
+
+test "one that they could have made gets no notice" {
+  set_time_limit(120s)
+
+  (keep, reach) = each((25, 49), (54, 219))
+  tab = open_with_cut(keep)
+  expect notices(tab) == [] and tab.name_of(css("canvas")).contains("The tip is {reach} mm from")
 }
 
 test "a save from before there were plans opens with one day, and no notice" {
