@@ -41,6 +41,9 @@ var playing: Settings? = none
 // While the shears are out, this is how many segments their cut would keep.
 pub var shears: Int? = none
 
+// A save that had any other cut in it would count as damaged.
+tested claim if @shears is some(keep) { @plant.can_prune(keep) }
+
 // A day takes effect at once, but the screen catches up with it a step at a time.
 pub live shown = reel.current else demo.plant else @plant
 pub live settings = if demo.is_on { demo.settings } else { @days[@picked] }

@@ -136,6 +136,18 @@ pub fn Diary.replay(self) -> Attempt {
   plant
 }
 
+// Whether this move is a cut that the plant of its time wouldn't allow, on that edition's tray.
+pub spec fn Diary.skips_cut(self, at: Int, edition: Edition) -> Bool {
+  @moves.get(at) is some(:prune(keep))
+    and after_moves(known_sprout(@job, @luck, edition, @seed), @moves[..at]) is some(plant)
+    and not plant.can_prune(keep)
+}
+
+// No player could have made such a cut, whichever tray they had at the time.
+pub spec fn Diary.has_impossible_cut(self) -> Bool {
+  any at in 0..@moves.size { @skips_cut(at, :first) and @skips_cut(at, :second) }
+}
+
 // For a diary that was saved on the first edition. It stays there just if moving Cargo day's bag
 // would change its plant, since hardened stem mustn't bend, nor a tool come loose.
 pub fn Diary.carried_over(self) -> Diary {

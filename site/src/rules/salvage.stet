@@ -17,6 +17,9 @@ const part_names: List<Text> = ["diary", "bests", "tin", "plan"]
 const options = json.Options { allow_duplicates: true, keep_deeper_raw: true }
 
 pub fn read(text: Str) -> Salvage {
+  // A replay would skip such a cut, and so give a stem that the player never grew.
+  claim not result.book.diary.has_impossible_cut()
+
   if sound_book(text) is some(book) { return Salvage { book, lost: [] } }
 
   nothing = Salvage { book: Logbook(), lost: [:everything] }
