@@ -81,7 +81,8 @@ Most of the proofs are about the rules, and not about the page. **Except where i
 
 **Damage to one part of a save never costs another part that can be read, and never gives a star, a seed or a stem that wasn't in the save, other than a new sprout.**
 - Proved: the game is put together from just the parts that could be read, and the others are counted as lost. A plan is only kept with its plant, and if it fits the gear and the water.
-- Only tested: telling which parts are damaged, the notice, and setting the damaged text aside. Some damage isn't noticed, as the limits below say.
+- Proved: no text is read as a plant that has an impossible cut. In Cargo day that means one that's impossible with the bag in either place. The check of cuts never refuses a plant whose cuts were all possible on its own tray.
+- Only tested: that the shears only make possible cuts, which cuts from Cargo day's other tray are sound, telling which other parts are damaged, the notice, and setting the damaged text aside. Some damage isn't noticed, as the limits below say.
 
 **The four seeds in a pod are all different.**
 - Proved: a finished plant that has a tool has four different seeds, each with its leaning and within two levels of its parent. Only those can be picked. Sowing puts the picked one in the tin, and none is ever taken out.
@@ -103,7 +104,7 @@ Nothing tests how a tone sounds, tries a real screen reader or times a drag. `st
 **Limits that these rules share.**
 - The proofs say what happens if the code runs to its end, and don't rule out its stopping with an error. Those of the page rely on Stet's experimental model of pages.
 - If two tabs save within a few milliseconds, one move may be lost.
-- Damage that leaves a likely save isn't noticed, such as one digit changed to another, or a list that's cleanly removed. It can change the stem, the stars or the seeds. A save that's cleared looks like a first visit.
+- Damage that leaves a likely save isn't noticed, such as one digit changed to another, a cut changed to another that's possible, or a list that's cleanly removed. It can change the stem, the stars or the seeds. A save that's cleared looks like a first visit.
 - A save marks which Cargo day tray it's on, as its "edition". A release from before the bag's move drops that mark, so going back to one can regrow a newer Cargo day plant with the bag at the top, and take back its key. When it was tried by hand, an old tab that was merely left open couldn't save, and said so.
 
 ## Where the brief was silent
@@ -115,6 +116,7 @@ Nothing tests how a tone sounds, tries a real screen reader or times a drag. `st
 - A plant sets seed when its mission ends, if it retrieved at least one tool. Its pod has four different seeds.
 - If a plant has a pod and no seed is picked, every way of sowing first asks "Leave these seeds?". While its last day is still playing, the only question is whether to pull it up.
 - A damaged save keeps what it can. The plant, each mission's best and each seed in the tin stand or fall separately. The plant and the seed picked from it are kept whole, or else give way to a new game's sprout. If the text can't be read at all, everything starts new. A notice says what was lost, and the next save sets the damaged text aside, under `seedling-in-orbit.unread`, or `.unread.2` and so on if that's taken.
+- A cut that the player couldn't have made at that point is damage to the plant: one that keeps no stem, cuts nothing off, or comes after the plant has finished. Every save that the game wrote, in any release, still opens with no notice. So in Cargo day, a cut is also sound if it was possible with the bag in its other place, and the plant could have changed trays since.
 - A grown plant that lacks a setting, its mission, its luck or its seed counts as damaged, and so do a plant whose edition can't be read and a best of less than one day. Of two bests for one mission, the slower is kept.
 - Tabs that are open together share one plant. If it has changed in another tab since the player saw it, their day, cut, pick or sowing is dropped, a notice says so, and they're shown the plant as it is now. A tab that couldn't save says so, and goes on with its own plant.
 - The notices of a loss and of a dropped move each stay until they're dismissed, or the player's next day, cut, pick or sowing is accepted. Editing the plan leaves them up, so that one isn't gone before the drag that caused it ends. Neither blocks play.

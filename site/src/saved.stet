@@ -26,6 +26,9 @@ data Damage { text: Text, lost: List<Loss> }
 
 var known_damage: Damage? = none
 
+// The last text that was read with nothing lost.
+var sound_text: Text? = none
+
 task check_on_opening {
   // A screen reader only announces a notice that's added to a page that's already there.
   await next_draw()
@@ -68,8 +71,15 @@ fn book_in(text: Str) -> Logbook? { salvage.read(text).book }
 
 fn stored_damage() -> Damage? {
   text = try Storage.get(:local, slot_key)
+
+  // Reading a save can mean growing its plant again, which is too slow for each move of a drag.
+  if text == @sound_text or text == json.encode(@book) { return none }
+  if @known_damage is some(known) and known.text == text { return known }
+
   lost = salvage.read(text).lost
-  if lost.is_empty() { none } else { Damage { text, lost } }
+  if not lost.is_empty() { return Damage { text, lost } }
+  @sound_text = text
+  none
 }
 
 fn look_for_damage() {

@@ -148,6 +148,50 @@ pub spec fn Diary.has_impossible_cut(self) -> Bool {
   any at in 0..@moves.size { @skips_cut(at, :first) and @skips_cut(at, :second) }
 }
 
+// Whether the game could have saved this diary's cuts.
+pub fn Diary.has_possible_cuts(self) -> Bool {
+  claim if result { not @has_impossible_cut() }
+  claim if (every at in 0..@moves.size { not @skips_cut(at, @edition) }) { result }
+
+  skipped = @skipped_cuts(@edition)
+  latest = skipped.last() else return true
+
+  // Such a cut may have been made on Cargo day's other tray.
+  elsewhere = @skipped_cuts(if @edition == :first { :second } else { :first })
+  if skipped.any(at => elsewhere.has(at)) { return false }
+
+  // Going back to an old release puts any plant on the first, but only `carried_over` takes one off
+  // it.
+  if @edition == :first { return true }
+  var earlier = copy self
+  while earlier.moves.size > latest {
+    if earlier.carried_over().edition == :second { return true }
+    _ = earlier.moves.pop()
+  }
+
+  false
+}
+
+// Where they are among the moves. The days after the last cut needn't be grown.
+fn Diary.skipped_cuts(self, edition: Edition) -> List<Int> {
+  claim every at: Int { result.has(at) == @skips_cut(at, edition) }
+
+  last_cut = @moves.find_last_where(move => move is :prune(_)) else return []
+  var plant = Attempt(@job.mission(@luck, edition: edition), @seed), skipped = List<Int>()
+  for made in 0..=last_cut {
+    invariant identical(
+      after_moves(known_sprout(@job, @luck, edition, @seed), @moves[..made]),
+      some(plant),
+    )
+    invariant every at: Int { skipped.has(at) == (at < made and @skips_cut(at, edition)) }
+
+    if @moves[made] is :prune(keep) and not plant.can_prune(keep) { skipped.push(made) }
+    plant = after_move(plant, @moves[made])
+  }
+
+  skipped
+}
+
 // For a diary that was saved on the first edition. It stays there just if moving Cargo day's bag
 // would change its plant, since hardened stem mustn't bend, nor a tool come loose.
 pub fn Diary.carried_over(self) -> Diary {

@@ -36,7 +36,7 @@ pub fn read(text: Str) -> Salvage {
 fn sound_book(text: Str) -> Logbook? {
   book = json.decode_saved<Logbook>(text) catch _ { return none }
   is_sound = json.encode(book) == text and book.bests.all((_, best) => is_possible(best))
-  if is_sound { book } else { none }
+  if is_sound and book.diary.has_possible_cuts() { book } else { none }
 }
 
 // Each part is none if it couldn't be read.
@@ -89,7 +89,8 @@ fn plant_in(node: Node) -> Diary? {
   if has_all(node, ["job", "luck", "seed"]) {
     moves = try node.at("moves").as_list()
     if not moves.all(is_whole_move) or has_misnamed_pick(node) { return none }
-    return with_edition(plant, node)
+    placed = try with_edition(plant, node)
+    return if placed.has_possible_cuts() { placed } else { none }
   }
 
   // So only a sprout can leave those out, as one that's typed in by hand may.

@@ -78,6 +78,19 @@ test "any number of parts can be lost at once" (is_damaged: [Bool; 5]) {
     == [is_damaged[0], is_damaged[1..3].has(true), is_damaged[3..].has(true), false]
 }
 
+// The shears never make a cut that's impossible.
+fn as_played(plant: Diary) -> Diary {
+  var now = Planting(Diary { ..plant, moves: [] })
+  for move in plant.moves {
+    match move {
+      :grow(settings) => _ = now.grow(settings)
+      :prune(keep) => if now.plant.can_prune(keep) { now.prune(keep) }
+    }
+  }
+
+  now.diary
+}
+
 test "whatever the game saves is read whole" (
   plant: Diary,
   days: List<tray.Settings>,
@@ -85,8 +98,10 @@ test "whatever the game saves is read whole" (
   job: Job,
   best: Best,
 ) {
+  set_time_limit(120s)
+
   book = Logbook.restored(
-    plant,
+    as_played(plant),
     Plan.of(days.map(day => plant.job.mission(plant.luck).gear.limit(day))),
     [some((job, Best { ..best, days: max(best.days, 1) }))],
     tin.map(kind => some(kind)),
