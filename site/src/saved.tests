@@ -480,6 +480,61 @@ test "a tab that's already open is told of damage, even if it only meets that in
     == [some(damaged_save(:stars)), some(damaged_save(:plant))]
 }
 
+const no_copy = "There was no room to keep a copy of the damaged save."
+
+// Chromium gives a site this many characters, for its keys and their values.
+const storage_size = 5 * 1024 * 1024
+
+// Opens this save, with the storage filled until it has room for just so many more characters.
+fn load_with_room(tab: BrowserTab, text: Str, room: Int) {
+  for key in tab.stored_keys(:local) { tab.store(:local, key, none, is_heard: false) }
+
+  filler = "x".repeat(storage_size - logbook_key.size - text.size - "filler".size - room)
+  tab.store(:local, "filler", filler, is_heard: false)
+  load_text(tab, text)
+}
+
+fn cut_short_save() -> Text {
+  text = json.encode(logbook_after(:first_light, lamp_days(List.filled(6, 0))))
+  text.first_bytes(text.size - 20)
+}
+
+test "overwriting damage that there's no room to copy says so, until dismissed or a later day" {
+  set_time_limit(120s)
+
+  tab = open_game()
+  load_with_room(tab, cut_short_save(), 0)
+  expect notices(tab) == [told("everything was")]
+  for lamp in [5, 10] {
+    tab.press("d")
+    expect json.decode<Logbook>(tab.stored(:local, logbook_key) else "").plan()[0].lamp == lamp
+    expect notices(tab) == [no_copy, told("everything was")]
+  }
+
+  if each(true, false) {
+    tab.click(css(".toast:first-child > button:not(.toast-dismiss)"))
+    tab.press("d")
+    expect notices(tab) == [told("everything was")]
+  } else {
+    grow_day(tab)
+    expect notices(tab) == []
+  }
+}
+
+test "it isn't said if there's room, or if the save fails too" {
+  set_time_limit(120s)
+
+  is_refused = each(false, true)
+  tab = open_game()
+  load_text(tab, cut_short_save())
+  tab.set_storage_full(is_refused)
+  tab.press("d")
+  expect notices(tab) == [told("everything was")]
+  expect tab.stored(:local, if is_refused { logbook_key } else { "{logbook_key}.unread" })
+    == cut_short_save()
+  expect tab.is_visible("Your changes couldn't be saved on this device.") == is_refused
+}
+
 test "a loss isn't told again at each move while the storage is full" {
   tab = open_game()
   load_text(tab, damaged_save(:stars))
