@@ -535,6 +535,44 @@ test "it isn't said if there's room, or if the save fails too" {
   expect tab.is_visible("Your changes couldn't be saved on this device.") == is_refused
 }
 
+test "whatever is saved, and however little room there is, damaged text is kept or its loss told" {
+  set_time_limit(120s)
+
+  won = json.encode(winning_logbook()).replace(`"days":8`, `"days":"x"`)
+  (text, presses) = each<(Text, List<Text>)>(
+    (damaged_save(:everything), ["Add a day"]),
+    (damaged_save(:plan), ["Grow a day"]),
+    (damaged_save(:stars), ["Prune", "Cut off 60 mm"]),
+    (damaged_save(:seeds), ["Start over", "Pull it up"]),
+    (damaged_save(:plant), ["Start over"]),
+    (won, [css(".pod > :first-child")]),
+  )
+  aside = "{logbook_key}.unread"
+  tab = open_game()
+  for room in [0, 100, aside.size + text.size, 100_000] {
+    load_with_room(tab, text, room)
+    for button in presses { tab.click(button) }
+
+    is_kept = [logbook_key, aside].any(key => tab.stored(:local, key) == text)
+    expect (room, notices(tab).has(no_copy)) == (room, not is_kept)
+
+    // A hundred characters are enough for any of these changes, but not for a copy.
+    if room == 100 {
+      expect not is_kept and tab.stored(:local, logbook_key) is not none
+    }
+  }
+}
+
+test "a copy that's already been set aside needs no more room" {
+  tab = open_game()
+  aside = "{logbook_key}.unread"
+  load_with_room(tab, cut_short_save(), aside.size + cut_short_save().size)
+  tab.store(:local, aside, cut_short_save())
+  tab.press("d")
+  expect tab.stored(:local, logbook_key) != cut_short_save()
+  expect notices(tab) == [told("everything was")]
+}
+
 test "a loss isn't told again at each move while the storage is full" {
   tab = open_game()
   load_text(tab, damaged_save(:stars))
