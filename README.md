@@ -82,7 +82,7 @@ Most of the proofs are about the rules, and not about the page. **Except where i
 **Damage to one part of a save never costs another part that can be read, and never gives a star, a seed or a stem that wasn't in the save, other than a new sprout.**
 - Proved: the game is put together from just the parts that could be read, and the others are counted as lost. A plan is only kept with its plant, and if it fits the gear and the water.
 - Proved: no text is read as a plant that has an impossible cut. In Cargo day that means one that's impossible with the bag in either place. The check of cuts never refuses a plant whose cuts were all possible on its own tray.
-- Only tested: that the shears only make possible cuts, which cuts from Cargo day's other tray are sound, telling which other parts are damaged, the notice, and setting the damaged text aside. Some damage isn't noticed, as the limits below say.
+- Only tested: that the shears only make possible cuts, which cuts from Cargo day's other tray are sound, telling which other parts are damaged, the notice, and setting the damaged text aside or saying that there was no room to. Some damage isn't noticed, as the limits below say.
 
 **The four seeds in a pod are all different.**
 - Proved: a finished plant that has a tool has four different seeds, each with its leaning and within two levels of its parent. Only those can be picked. Sowing puts the picked one in the tin, and none is ever taken out.
@@ -116,10 +116,11 @@ Nothing tests how a tone sounds, tries a real screen reader or times a drag. `st
 - A plant sets seed when its mission ends, if it retrieved at least one tool. Its pod has four different seeds.
 - If a plant has a pod and no seed is picked, every way of sowing first asks "Leave these seeds?". While its last day is still playing, the only question is whether to pull it up.
 - A damaged save keeps what it can. The plant, each mission's best and each seed in the tin stand or fall separately. The plant and the seed picked from it are kept whole, or else give way to a new game's sprout. If the text can't be read at all, everything starts new. A notice says what was lost, and the next save sets the damaged text aside, under `seedling-in-orbit.unread`, or `.unread.2` and so on if that's taken.
+- Damaged text is never overwritten unless it has been set aside or the player is told. If the storage has no room for a copy, the game still saves if it can, and the text is then gone for good. A further notice says "There was no room to keep a copy of the damaged save." If the save fails too, the text stays where it is.
 - A cut that the player couldn't have made at that point is damage to the plant: one that keeps no stem, cuts nothing off, or comes after the plant has finished. Every save that the game wrote, in any release, still opens with no notice. So in Cargo day, a cut is also sound if it was possible with the bag in its other place, and the plant could have changed trays since.
 - A grown plant that lacks a setting, its mission, its luck or its seed counts as damaged, and so do a plant whose edition can't be read and a best of less than one day. Of two bests for one mission, the slower is kept.
 - Tabs that are open together share one plant. If it has changed in another tab since the player saw it, their day, cut, pick or sowing is dropped, a notice says so, and they're shown the plant as it is now. A tab that couldn't save says so, and goes on with its own plant.
-- The notices of a loss and of a dropped move each stay until they're dismissed, or the player's next day, cut, pick or sowing is accepted. Editing the plan leaves them up, so that one isn't gone before the drag that caused it ends. Neither blocks play.
+- The notices of a loss, of a copy that wasn't kept and of a dropped move each stay until they're dismissed, or the player's next day, cut, pick or sowing is accepted. Each day of a growing plan counts. Editing the plan leaves them up, so that one isn't gone before the drag that caused it ends. None blocks play.
 - Each tab has its own picked day, and a reload picks the first. A day can be picked while the plan grows, and the plan can be edited while a single day plays. There's no preview meanwhile.
 - A plan of one day is saved and shared too, so a reload keeps a lamp that's been moved. It's drawn as it always was, with no number.
 - Another tab's edit stops a growing plan, but not a demonstration or the shears. A cut or a sowing isn't dropped just because the plan is out of date.

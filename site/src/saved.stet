@@ -57,13 +57,16 @@ fn change(make_change: pure fn(edit Logbook) -> Bool, clears_notices: Bool = tru
   // A tab that was asleep may first meet the damage here, and its move mustn't hide that.
   damage = stored_damage()
   is_news = damage != @known_damage
-  if damage is some(found) { set_aside(found.text) }
+  is_only_copy = damage is some(found) and not set_aside(found.text)
   is_accepted = @slot.change(make_change)
 
   // The slot doesn't save a change that changes nothing, such as starting a sprout over.
   if is_accepted and damage is not none { _ = Storage.set(:local, slot_key, json.encode(@book)) }
   if not is_accepted { notice.tell_of_drop() } else if clears_notices { notice.clear() }
   if is_news { report(damage) }
+
+  // A storage that has no room for a copy may still take the save in its place.
+  if is_only_copy and Storage.get(:local, slot_key) != damage?.text { notice.tell_of_no_copy() }
   is_accepted
 }
 
@@ -93,12 +96,14 @@ fn report(damage: Damage?) {
 }
 
 // A slot only does this for text that it gets nothing from. These are the keys that it would use.
-fn set_aside(text: Str) {
+// Returns false if there's no room.
+fn set_aside(text: Str) -> Bool {
   var aside = "{slot_key}.unread", number = 1
-  while Storage.get(:local, aside) is some(earlier) and earlier != text {
+  while Storage.get(:local, aside) is some(earlier) {
+    if earlier == text { return true }
     number += 1
     aside = "{slot_key}.unread.{number}"
   }
 
-  _ = Storage.set(:local, aside, text)
+  Storage.set(:local, aside, text)
 }
