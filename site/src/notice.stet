@@ -5,7 +5,9 @@ import ./words
 
 pub fn tell_of_loss(lost: [Loss]) { show(words.loss(lost)) }
 
-pub fn tell_of_no_copy() { show("There was no room to keep a copy of the damaged save.") }
+pub fn tell_of_no_copy() {
+  show("There was no room to keep a copy of the damaged save.")
+}
 
 pub fn tell_of_drop() {
   show("This plant has changed in another tab, so that wasn't done.")
