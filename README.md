@@ -104,14 +104,20 @@ Nothing tests how a tone sounds, tries a real screen reader or times a drag. `st
 **Limits that these rules share.**
 - The proofs say what happens if the code runs to its end, and don't rule out its stopping with an error. Those of the page rely on Stet's experimental model of pages.
 - If two tabs save within a few milliseconds, one move may be lost.
-- Damage that leaves a likely save isn't noticed, such as one digit changed to another, a cut changed to another that's possible, or a list that's cleanly removed. It can change the stem, the stars or the seeds. A save that's cleared looks like a first visit.
+- The tip has been seen 82 mm past the rim, and off the picture.
+- A browser that's killed can lose about the last minute's saves.
+- If the tin's copy of the growing plant's seed is damaged, the tin offers that seed only until another is sown.
+- In Cargo day, damage can go unnoticed if it leaves a cut that was possible on the other tray.
+- A growing plan's second day takes down the "no room" notice.
+- A swipe that starts just after a closing tap, and near it, doesn't scroll.
+- Damage that leaves a likely save isn't noticed, such as one digit changed to another, a cut changed to another that's possible, or a list that's cleanly removed. It can change the stem, the stars or the seeds. A save that's cleared looks like a first visit, even to a tab that's open.
 - A save marks which Cargo day tray it's on, as its "edition". A release from before the bag's move drops that mark, so going back to one can regrow a newer Cargo day plant with the bag at the top, and take back its key. When it was tried by hand, an old tab that was merely left open couldn't save, and said so.
 
 ## Where the brief was silent
 
 - Tools float just above the stem, so it never pushes them, and one can drift into a loop that has already hardened. The cabin's fans move them, and the spin doesn't.
 - The stem is a line with no thickness, though it's drawn up to 6.4 mm wide. So a retrieved handle may overlap its edge, and a hook's mouth looks narrower than it counts.
-- The rim is not a wall. A shoot gets no longer while its tip is at the rim or beyond, and nothing hardens meanwhile, but the young stem can swing some 65 mm past it, across the lamp's rail.
+- The rim is not a wall. A shoot gets no longer while its tip is at the rim or beyond, and nothing hardens meanwhile, but the young stem can swing past it, across the lamp's rail.
 - Stowage bags stop light, but not the stem.
 - A plant sets seed when its mission ends, if it retrieved at least one tool. Its pod has four different seeds.
 - If a plant has a pod and no seed is picked, every way of sowing first asks "Leave these seeds?". While its last day is still playing, the only question is whether to pull it up.
