@@ -66,3 +66,14 @@ test "the tray that's described is the ground crew's while their run is showing"
   expect becomes_true(20s, () => tab.texts(css(".checklist li")) == ["mug: day 8"])
   expect not tab.name_of(css("canvas")).contains("The mug is")
 }
+
+test "the ground crew's own seed is named while their run shows, and isn't left in the tin" {
+  tab = open_game()
+  pick_mission(tab, "Brownout")
+  tab.click("Show me")
+  expect tab.texts(css(".eyebrow")) == ["Mission 8 of 9 · Supple sunchaser"]
+  tab.click("Back to my plant")
+  expect tab.texts(css(".eyebrow")) == ["Mission 8 of 9 · Station stock"]
+  tab.click("Seed tin")
+  expect tab.count(css("dialog .packet")) == 1
+}

@@ -29,6 +29,17 @@ test "a day is added as a copy of the last, and the controls change just the pic
   expect readings(tab) == ["0°", "50%", "0 rpm"]
 }
 
+test "with the lamp blown, the row gives each day's spin" {
+  tab = open_game()
+  pick_mission(tab, "Lights out")
+  tab.type("Spin", "50")
+  tab.click("Add a day")
+  tab.type("Spin", "55")
+  expect planned(tab) == ["Day 1 50 rpm", "Day 2 55 rpm"]
+  expect readings(tab) == ["Blown", "0%", "55 rpm"]
+  expect plan_result(tab) == "Plan: nothing retrieved by day 2"
+}
+
 test "removing a day picks the one that takes its number, or else the last" {
   tab = open_loop()
   pick_day(tab, 5)

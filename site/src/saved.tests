@@ -56,6 +56,21 @@ test "two tabs tend one plant" {
   expect notices(first) == [] and notices(second) == []
 }
 
+test "a demonstration outlasts another tab's edit, and ends at its day" {
+  set_time_limit(120s)
+
+  first = open_game()
+  second = open_game()
+  first.click("Show me")
+  second.type("Lamp position", "90")
+  wait(1s)
+  expect first.is_visible("Back to my plant")
+
+  second.click("Grow a day")
+  expect not first.is_visible("Back to my plant") and first.texts(css(".day strong")) == ["Day 1"]
+  expect planned(first) == ["Day 2 90°"] and notices(first) == []
+}
+
 // The tab shows the plant on day `seen`, but it slept while another tab grew that on to day 4.
 fn tab_that_missed_days(seen: Int) -> BrowserTab {
   tab = open_game()
@@ -307,6 +322,26 @@ test "a damaged save keeps what it can, says what was lost, and is set aside by 
   tab.reload()
   expect notices(tab) == []
   expect belongings(tab) == kept.replace("Day 1", "Day 2").replace("Day 0", "Day 1")
+}
+
+test "a seed that's lost from the tin is still offered while its plant grows, and no longer" {
+  set_time_limit(120s)
+
+  grown = Diary {
+    seed: Seed { light: 6, pull: 5, straightening: 4 },
+    moves: lamp_days([0, 0]).map(day => Move.grow(day)),
+  }
+
+  tin = `[{"light":"x","pull":5,"straightening":4},{"light":3,"pull":3,"straightening":3}]`
+  tab = open_game()
+  load_text(tab, `{"diary":` + json.encode(grown) + `,"bests":[],"tin":` + tin + "}")
+  expect notices(tab) == ["Your save was damaged, and some seeds were lost."]
+  expect belongings(tab) == "Day 2, First light, 0 of 30 stars, 654, 333, 445"
+
+  tab.click("Seed tin")
+  tab.click(css("dialog strong", text: "Station stock"))
+  tab.click("Pull it up")
+  expect belongings(tab) == "Day 0, First light, 0 of 30 stars, 333, 445"
 }
 
 test "a plan with one spoiled day is lost whole, and its plant is kept" {

@@ -1,7 +1,7 @@
 import test_tabs { BrowserTab, TestColor, css, open_blank_tab, wait }
 import ./helpers {
   color_on_tray, grow_day, is_young_green, lay_out, loop_logbook, open_game, open_loop, pick_day,
-  pick_mission, readings, load,
+  pick_mission, readings, load, lamp_days, logbook_after, plan_result,
 }
 import ./rules/attempt { Attempt }
 import ./rules/diary { Diary }
@@ -74,6 +74,29 @@ test "the picked day's growth and its number stand out, where the whole plan wou
     label =
       joints[middle] + plane.toward(F64(stem.segments[middle - 1].heading) / 1000.0 - 90.0) * 20.0
     expect count_round(tab, label, 9.0, color => color.b > 215) >= 30
+  }
+}
+
+test "days that add no stem at the rim share one label, which stands out if any of them is picked" {
+  set_time_limit(120s)
+
+  tab = open_game()
+  load(tab, logbook_after(:first_light, lamp_days(List.filled(5, 0))))
+  lay_out(tab, List.filled(6, 0))
+  expect plan_result(tab) == "Plan: nothing retrieved by day 11"
+
+  // These are inside the left ends of "6", "7" and the wider "8–11".
+  labels = [(-39.0, -206.0), (-34.0, -266.0), (-40.0, -302.0)]
+  for (day, label) in [(6, 0), (7, 1), (8, 2), (11, 2)] {
+    pick_day(tab, day)
+    wait(1s)
+    for i, (x, y) in labels {
+      expect if i == label {
+        is_chalk(tab, Vector { x, y })
+      } else {
+        color_on_tray(tab, x, y).r < 40
+      }
+    }
   }
 }
 
@@ -197,6 +220,43 @@ test "a drifting tool is drawn where it is on each day" {
   expect tomorrow.count(edge => color_on_tray(tab, 143.3 + edge.x, 28.6 + edge.y).b > 110) >= 6
   grow_day(tab)
   expect color_on_tray(tab, 171.0, -80.0).b < 120 and color_on_tray(tab, 134.0, 29.0).b > 200
+}
+
+fn colors_all_over(tab: BrowserTab) -> List<TestColor> {
+  List.filled_by(225, i => color_on_tray(tab, F64(i % 15 - 7) * 50.0, F64(i / 15 - 7) * 50.0))
+}
+
+test "a spinning tray's picture moves, unless the browser asks for reduced motion" {
+  set_time_limit(120s)
+
+  is_reduced = each(true, false)
+  tab = open_game()
+  tab.set_reduced_motion(is_reduced)
+  pick_mission(tab, "Cargo day")
+  tab.type("Spin", "60")
+  wait(1s)
+  before = colors_all_over(tab)
+  wait(3s)
+  expect (colors_all_over(tab) == before) == is_reduced
+}
+
+test "the water is in the warning color once three days are left" {
+  tab = open_game()
+  load(tab, logbook_after(:first_light, lamp_days(List.filled(16, 0))))
+  expect tab.texts(css(".water:not(.warning)")) == ["Water: 4 days"]
+  grow_day(tab)
+  expect tab.texts(css(".water.warning")) == ["Water: 3 days"]
+}
+
+test "a tip that swings far past the rim is described there, and the advice is to turn it" {
+  days = [
+    (195, 0), (180, 30), (320, 60), (205, 60), (200, 0), (185, 0), (0, 0), (180, 0), (180, 0),
+  ].map(((lamp, spin)) => Settings { lamp, brightness: 100, spin })
+  tab = open_game()
+  load(tab, logbook_after(:two_at_once, days))
+  expect tab.name_of(css("canvas")).contains("The tip is 382 mm from the hub at 177°")
+  expect tab.texts(css(".advice"))
+    == ["The tip is against the rim. Turn it inward, or prune it back."]
 }
 
 test "the newest finger has the lamp, and a cancelled touch lets go of it" {
