@@ -14,7 +14,6 @@ pub Move is Json
 pub data Diary {
   job: Job = :first_light,
   luck: u32 = 0,
-  // An older save names none, and `carried_over` picks one for it.
   edition: Edition = :second,
   seed: Seed = seed.station_stock,
   moves: List<Move> = [],
@@ -60,13 +59,13 @@ pub spec fn Diary.leads_to(self, plant: Attempt) -> Bool {
   identical(after_moves(known_sprout(@job, @luck, @edition, @seed), @moves), some(plant))
 }
 
-spec fn after_moves(sprout: Attempt?, moves: [Move]) -> Attempt? {
+pub spec fn after_moves(sprout: Attempt?, moves: [Move]) -> Attempt? {
   latest = moves.last() else return sprout
   known_outcome(try after_moves(sprout, moves[..moves.size - 1]), latest)
 }
 
 // These two are for proofs, to which an optional result is none if the call doesn't return.
-fn known_sprout(job: Job, luck: u32, edition: Edition, kind: Seed) -> Attempt? {
+pub fn known_sprout(job: Job, luck: u32, edition: Edition, kind: Seed) -> Attempt? {
   Attempt(job.mission(luck, edition: edition), kind)
 }
 
@@ -134,103 +133,6 @@ pub fn Diary.replay(self) -> Attempt {
   }
 
   plant
-}
-
-// Whether this move is a cut that the plant of its time wouldn't allow, on that edition's tray.
-pub spec fn Diary.skips_cut(self, at: Int, edition: Edition) -> Bool {
-  @moves.get(at) is some(:prune(keep))
-    and after_moves(known_sprout(@job, @luck, edition, @seed), @moves[..at]) is some(plant)
-    and not plant.can_prune(keep)
-}
-
-// No player could have made such a cut, whichever tray they had at the time.
-pub spec fn Diary.has_impossible_cut(self) -> Bool {
-  any at in 0..@moves.size { @skips_cut(at, :first) and @skips_cut(at, :second) }
-}
-
-// Whether the game could have saved this diary's cuts.
-pub fn Diary.has_possible_cuts(self) -> Bool {
-  claim if result { not @has_impossible_cut() }
-  claim if (every at in 0..@moves.size { not @skips_cut(at, @edition) }) { result }
-
-  skipped = @skipped_cuts(@edition)
-  latest = skipped.last() else return true
-
-  // Such a cut may have been made on Cargo day's other tray.
-  elsewhere = @skipped_cuts(if @edition == :first { :second } else { :first })
-  if skipped.any(at => elsewhere.has(at)) { return false }
-
-  // Going back to an old release puts any plant on the first, but only `carried_over` takes one off
-  // it.
-  if @edition == :first { return true }
-  var earlier = copy self
-  while earlier.moves.size > latest {
-    if earlier.carried_over().edition == :second { return true }
-    _ = earlier.moves.pop()
-  }
-
-  false
-}
-
-// Where they are among the moves. The days after the last cut needn't be grown.
-fn Diary.skipped_cuts(self, edition: Edition) -> List<Int> {
-  claim every at: Int { result.has(at) == @skips_cut(at, edition) }
-
-  last_cut = @moves.find_last_where(move => move is :prune(_)) else return []
-  var plant = Attempt(@job.mission(@luck, edition: edition), @seed), skipped = List<Int>()
-  for made in 0..=last_cut {
-    invariant identical(
-      after_moves(known_sprout(@job, @luck, edition, @seed), @moves[..made]),
-      some(plant),
-    )
-    invariant every at: Int { skipped.has(at) == (at < made and @skips_cut(at, edition)) }
-
-    if @moves[made] is :prune(keep) and not plant.can_prune(keep) { skipped.push(made) }
-    plant = after_move(plant, @moves[made])
-  }
-
-  skipped
-}
-
-// For a diary that was saved on the first edition. It stays there just if moving Cargo day's bag
-// would change its plant, since hardened stem mustn't bend, nor a tool come loose.
-pub fn Diary.carried_over(self) -> Diary {
-  spec as_saved = Diary { ..self, edition: :first }
-  spec moved = Diary { ..self, edition: :second }
-  claim result == as_saved or result == moved
-
-  // The player finds the plant that they left.
-  claim every left: Attempt {
-    every found: Attempt {
-      if as_saved.leads_to(left) and result.leads_to(found) { has_same_growth(left, found) }
-    }
-  }
-
-  // The bag is moved whenever it can be.
-  claim every left: Attempt {
-    every found: Attempt {
-      if as_saved.leads_to(left) and moved.leads_to(found) and has_same_growth(left, found) {
-        result == moved
-      }
-    }
-  }
-
-  (first, second) = (Diary { ..self, edition: :first }, Diary { ..self, edition: :second })
-  if @job != :cargo_day { return second }
-
-  (was, now) = (first.replay(), second.replay())
-  if was.stem == now.stem and was.step == now.step and was.catches == now.catches {
-    second
-  } else {
-    first
-  }
-}
-
-spec fn has_same_growth(was: Attempt, now: Attempt) -> Bool {
-  now.stem.segments == was.stem.segments
-    and now.stem.hardened == was.stem.hardened
-    and now.catches == was.catches
-    and now.step == was.step
 }
 
 pub fn Diary.days_grown(self) -> Int { days_among(@moves) }

@@ -23,8 +23,19 @@ pub Job is Json
 
 pub fn Job.following(self) -> Job { Job.all.get(Int(self) + 1) else :open_tray }
 
-// A saved plant is grown again on its own edition of the tray, so changing a tray takes a new one.
-// In the first, Cargo day had a bag at the top.
+// Read this before you change a tray. A save holds a diary and not a stem, so moving a root, a bag
+// or a tool would grow saved plants differently: hardened stem could bend, and a catch come loose.
+// So each diary names the edition of the trays that it's grown on, and a change takes a new one.
+//
+// - The two editions differ only in Cargo day, where the first has a bag at the top.
+// - Every sowing, demonstration and map is on the second.
+// - A save that names no edition was grown on the first. It's carried over to the second as it's
+//   read, unless that would change its plant.
+// - A release that knows nothing of editions drops the name, so going back to one puts any plant on
+//   the first.
+//
+// editions.stet moves plants between the two, and cuts.stet allows for their having moved. Both
+// take it that there are just two.
 pub type Edition = first | second
 pub Edition is Json
 

@@ -1,6 +1,8 @@
 // Reads a saved logbook a part at a time, so that damage to one part doesn't cost the others.
 import json { Json, Node }
+import ./cuts
 import ./diary { Diary }
+import ./editions
 import ./logbook { Best, Logbook }
 import ./plan { Plan }
 import ./roster { Edition, Job }
@@ -18,7 +20,7 @@ const options = json.Options { allow_duplicates: true, keep_deeper_raw: true }
 
 pub fn read(text: Str) -> Salvage {
   // A replay would skip such a cut, and so give a stem that the player never grew.
-  claim not result.book.diary.has_impossible_cut()
+  claim not cuts.has_cut_that_no_tray_allows(result.book.diary)
 
   if sound_book(text) is some(book) { return Salvage { book, lost: [] } }
 
@@ -36,7 +38,7 @@ pub fn read(text: Str) -> Salvage {
 fn sound_book(text: Str) -> Logbook? {
   book = json.decode_saved<Logbook>(text) catch _ { return none }
   is_sound = json.encode(book) == text and book.bests.all((_, best) => is_possible(best))
-  if is_sound and book.diary.has_possible_cuts() { book } else { none }
+  if is_sound and cuts.could_have_been_saved(book.diary) { book } else { none }
 }
 
 // Each part is none if it couldn't be read.
@@ -89,20 +91,14 @@ fn plant_in(node: Node) -> Diary? {
   if has_all(node, ["job", "luck", "seed"]) {
     moves = try node.at("moves").as_list()
     if not moves.all(is_whole_move) or has_misnamed_pick(node) { return none }
-    placed = try with_edition(plant, node)
-    return if placed.has_possible_cuts() { placed } else { none }
+    if has_misnamed_edition(node) { return none }
+    placed = if node.get("edition") is none { editions.carried_over(plant) } else { plant }
+    return if cuts.could_have_been_saved(placed) { placed } else { none }
   }
 
   // So only a sprout can leave those out, as one that's typed in by hand may.
   _ = node.decode_strict<Diary>() catch _ { return none }
   if plant.moves.is_empty() { plant } else { none }
-}
-
-// A save with no edition is from before there were two, unless it has one under a damaged name.
-fn with_edition(plant: Diary, node: Node) -> Diary? {
-  if node.get("edition") is not none { return plant }
-  if members(node).any(member => decoded<Edition>(member.value) is not none) { return none }
-  plant.carried_over()
 }
 
 fn is_whole_move(node: Node) -> Bool {
@@ -128,6 +124,11 @@ fn has_misnamed_pick(plant: Node) -> Bool {
       and member.name != "saved_seed"
       and decoded<Seed>(member.value) is not none
   })
+}
+
+fn has_misnamed_edition(plant: Node) -> Bool {
+  plant.get("edition") is none
+    and members(plant).any(member => decoded<Edition>(member.value) is not none)
 }
 
 fn has_all(node: Node, names: [Str]) -> Bool { names.all(name => node.at(name).has_value()) }
