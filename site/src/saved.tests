@@ -6,6 +6,7 @@ import ./helpers {
   load_text, logbook_after, logbook_key, notices, open_on_phone, winning_logbook, open_game,
   readings, bags_on_map, bags_on_tray, the_bags, the_mapped_bags, pick_mission,
 }
+import ./rules/salvage { Loss }
 import ./rules/seed
 import ./rules/tray { Settings }
 

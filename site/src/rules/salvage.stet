@@ -10,7 +10,7 @@ import ./seed { Seed }
 
 pub type Loss = plant | plan | stars | seeds | everything
 
-// Nothing is `lost` from a sound save.
+// Nothing is `lost` from an intact save.
 pub data Salvage { book: Logbook, lost: List<Loss> }
 
 const part_names: List<Text> = ["diary", "bests", "tin", "plan"]
@@ -22,7 +22,7 @@ pub fn read(text: Str) -> Salvage {
   // A replay would skip such a cut, and so give a stem that the player never grew.
   claim not cuts.has_cut_that_no_tray_allows(result.book.diary)
 
-  if sound_book(text) is some(book) { return Salvage { book, lost: [] } }
+  if intact_book(text) is some(book) { return Salvage { book, lost: [] } }
 
   nothing = Salvage { book: Logbook(), lost: [:everything] }
   document = json.parse_with(text, options) catch _ { return nothing }
@@ -35,10 +35,10 @@ pub fn read(text: Str) -> Salvage {
 }
 
 // Text that's just as the game would write it needn't be taken apart.
-fn sound_book(text: Str) -> Logbook? {
+fn intact_book(text: Str) -> Logbook? {
   book = json.decode_saved<Logbook>(text) catch _ { return none }
-  is_sound = json.encode(book) == text and book.bests.all((_, best) => is_possible(best))
-  if is_sound and cuts.could_have_been_saved(book.diary) { book } else { none }
+  is_intact = json.encode(book) == text and book.bests.all((_, best) => is_possible(best))
+  if is_intact and cuts.could_have_been_saved(book.diary) { book } else { none }
 }
 
 // Each part is none if it couldn't be read.
@@ -108,7 +108,7 @@ fn is_whole_move(node: Node) -> Bool {
 
 fn is_whole_day(node: Node) -> Bool { has_all(node, ["lamp", "brightness", "spin"]) }
 
-// A sound save may have no plan, so under any other name it's known by its shape.
+// An intact save may have no plan, so under any other name it's known by its shape.
 fn had_plan(root: Node) -> Bool {
   members(root).any(member => member.name == "plan" or plan_in(member.value) is not none)
 }
