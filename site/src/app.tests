@@ -1,9 +1,9 @@
 import json
 import random
-import test_tabs { BrowserTab, css, open_blank_tab, role, wait }
+import test_tabs { BrowserTab, css, open_blank_tab, wait }
 import ./helpers {
   color_on_tray, grow_day, grow_toward, is_in_view, is_young_green, load, logbook_after,
-  logbook_key, plan_in, planned, open_game, open_on_phone, pick_mission, round_the_mug,
+  logbook_key, open_game, open_on_phone, pick_mission, plan_in, planned, round_the_mug,
 }
 import ./rules/demonstration
 import ./rules/diary { Diary, Move }

@@ -1,7 +1,7 @@
 import test_tabs { BrowserTab, css, wait }
 import ./helpers {
-  color_on_tray, grow_day, grow_toward, is_woody, is_young_green, open_game, point_on_tray,
-  readings, load, loop_logbook, open_on_phone, lamp_days, logbook_after, logbook_key,
+  color_on_tray, grow_day, grow_toward, is_woody, is_young_green, lamp_days, load, logbook_after,
+  loop_logbook, open_game, open_on_phone, point_on_tray, readings, stored_save,
 }
 
 with test_tabs
@@ -105,17 +105,17 @@ test "no swipe from any slider changes the screen or the save, even while the fi
   tab = open_on_phone()
   load(tab, logbook_after(:cargo_day, lamp_days([0, 0])))
   if each(false, true) { tab.click("Prune") }
-  before = (tab.screen(), tab.stored(:local, logbook_key))
+  before = (tab.screen(), stored_save(tab))
   labels = tab.texts(css(".slider > :first-child"))
   expect labels.size == tab.count(css("input")) > 0
   for slider in labels {
     for (along, right, down) in [(0.3, 0.0, -90.0), (0.6, 70.0, 90.0), (0.9, -85.0, -90.0)] {
       (was_scrolled, level) = (scrolled(tab), tab.value(slider))
       stroke(tab, slider, along, right, down)
-      expect (tab.screen(), tab.stored(:local, logbook_key)) == before
+      expect (tab.screen(), stored_save(tab)) == before
       tab.finger_up()
       expect scrolled(tab) != was_scrolled and tab.value(slider) == level
-      expect (tab.screen(), tab.stored(:local, logbook_key)) == before
+      expect (tab.screen(), stored_save(tab)) == before
     }
   }
 

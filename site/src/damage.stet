@@ -37,7 +37,7 @@ pub fn rescue() -> Rescue {
 pub fn tell_of(rescue: Rescue) {
   if rescue.is_news { report(rescue.damage) }
 
-  // A storage that had no room for a copy may have taken the save in its place, or refused that too.
+  // A storage that had no room for a copy may still have taken the save in its place.
   if rescue.is_only_copy and stored_text() != rescue.damage?.text { notice.tell_of_no_copy() }
 }
 

@@ -1,5 +1,7 @@
 import test_tabs { becomes_true, css, wait }
-import ./helpers { grow_toward, open_game, pick_mission, point_on_tray, readings }
+import ./helpers {
+  click_on_tray, day_shown, described, grow_toward, open_game, pick_mission, readings,
+}
 
 with test_tabs
 
@@ -9,17 +11,15 @@ test "the ground crew's run earns nothing, and leaves the player's plant alone" 
   tab = open_game()
   grow_toward(tab, [30])
   tab.type("Lamp position", "75")
-  before = tab.name_of(css("canvas"))
+  before = described(tab)
   tab.click("Show me")
-  point_on_tray(tab, 0.0, 250.0)
-  tab.pointer_down()
-  tab.pointer_up()
+  click_on_tray(tab, 0.0, 250.0)
   expect becomes_true(20s, () => tab.texts(css(".checklist li")) == ["mug: day 8"])
   expect readings(tab)[0] == "300°"
 
   wait(4s)
-  expect tab.name_of(css("canvas")) == before and readings(tab)[0] == "75°"
-  expect tab.texts(css(".day strong, .checklist li")) == ["Day 1", "mug: adrift"]
+  expect described(tab) == before and readings(tab)[0] == "75°"
+  expect day_shown(tab) == "Day 1" and tab.texts(css(".checklist li")) == ["mug: adrift"]
   tab.click("Missions")
   expect tab.is_visible("0 of 30 stars")
 }
@@ -30,13 +30,13 @@ test "a run can be left partway, by its button or for another mission" {
   wait(2s)
   tab.click("Back to my plant")
   wait(2s)
-  expect tab.texts(css(".day strong")) == ["Day 0"] and tab.is_enabled("Grow a day")
+  expect day_shown(tab) == "Day 0" and tab.is_enabled("Grow a day")
 
   tab.click("Show me")
   wait(2s)
   pick_mission(tab, "Open tray")
   wait(2s)
-  expect tab.texts(css(".day strong")) == ["Day 0"] and tab.is_enabled("Grow a day")
+  expect day_shown(tab) == "Day 0" and tab.is_enabled("Grow a day")
   expect tab.is_disabled("Show me")
 }
 
@@ -45,7 +45,7 @@ test "a double click on the way back doesn't spend a day" {
   tab.click("Show me")
   tab.double_click("Back to my plant")
   wait(2s)
-  expect tab.texts(css(".day strong")) == ["Day 0"]
+  expect day_shown(tab) == "Day 0"
 }
 
 // The middle of that button is the gap between the two that take its place.
@@ -55,7 +55,7 @@ test "nor does one that lands on either way to grow" {
   tab.point_at("Back to my plant", each(60.0, 270.0), 20.0)
   tab.double_click("Back to my plant")
   wait(2s)
-  expect tab.texts(css(".day strong")) == ["Day 0"] and tab.is_enabled("Grow the plan")
+  expect day_shown(tab) == "Day 0" and tab.is_enabled("Grow the plan")
 }
 
 test "the tray that's described is the ground crew's while their run is showing" {
@@ -64,7 +64,7 @@ test "the tray that's described is the ground crew's while their run is showing"
   tab = open_game()
   tab.click("Show me")
   expect becomes_true(20s, () => tab.texts(css(".checklist li")) == ["mug: day 8"])
-  expect not tab.name_of(css("canvas")).contains("The mug is")
+  expect not described(tab).contains("The mug is")
 }
 
 test "the ground crew's own seed is named while their run shows, and isn't left in the tin" {

@@ -1,24 +1,21 @@
 import json
 import test_tabs { BrowserTab, becomes_true, css, wait }
 import ./helpers {
-  grow_day, grow_toward, lamp_days, lay_out, load, logbook_after, logbook_key, notices, open_game,
-  open_loop, pick_day, picked_day, plan_result, planned, point_on_tray, round_the_mug, the_loop,
-  winning_logbook,
+  click_on_tray, day_shown, grow_day, grow_toward, lamp_days, lay_out, load, logbook_after,
+  open_game, open_loop, pick_day, picked_day, plan_result, planned, round_the_mug, seed_levels,
+  stored_save, the_loop, winning_logbook,
 }
 
 with test_tabs
 
-fn counters(tab: BrowserTab) -> List<Text> { tab.texts(css(".day strong, .water")) }
-
 // The counter shows a day's number once that day is playing.
 fn await_day(tab: BrowserTab, number: Int) {
-  expect becomes_true(10s, () => counters(tab)[0] == "Day {number}")
+  expect becomes_true(10s, () => day_shown(tab) == "Day {number}")
 }
 
 // The save has the plant's every move, and its best has the stem that they grew.
 fn has_won_as_if_singly(tab: BrowserTab) -> Bool {
-  tab.is_visible("All retrieved in 8 days")
-    and tab.stored(:local, logbook_key) == json.encode(winning_logbook())
+  tab.is_visible("All retrieved in 8 days") and stored_save(tab) == json.encode(winning_logbook())
 }
 
 test "laying out a plan spends nothing, and growing it is just like growing its days singly" {
@@ -29,7 +26,7 @@ test "laying out a plan spends nothing, and growing it is just like growing its 
   lay_out(tab, round_the_mug[2..])
   tab.press("n")
   expect tab.is_disabled("Add a day") and tab.texts(css(".checklist li")) == ["mug: adrift"]
-  expect counters(tab) == ["Day 2", "Water: 18 days"]
+  expect day_shown(tab) == "Day 2" and tab.texts(css(".water")) == ["Water: 18 days"]
   tab.click("Missions")
   expect tab.is_visible("0 of 30 stars")
   tab.reload()
@@ -38,8 +35,7 @@ test "laying out a plan spends nothing, and growing it is just like growing its 
   tab.click("Grow the plan")
   wait(10s)
   expect has_won_as_if_singly(tab)
-  expect tab.texts(css(".pod .trait b")).chunks(3).map(levels => levels.join(" "))
-    == ["6 5 5", "3 6 5", "5 4 3", "3 4 7"]
+  expect seed_levels(tab, ".pod") == ["6 5 5", "3 6 5", "5 4 3", "3 4 7"]
 }
 
 test "a plan ends when its plant finishes, and the days after aren't needed" {
@@ -52,7 +48,9 @@ test "a plan ends when its plant finishes, and the days after aren't needed" {
   expect planned(tab)[3..] == ["Day 8 300°", "Day 9 not needed", "Day 10 not needed"]
   tab.press("shift+g")
   wait(10s)
-  expect counters(tab) == ["Day 8", "Water: 12 days"] and tab.texts(css(".stars")) == ["★★★"]
+  expect day_shown(tab) == "Day 8"
+    and tab.texts(css(".water")) == ["Water: 12 days"]
+    and tab.texts(css(".stars")) == ["★★★"]
   expect has_won_as_if_singly(tab)
 }
 
@@ -63,7 +61,7 @@ test "a plan ends when its days run out, and the last one's settings stay" {
   lay_out(tab, [10, 20, 30])
   tab.double_click("Grow the plan")
   wait(10s)
-  expect counters(tab)[0] == "Day 3" and planned(tab) == ["Day 4 30°"]
+  expect day_shown(tab) == "Day 3" and planned(tab) == ["Day 4 30°"]
   expect tab.is_focused("Grow the plan")
 }
 
@@ -93,9 +91,7 @@ test "however a plan is stopped, the day that's playing ends and the rest stay p
   }
 
   wait(3s)
-  expect counters(tab)[0] == "Day 5"
-    and planned(tab) == the_loop[3..]
-    and not tab.is_visible("Stop")
+  expect day_shown(tab) == "Day 5" and planned(tab) == the_loop[3..] and not tab.is_visible("Stop")
   tab.click("Grow the plan")
   wait(5s)
   expect has_won_as_if_singly(tab)
@@ -112,9 +108,7 @@ test "a plan can't be edited, cut or grown twice while it grows" {
   ].all(control => tab.is_disabled(control))
   for key in ["d", "q", "n", "x", "p", "g", "shift+g"] { tab.press(key) }
 
-  point_on_tray(tab, -200.0, 0.0)
-  tab.pointer_down()
-  tab.pointer_up()
+  click_on_tray(tab, -200.0, 0.0)
   wait(10s)
   expect has_won_as_if_singly(tab)
 }
@@ -125,6 +119,6 @@ test "pulling up a plant whose plan is growing leaves the new sprout alone" {
   tab.click("Start over")
   tab.click("Pull it up")
   wait(3s)
-  expect counters(tab)[0] == "Day 0" and planned(tab) == ["Day 1 0°"]
+  expect day_shown(tab) == "Day 0" and planned(tab) == ["Day 1 0°"]
   expect tab.is_enabled("Grow the plan")
 }

@@ -88,6 +88,17 @@ pub fn point_on_tray(tab: BrowserTab, x: F64, y: F64) {
   tab.point_at(css("canvas"), 366.0 + x, 366.0 + y)
 }
 
+// Presses and releases the mouse where it is.
+pub fn click_here(tab: BrowserTab) {
+  tab.pointer_down()
+  tab.pointer_up()
+}
+
+pub fn click_on_tray(tab: BrowserTab, x: F64, y: F64) {
+  point_on_tray(tab, x, y)
+  click_here(tab)
+}
+
 pub fn grow_day(tab: BrowserTab) {
   tab.click("Grow a day")
   wait(1.5s)
@@ -98,6 +109,17 @@ pub fn grow_toward(tab: BrowserTab, lamps: [Int]) {
     tab.type("Lamp position", "{lamp}")
     grow_day(tab)
   }
+}
+
+// The counter on the tray, such as "Day 3".
+pub fn day_shown(tab: BrowserTab) -> Text { tab.texts(css(".day strong")).join(", ") }
+
+// What a screen reader is told of the picture.
+pub fn described(tab: BrowserTab) -> Text { tab.name_of(css("canvas")) }
+
+// The levels on each packet that a selector takes in, such as "4 4 5".
+pub fn seed_levels(tab: BrowserTab, within: Str) -> List<Text> {
+  tab.texts(css("{within} .trait b")).chunks(3).map(levels => levels.join(" "))
 }
 
 pub fn notices(tab: BrowserTab) -> List<Text> {
@@ -141,8 +163,15 @@ pub fn winning_logbook() -> Logbook { logbook_after(:first_light, lamp_days(roun
 pub fn load(tab: BrowserTab, book: Logbook) { load_text(tab, json.encode(book)) }
 
 pub fn load_text(tab: BrowserTab, text: Str) {
-  tab.store(:local, logbook_key, text, is_heard: false)
+  store_unheard(tab, text)
   tab.reload()
+}
+
+pub fn stored_save(tab: BrowserTab) -> Text? { tab.stored(:local, logbook_key) }
+
+// As if another tab had saved this while this one was asleep.
+pub fn store_unheard(tab: BrowserTab, text: Text?) {
+  tab.store(:local, logbook_key, text, is_heard: false)
 }
 
 pub fn pick_mission(tab: BrowserTab, title: Str) {

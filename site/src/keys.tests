@@ -1,5 +1,5 @@
 import test_tabs { css, wait }
-import ./helpers { open_game, pick_mission, picked_day, planned, readings }
+import ./helpers { day_shown, open_game, pick_mission, picked_day, planned, readings }
 
 with test_tabs
 
@@ -11,7 +11,7 @@ test "the keys work the lamp, the spin and the shears" {
   expect readings(tab) == ["350°", "95%", "10 rpm"]
   tab.press("p")
   tab.press("g")
-  expect tab.is_visible("Cut off 60 mm") and tab.texts(css(".day strong")) == ["Day 0"]
+  expect tab.is_visible("Cut off 60 mm") and day_shown(tab) == "Day 0"
   tab.press("escape")
   expect not tab.is_visible("Cut off 60 mm")
 }
@@ -36,7 +36,7 @@ test "holding G grows just one day" {
   tab.key_repeat("g")
   wait(2s)
   tab.key_up("g")
-  expect tab.texts(css(".day strong")) == ["Day 1"]
+  expect day_shown(tab) == "Day 1"
 }
 
 test "the keys can't start what's locked, and do nothing behind the help" {

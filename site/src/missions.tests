@@ -1,8 +1,8 @@
-import test_tabs { BrowserTab, becomes_true, css, role, wait }
+import test_tabs { BrowserTab, becomes_true, css, wait }
 import ./helpers {
-  bags_on_map, bags_on_tray, lay_out, plan_result, the_bags, the_mapped_bags, color_on_tray,
-  grow_day, grow_toward, lamp_days, load, logbook_after, open_game, pick_mission, point_on_tray,
-  readings, round_the_mug,
+  bags_on_map, bags_on_tray, click_on_tray, color_on_tray, day_shown, described, grow_day,
+  grow_toward, lamp_days, lay_out, load, logbook_after, open_game, pick_mission, plan_result,
+  readings, round_the_mug, the_bags, the_mapped_bags,
 }
 
 with test_tabs
@@ -42,13 +42,13 @@ test "a growing plant is only pulled up if the player agrees" {
   grow_day(tab)
   pick_mission(tab, "Lights out")
   tab.click("Keep it")
-  expect tab.texts(css(".briefing h2, .day strong")) == ["Day 1", "First light"]
+  expect day_shown(tab) == "Day 1" and tab.texts(css(".briefing h2")) == ["First light"]
 
   tab.click("Grow a day")
   tab.click("Start over")
   tab.click("Pull it up")
   wait(2s)
-  expect tab.texts(css(".day strong")) == ["Day 0"] and tab.is_enabled("Grow a day")
+  expect day_shown(tab) == "Day 0" and tab.is_enabled("Grow a day")
 }
 
 test "a plant whose last day is still playing is only pulled up if the player agrees" {
@@ -69,7 +69,7 @@ test "a plant whose last day is still playing is only pulled up if the player ag
   tab.click("Start over")
   expect not tab.is_visible("Pull up this plant?")
   tab.click("Leave them")
-  expect tab.texts(css(".day strong")) == ["Day 0"]
+  expect day_shown(tab) == "Day 0"
 }
 
 test "pulling up a plant while its last day is playing takes just the one answer" {
@@ -83,7 +83,7 @@ test "pulling up a plant while its last day is playing takes just the one answer
   wait(each(0s, 2s))
   expect tab.is_visible("Pull up this plant?") and not tab.is_visible("Leave these seeds?")
   tab.click("Pull it up")
-  expect tab.texts(css(".day strong")) == ["Day 0"] and tab.count(css("dialog[open]")) == 0
+  expect day_shown(tab) == "Day 0" and tab.count(css("dialog[open]")) == 0
 }
 
 test "the water runs out on its last day" {
@@ -125,9 +125,7 @@ test "with the lamp out, spin alone brings in the torch" {
 test "the lamp can't be taken onto a jammed part of the rail" {
   tab = open_game()
   pick_mission(tab, "The jammed rail")
-  point_on_tray(tab, -100.0, 250.0)
-  tab.pointer_down()
-  tab.pointer_up()
+  click_on_tray(tab, -100.0, 250.0)
   expect readings(tab)[0] == "270°"
   tab.type("Lamp position", "120")
   expect readings(tab)[0] == "30°"
@@ -168,13 +166,14 @@ test "Cargo day isn't won by spin with the lamp left where it starts" {
   lay_out(tab, List.filled(6, 0))
   expect plan_result(tab) == "Plan: nothing retrieved by day 10"
   grow_plan(tab)
-  expect tab.texts(css(".day strong, .advice"))
-    == ["Day 10", "The tip is against the rim. Turn it inward, or prune it back."]
+  expect day_shown(tab) == "Day 10"
+    and tab.texts(css(".advice"))
+      == ["The tip is against the rim. Turn it inward, or prune it back."]
 
   for _ in 10..24 { grow_day(tab) }
 
   expect tab.is_visible("The water has run out")
-  expect tab.texts(css(".day strong, .checklist li")) == ["Day 24", "key: adrift"]
+  expect day_shown(tab) == "Day 24" and tab.texts(css(".checklist li")) == ["key: adrift"]
   tab.click("Missions")
   expect tab.is_visible("0 of 30 stars")
 }
@@ -202,24 +201,24 @@ test "Cargo day is won in seven days, and Show me plays the same ones among the 
   }
 
   expect tab.is_visible("All retrieved in 7 days")
-  grown = tab.name_of(css("canvas"))
+  grown = described(tab)
   tab.click("Show me")
   for i, (lamp, rpm) in days {
-    expect becomes_true(2s, () => tab.texts(css(".day strong")) == ["Day {i + 1}"])
+    expect becomes_true(2s, () => day_shown(tab) == "Day {i + 1}")
     expect readings(tab) == ["{lamp}°", "100%", "{rpm} rpm"]
   }
 
   wait(1s)
   expect tab.is_visible("Back to my plant") and tab.texts(css(".checklist li")) == ["key: day 7"]
-  expect tab.name_of(css("canvas")) == grown and bags_on_tray(tab) == the_bags
+  expect described(tab) == grown and bags_on_tray(tab) == the_bags
 }
 
 test "the open tray is new each time that it's picked, but not on starting over" {
   tab = open_game()
   pick_mission(tab, "Open tray")
-  first = tab.name_of(css("canvas"))
+  first = described(tab)
   tab.click("Start over")
-  expect tab.name_of(css("canvas")) == first and tab.count(css(".checklist li")) == 3
+  expect described(tab) == first and tab.count(css(".checklist li")) == 3
   pick_mission(tab, "Open tray")
-  expect tab.name_of(css("canvas")) != first
+  expect described(tab) != first
 }

@@ -1,7 +1,8 @@
 import test_tabs { BrowserTab, becomes_true, css, wait }
 import ./helpers {
-  color_on_tray, grow_day, lamp_days, lay_out, load, logbook_after, open_game, open_loop, pick_day,
-  pick_mission, picked_day, plan_in, plan_result, planned, point_on_tray, readings, the_loop,
+  click_on_tray, color_on_tray, grow_day, lamp_days, lay_out, load, logbook_after, open_game,
+  open_loop, pick_day, pick_mission, picked_day, plan_in, plan_result, planned, point_on_tray,
+  readings, the_loop,
 }
 import ./rules/demonstration
 import ./rules/plane
@@ -21,9 +22,7 @@ test "a day is added as a copy of the last, and the controls change just the pic
   tab.click("Add a day")
   expect picked_day(tab) == "Day 3" and readings(tab) == ["45°", "100%", "20 rpm"]
 
-  point_on_tray(tab, -200.0, 0.0)
-  tab.pointer_down()
-  tab.pointer_up()
+  click_on_tray(tab, -200.0, 0.0)
   expect planned(tab) == ["Day 1 0°", "Day 2 45°", "Day 3 270°"]
   pick_day(tab, 1)
   expect readings(tab) == ["0°", "50%", "0 rpm"]
@@ -148,11 +147,7 @@ test "a day looks the same as it plays, whatever is done to the plan meanwhile" 
   }
 
   expect day_as_seen(tab, () => tab.type("Spin", "60")) == left_alone
-  expect day_as_seen(tab, () => {
-    point_on_tray(tab, -200.0, -140.0)
-    tab.pointer_down()
-    tab.pointer_up()
-  }) == left_alone
+  expect day_as_seen(tab, () => { click_on_tray(tab, -200.0, -140.0) }) == left_alone
 }
 
 test "the result follows each edit" {

@@ -1,16 +1,12 @@
 import json
 import test_tabs { BrowserTab, css, wait }
 import ./helpers {
-  lay_out, load, load_text, loop_logbook, notices, open_game, open_loop, open_on_phone, pick_day,
-  plan_result, planned, point_on_tray, readings, the_loop, logbook_key, winning_logbook,
+  click_here, click_on_tray, lay_out, load, load_text, loop_logbook, notices, open_game, open_loop,
+  open_on_phone, pick_day, plan_result, planned, readings, seed_levels, stored_save, the_loop,
+  winning_logbook,
 }
 
 with test_tabs
-
-fn click_here(tab: BrowserTab) {
-  tab.pointer_down()
-  tab.pointer_up()
-}
 
 fn click_twice(tab: BrowserTab, target: Str, gap: Duration = 150ms) {
   tab.hover(target)
@@ -70,7 +66,7 @@ test "a double click on a seed in the tin keeps the plan" {
   lay_out(tab, [0, 330, 30, 60, 180, 240])
   pick_day(tab, 1)
   tab.click("Seed tin")
-  expect tab.texts(css("dialog .trait b")) == ["9", "9", "1", "4", "4", "5"]
+  expect seed_levels(tab, "dialog") == ["9 9 1", "4 4 5"]
   click_twice(tab, css("dialog .packet:first-child"))
   expect planned(tab)[0] == "Day 1 0°" and plan_result(tab) == "Plan: mug on day 6"
 }
@@ -99,10 +95,8 @@ test "on a phone, a double tap on Keep it or on the shears' Cancel keeps the pla
 
 test "both halves of a double click on the tray count, and both on Add a day" {
   tab = open_game()
-  point_on_tray(tab, 30.0, 0.0)
-  click_here(tab)
-  point_on_tray(tab, 30.0, 3.0)
-  click_here(tab)
+  click_on_tray(tab, 30.0, 0.0)
+  click_on_tray(tab, 30.0, 3.0)
   expect readings(tab)[0] == "95°"
   click_twice(tab, "Add a day")
   tab.double_click("Add a day")
@@ -148,7 +142,7 @@ fn strays(hand: Hand, start: Start, opener: Str?, closer: Str?) -> List<(F64, F6
 }
 
 fn everything(tab: BrowserTab) -> (Text, List<Text>, Text?) {
-  (tab.screen(), tab.texts(css("button:focus")), tab.stored(:local, logbook_key))
+  (tab.screen(), tab.texts(css("button:focus")), stored_save(tab))
 }
 
 test "a double press on whatever closes a question does no more than a single one" {

@@ -1,6 +1,6 @@
-import test_tabs { BrowserTab, css, wait }
+import test_tabs { BrowserTab, wait }
 import ./helpers {
-  color_on_tray, grow_day, is_woody, is_young_green, open_game, point_on_tray, readings,
+  click_on_tray, color_on_tray, day_shown, grow_day, is_woody, is_young_green, open_game, readings,
 }
 
 with test_tabs
@@ -18,9 +18,7 @@ test "a cut takes the stem back to where it was touched, and it grows on from th
   tab = two_days_straight()
   tab.click("Prune")
   expect readings(tab) == ["150 mm"] and tab.is_visible("Cut off 60 mm")
-  point_on_tray(tab, -30.0, 156.0)
-  tab.pointer_down()
-  tab.pointer_up()
+  click_on_tray(tab, -30.0, 156.0)
   wait(1s)
   expect readings(tab) == ["60 mm"]
   expect color_on_tray(tab, -40.0, 110.0).r > 230 and is_woody(color_on_tray(tab, -40.0, 180.0))
@@ -28,7 +26,7 @@ test "a cut takes the stem back to where it was touched, and it grows on from th
   tab.click("Cut off 150 mm")
   wait(1s)
   expect is_woody(color_on_tray(tab, -40.0, 180.0)) and color_on_tray(tab, -40.0, 110.0).r < 60
-  expect readings(tab)[0] == "0°" and tab.texts(css(".day strong")) == ["Day 2"]
+  expect readings(tab)[0] == "0°" and day_shown(tab) == "Day 2"
 
   grow_day(tab)
   expect is_young_green(color_on_tray(tab, -40.0, 110.0))
@@ -46,9 +44,7 @@ test "cancelling cuts nothing" {
 test "the root can't be cut, and a bare stump grows again" {
   tab = two_days_straight()
   tab.click("Prune")
-  point_on_tray(tab, -40.0, 290.0)
-  tab.pointer_down()
-  tab.pointer_up()
+  click_on_tray(tab, -40.0, 290.0)
   tab.click("Cut off 204 mm")
   expect tab.is_disabled("Prune")
   grow_day(tab)

@@ -1,10 +1,11 @@
 import json
-import test_tabs { BrowserTab, becomes_true, css, open_tab, wait }
+import test_tabs { BrowserTab, becomes_true, css, wait }
 import ./helpers {
-  color_on_tray, grow_day, grow_in, grow_toward, is_woody, is_in_view, lamp_days, loop_logbook,
-  open_loop, pick_day, picked_day, plan_in, plan_result, planned, point_on_tray, the_loop, load,
-  load_text, logbook_after, logbook_key, notices, open_on_phone, winning_logbook, open_game,
-  readings, bags_on_map, bags_on_tray, the_bags, the_mapped_bags, pick_mission,
+  bags_on_map, bags_on_tray, color_on_tray, day_shown, described, grow_day, grow_in, grow_toward,
+  is_in_view, is_woody, lamp_days, load, load_text, logbook_after, logbook_key, loop_logbook,
+  notices, open_game, open_loop, open_on_phone, pick_day, pick_mission, picked_day, plan_in,
+  plan_result, planned, point_on_tray, readings, seed_levels, store_unheard, stored_save, the_bags,
+  the_loop, the_mapped_bags, winning_logbook,
 }
 import ./rules/salvage { Loss }
 import ./rules/seed
@@ -24,7 +25,7 @@ test "a reload keeps the plant, its cuts and the lamp, even in the middle of a d
   tab.click("Grow a day")
   tab.reload()
   wait(1s)
-  expect tab.texts(css(".day strong")) == ["Day 3"] and readings(tab) == ["45°", "0%", "Locked"]
+  expect day_shown(tab) == "Day 3" and readings(tab) == ["45°", "0%", "Locked"]
   expect is_woody(color_on_tray(tab, -40.0, 110.0)) and color_on_tray(tab, -40.0, -25.0).g < 100
 }
 
@@ -45,15 +46,14 @@ test "two tabs tend one plant" {
   second = open_game()
   first.click("Prune")
   grow_day(second)
-  expect first.texts(css(".day strong")) == ["Day 1"] and not first.is_visible("Cancel")
+  expect day_shown(first) == "Day 1" and not first.is_visible("Cancel")
 
   // The second tab grows a day while the first is still showing one.
   first.click("Grow a day")
   wait(250ms)
   grow_day(second)
   grow_day(first)
-  expect first.texts(css(".day strong")) == ["Day 4"]
-    and second.texts(css(".day strong")) == ["Day 4"]
+  expect day_shown(first) == "Day 4" and day_shown(second) == "Day 4"
   expect notices(first) == [] and notices(second) == []
 }
 
@@ -68,7 +68,7 @@ test "a demonstration outlasts another tab's edit, and ends at its day" {
   expect first.is_visible("Back to my plant")
 
   second.click("Grow a day")
-  expect not first.is_visible("Back to my plant") and first.texts(css(".day strong")) == ["Day 1"]
+  expect not first.is_visible("Back to my plant") and day_shown(first) == "Day 1"
   expect planned(first) == ["Day 2 90°"] and notices(first) == []
 }
 
@@ -76,12 +76,12 @@ test "a demonstration outlasts another tab's edit, and ends at its day" {
 fn tab_that_missed_days(seen: Int) -> BrowserTab {
   tab = open_game()
   grow_toward(tab, [0, 0, 90, 90][..seen])
-  earlier = tab.stored(:local, logbook_key)
+  earlier = stored_save(tab)
   grow_toward(tab, [0, 0, 90, 90][seen..])
-  latest = tab.stored(:local, logbook_key)
+  latest = stored_save(tab)
   tab.store(:local, logbook_key, earlier)
-  tab.store(:local, logbook_key, latest, is_heard: false)
-  expect tab.texts(css(".day strong")) == ["Day {seen}"]
+  store_unheard(tab, latest)
+  expect day_shown(tab) == "Day {seen}"
   tab
 }
 
@@ -95,18 +95,18 @@ test "a tab that missed some days catches up, and doesn't put its own plant back
     (0, "Start over", ""),
   )
   tab = tab_that_missed_days(seen)
-  latest = tab.stored(:local, logbook_key)
+  latest = stored_save(tab)
   tab.click(first)
   if second != "" { tab.click(second) }
   wait(2s)
-  expect tab.stored(:local, logbook_key) == latest and tab.texts(css(".day strong")) == ["Day 4"]
+  expect stored_save(tab) == latest and day_shown(tab) == "Day 4"
   expect notices(tab) == [dropped]
 
   grow_day(tab)
   expect notices(tab) == []
-  grown = tab.name_of(css("canvas"))
+  grown = described(tab)
   tab.reload()
-  expect tab.texts(css(".day strong")) == ["Day 5"] and tab.name_of(css("canvas")) == grown
+  expect day_shown(tab) == "Day 5" and described(tab) == grown
 }
 
 // The tab shows the loop, but it missed another tab moving day 4's lamp to 0.
@@ -114,7 +114,7 @@ fn tab_that_missed_an_edit() -> BrowserTab {
   tab = open_loop()
   var latest = loop_logbook()
   plan_in(edit latest, lamp_days([0, 0, 120, 180, 240, 300]))
-  tab.store(:local, logbook_key, json.encode(latest), is_heard: false)
+  store_unheard(tab, json.encode(latest))
   tab
 }
 
@@ -122,11 +122,11 @@ test "growing or editing a plan that's out of date is dropped, and shows the lat
   set_time_limit(120s)
 
   tab = tab_that_missed_an_edit()
-  latest = tab.stored(:local, logbook_key)
+  latest = stored_save(tab)
   step = each("Grow the plan", "Grow a day", "Remove this day", "Brightness")
   if step == "Brightness" { tab.type(step, "50") } else { tab.click(step) }
   wait(2s)
-  expect tab.stored(:local, logbook_key) == latest and tab.texts(css(".day strong")) == ["Day 2"]
+  expect stored_save(tab) == latest and day_shown(tab) == "Day 2"
   expect notices(tab) == [dropped] and plan_result(tab) == "Plan: nothing retrieved by day 8"
   expect tab.value("Brightness") == "100" and tab.is_enabled("Grow the plan")
 }
@@ -165,9 +165,9 @@ test "tabs share a plan but not a pick, and one's change stops the other's growi
 test "a growing plan stops at a change that its tab didn't hear of" {
   tab = open_loop()
   tab.click("Grow the plan")
-  var latest = json.decode<Logbook>(tab.stored(:local, logbook_key) else "")
+  var latest = json.decode<Logbook>(stored_save(tab) else "")
   plan_in(edit latest, lamp_days([15, 30]))
-  tab.store(:local, logbook_key, json.encode(latest), is_heard: false)
+  store_unheard(tab, json.encode(latest))
   wait(4s)
   expect planned(tab) == ["Day 4 15°", "Day 5 30°"] and notices(tab) == [dropped]
 }
@@ -175,9 +175,9 @@ test "a growing plan stops at a change that its tab didn't hear of" {
 test "a tab that only missed a change to the tin still grows its day" {
   tab = open_game()
   tin = `{"tin":[{"light":6,"pull":4,"straightening":5}]}`
-  tab.store(:local, logbook_key, tin, is_heard: false)
+  store_unheard(tab, tin)
   grow_day(tab)
-  expect tab.texts(css(".day strong")) == ["Day 1"] and tab.is_enabled("Grow a day")
+  expect day_shown(tab) == "Day 1" and tab.is_enabled("Grow a day")
   expect notices(tab) == []
   tab.click("Seed tin")
   expect tab.count(css("dialog .packet")) == 2
@@ -190,7 +190,7 @@ test "agreeing to pull up a plant doesn't cover the one that another tab has gro
   first.click("Start over")
   grow_day(second)
   first.click("Pull it up")
-  expect [first, second].all(tab => tab.texts(css(".day strong")) == ["Day 2"])
+  expect [first, second].all(tab => day_shown(tab) == "Day 2")
   expect notices(first) == [dropped] and notices(second) == []
 }
 
@@ -199,18 +199,18 @@ fn miss_a_pick(tab: BrowserTab) {
   var latest = winning_logbook()
   load(tab, latest)
   expect latest.save_seed(Seed { light: 3, pull: 4, straightening: 7 }, Planting(latest.diary))
-  tab.store(:local, logbook_key, json.encode(latest), is_heard: false)
+  store_unheard(tab, json.encode(latest))
 }
 
 test "a pick that's dropped says so on a phone, until the next is accepted" {
   tab = open_on_phone()
   miss_a_pick(tab)
   tab.click(css(".pod > :first-child"))
-  expect tab.texts(css(".pod > [aria-pressed=true] b")) == ["3", "4", "7"]
+  expect seed_levels(tab, ".pod > [aria-pressed=true]") == ["3 4 7"]
   expect notices(tab) == [dropped] and is_in_view(tab, css(".toast"))
 
   tab.click(css(".pod > :first-child"))
-  expect tab.texts(css(".pod > [aria-pressed=true] b")) == ["6", "5", "5"] and notices(tab) == []
+  expect seed_levels(tab, ".pod > [aria-pressed=true]") == ["6 5 5"] and notices(tab) == []
 }
 
 test "a notice outlasts time, questions and another tab's moves, and goes when it's dismissed" {
@@ -227,7 +227,7 @@ test "a notice outlasts time, questions and another tab's moves, and goes when i
   tab.click("Start over")
   tab.click("Keep it")
   wait(20s)
-  expect tab.texts(css(".day strong")) == ["Day 1"] and notices(tab) == [dropped]
+  expect day_shown(tab) == "Day 1" and notices(tab) == [dropped]
   tab.click("Dismiss")
   expect notices(tab) == []
 }
@@ -238,7 +238,7 @@ test "a notice covers no control, counter or dialog, and isn't doubled by a seco
   tab = open_on_phone()
   for spin in [1, 2] {
     latest = logbook_after(:lights_out, [Settings { spin }])
-    tab.store(:local, logbook_key, json.encode(latest), is_heard: false)
+    store_unheard(tab, json.encode(latest))
     grow_day(tab)
   }
 
@@ -262,9 +262,8 @@ test "a notice covers no control, counter or dialog, and isn't doubled by a seco
 test "a damaged logbook gives a new plant" {
   tab = open_game()
   grow_day(tab)
-  tab.store(:local, logbook_key, `{"diary":{"seed":{"light":99}}}`, is_heard: false)
-  tab.reload()
-  expect tab.texts(css(".day strong")) == ["Day 0"]
+  load_text(tab, `{"diary":{"seed":{"light":99}}}`)
+  expect day_shown(tab) == "Day 0"
 }
 
 // First light is won, and the seed that was picked from it has grown for a day of the next mission.
@@ -292,12 +291,12 @@ fn told(what: Str) -> Text { "Your save was damaged, and {what} lost." }
 
 // The day, the mission, the stars, and the levels of the seeds in the tin.
 fn belongings(tab: BrowserTab) -> Text {
-  plant = tab.texts(css(".day strong, .briefing h2"))
+  plant = [day_shown(tab)] + tab.texts(css(".briefing h2"))
   tab.click("Missions")
   stars = tab.texts(css("dialog hgroup p"))
   tab.click("Close")
   tab.click("Seed tin")
-  tin = tab.texts(css("dialog .trait b")).chunks(3).map(levels => levels.join(""))
+  tin = seed_levels(tab, "dialog")
   tab.click("Close")
   (plant + stars + tin).join(", ")
 }
@@ -306,16 +305,16 @@ test "a damaged save keeps what it can, says what was lost, and is set aside by 
   set_time_limit(120s)
 
   (loss, what, kept) = each(
-    (Loss.plant, "the plant was", "Day 0, First light, 3 of 30 stars, 655, 445"),
-    (Loss.plan, "the plan was", "Day 1, A loose spanner, 3 of 30 stars, 655, 445"),
-    (Loss.stars, "some stars were", "Day 1, A loose spanner, 0 of 30 stars, 655, 445"),
-    (Loss.seeds, "some seeds were", "Day 1, A loose spanner, 3 of 30 stars, 655, 445"),
-    (Loss.everything, "everything was", "Day 0, First light, 0 of 30 stars, 445"),
+    (Loss.plant, "the plant was", "Day 0, First light, 3 of 30 stars, 6 5 5, 4 4 5"),
+    (Loss.plan, "the plan was", "Day 1, A loose spanner, 3 of 30 stars, 6 5 5, 4 4 5"),
+    (Loss.stars, "some stars were", "Day 1, A loose spanner, 0 of 30 stars, 6 5 5, 4 4 5"),
+    (Loss.seeds, "some seeds were", "Day 1, A loose spanner, 3 of 30 stars, 6 5 5, 4 4 5"),
+    (Loss.everything, "everything was", "Day 0, First light, 0 of 30 stars, 4 4 5"),
   )
   tab = open_on_phone()
   load_text(tab, damaged_save(loss))
   expect notices(tab) == [told(what)] and is_in_view(tab, css(".toast"))
-  expect belongings(tab) == kept and tab.stored(:local, logbook_key) == damaged_save(loss)
+  expect belongings(tab) == kept and stored_save(tab) == damaged_save(loss)
 
   tab.click("Grow a day")
   expect tab.texts(css(".advice")) == ["Growing…"]
@@ -337,19 +336,19 @@ test "a seed that's lost from the tin is still offered while its plant grows, an
   tab = open_game()
   load_text(tab, `{"diary":` + json.encode(grown) + `,"bests":[],"tin":` + tin + "}")
   expect notices(tab) == ["Your save was damaged, and some seeds were lost."]
-  expect belongings(tab) == "Day 2, First light, 0 of 30 stars, 654, 333, 445"
+  expect belongings(tab) == "Day 2, First light, 0 of 30 stars, 6 5 4, 3 3 3, 4 4 5"
 
   tab.click("Seed tin")
   tab.click(css("dialog strong", text: "Station stock"))
   tab.click("Pull it up")
-  expect belongings(tab) == "Day 0, First light, 0 of 30 stars, 333, 445"
+  expect belongings(tab) == "Day 0, First light, 0 of 30 stars, 3 3 3, 4 4 5"
 }
 
 test "a plan with one spoiled day is lost whole, and its plant is kept" {
   tab = open_loop()
-  tray = tab.name_of(css("canvas"))
+  tray = described(tab)
   load_text(tab, json.encode(loop_logbook()).replace(`"lamp":120`, `"lamp":"x"`))
-  expect tab.texts(css(".day strong")) == ["Day 2"] and tab.name_of(css("canvas")) == tray
+  expect day_shown(tab) == "Day 2" and described(tab) == tray
   expect planned(tab) == ["Day 3 0°"] and notices(tab) == [told("the plan was")]
 }
 
@@ -378,7 +377,7 @@ test "a cut that the player couldn't have made loses the plant, and keeps the st
 
   tab = open_with_cut(each(-25, 0, 55, 2500))
   expect notices(tab) == [told("the plant was")]
-  expect belongings(tab) == "Day 0, First light, 3 of 30 stars, 655, 445"
+  expect belongings(tab) == "Day 0, First light, 3 of 30 stars, 6 5 5, 4 4 5"
 }
 
 test "one that they could have made gets no notice" {
@@ -386,7 +385,7 @@ test "one that they could have made gets no notice" {
 
   (keep, reach) = each((25, 49), (54, 219))
   tab = open_with_cut(keep)
-  expect notices(tab) == [] and tab.name_of(css("canvas")).contains("The tip is {reach} mm from")
+  expect notices(tab) == [] and described(tab).contains("The tip is {reach} mm from")
 }
 
 test "a save from before there were plans opens with one day, and no notice" {
@@ -423,7 +422,7 @@ test "a plant that grew under the top bag keeps its stem, its tray and its plan,
   set_time_limit(120s)
 
   tab = open_old_cargo_day(4, 6)
-  expect tab.name_of(css("canvas")).contains("101 mm from the hub at 351°, and heads toward 326°")
+  expect described(tab).contains("101 mm from the hub at 351°, and heads toward 326°")
   expect bags_on_tray(tab) == the_old_bags and notices(tab) == []
   expect tab.texts(css(".felt .lit")) == ["0% light"] and plan_result(tab) == "Plan: key on day 10"
 
@@ -436,7 +435,7 @@ test "a plant that grew under the top bag keeps its stem, its tray and its plan,
   tab.reload()
   wait(1s)
   expect tab.is_visible("All retrieved in 10 days") and bags_on_tray(tab) == the_old_bags
-  expect tab.name_of(css("canvas")).contains("45 mm from the hub at 141°, and heads toward 102°")
+  expect described(tab).contains("45 mm from the hub at 141°, and heads toward 102°")
 }
 
 test "beside such a plant, Show me and the map have the bag's new place" {
@@ -469,7 +468,7 @@ test "each way of sowing moves the bag, and the stars that it earned stay" {
   tab.click("Leave them")
   wait(1s)
   expect bags_on_tray(tab) == the_bags
-  expect belongings(tab) == "Day 0, Cargo day, 3 of 30 stars, 445"
+  expect belongings(tab) == "Day 0, Cargo day, 3 of 30 stars, 4 4 5"
 }
 
 test "an old sprout has the bag in its new place, and keeps its plan" {
@@ -481,7 +480,8 @@ test "a first visit and a sound save get no notice" {
   tab = open_game()
   expect notices(tab) == []
   load_text(tab, sound_save())
-  expect notices(tab) == [] and belongings(tab) == "Day 1, A loose spanner, 3 of 30 stars, 655, 445"
+  expect notices(tab) == []
+    and belongings(tab) == "Day 1, A loose spanner, 3 of 30 stars, 6 5 5, 4 4 5"
   grow_day(tab)
   expect tab.stored_keys(:local) == [logbook_key]
 }
@@ -491,7 +491,7 @@ test "a loss is told beside a finished plant, and a dropped move doesn't take it
   load_text(tab, json.encode(winning_logbook()).replace(`"tin":[]`, `"tin":[0]`))
   expect tab.is_visible("All retrieved in 8 days") and notices(tab) == [told("some seeds were")]
 
-  tab.store(:local, logbook_key, sound_save(), is_heard: false)
+  store_unheard(tab, sound_save())
   tab.click(css(".pod > :first-child"))
   expect notices(tab) == [dropped, told("some seeds were")]
   tab.click("Prune")
@@ -504,13 +504,13 @@ test "a tab that's already open is told of damage, even if it only meets that in
 
   tab = open_game()
   load_text(tab, sound_save())
-  tab.store(:local, logbook_key, damaged_save(:stars), is_heard: false)
+  store_unheard(tab, damaged_save(:stars))
   grow_day(tab)
-  expect tab.texts(css(".day strong")) == ["Day 2"] and notices(tab) == [told("some stars were")]
+  expect day_shown(tab) == "Day 2" and notices(tab) == [told("some stars were")]
   grow_day(tab)
 
   tab.store(:local, logbook_key, damaged_save(:plant))
-  expect tab.texts(css(".day strong")) == ["Day 0"] and notices(tab) == [told("the plant was")]
+  expect day_shown(tab) == "Day 0" and notices(tab) == [told("the plant was")]
   grow_day(tab)
   expect ["unread", "unread.2"].map(end => tab.stored(:local, "{logbook_key}.{end}"))
     == [some(damaged_save(:stars)), some(damaged_save(:plant))]
@@ -543,7 +543,7 @@ test "overwriting damage that there's no room to copy says so, until dismissed o
   expect notices(tab) == [told("everything was")]
   for lamp in [5, 10] {
     tab.press("d")
-    expect json.decode<Logbook>(tab.stored(:local, logbook_key) else "").plan()[0].lamp == lamp
+    expect json.decode<Logbook>(stored_save(tab) else "").plan()[0].lamp == lamp
     expect notices(tab) == [no_copy, told("everything was")]
   }
 
@@ -593,9 +593,7 @@ test "whatever is saved, and however little room there is, damaged text is kept 
     expect (room, notices(tab).has(no_copy)) == (room, not is_kept)
 
     // A hundred characters are enough for any of these changes, but not for a copy.
-    if room == 100 {
-      expect not is_kept and tab.stored(:local, logbook_key) is not none
-    }
+    if room == 100 { expect not is_kept and stored_save(tab) is not none }
   }
 }
 
@@ -605,7 +603,7 @@ test "a copy that's already been set aside needs no more room" {
   load_with_room(tab, cut_short_save(), aside.size + cut_short_save().size)
   tab.store(:local, aside, cut_short_save())
   tab.press("d")
-  expect tab.stored(:local, logbook_key) != cut_short_save()
+  expect stored_save(tab) != cut_short_save()
   expect notices(tab) == [told("everything was")]
 }
 
@@ -614,7 +612,7 @@ test "a loss isn't told again at each move while the storage is full" {
   load_text(tab, damaged_save(:stars))
   tab.set_storage_full(true)
   grow_toward(tab, [0, 0])
-  expect tab.texts(css(".day strong")) == ["Day 3"] and notices(tab) == []
+  expect day_shown(tab) == "Day 3" and notices(tab) == []
 }
 
 test "a loss isn't told again after a sowing that changes nothing" {
@@ -633,7 +631,7 @@ test "the game goes on when the storage is full" {
   tab.set_storage_full(false)
   grow_day(tab)
   tab.reload()
-  expect tab.texts(css(".day strong")) == ["Day 3"]
+  expect day_shown(tab) == "Day 3"
 }
 
 test "muting is remembered" {

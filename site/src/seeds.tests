@@ -1,19 +1,14 @@
-import test_tabs { BrowserTab, css, wait }
+import test_tabs { BrowserTab, css }
 import ./helpers {
-  grow_day, grow_toward, lamp_days, load, logbook_after, lay_out, logbook_key, open_game,
-  pick_mission, plan_result, planned, round_the_mug, winning_logbook,
+  day_shown, described, grow_day, grow_toward, lamp_days, lay_out, load, logbook_after, logbook_key,
+  open_game, pick_mission, plan_result, planned, round_the_mug, seed_levels, stored_save,
+  winning_logbook,
 }
 import ./rules/demonstration
 import ./rules/logbook { Logbook }
 import ./rules/tray { Settings }
 
 with test_tabs
-
-fn traits(tab: BrowserTab, packet: Str) -> List<Text> { tab.texts(css("{packet} .trait b")) }
-
-fn pod_levels(tab: BrowserTab) -> List<Text> {
-  traits(tab, ".pod").chunks(3).map(levels => levels.join(" "))
-}
 
 // How far to the side a packet's sprout ends, in millimeters from its root at x = -150.
 fn lean(tab: BrowserTab, packet: Int, cue: Str) -> F64 {
@@ -25,7 +20,7 @@ fn lean(tab: BrowserTab, packet: Int, cue: Str) -> F64 {
 // Where the tip is after one day with the lamp to its right.
 fn after_a_day_of_side_light(tab: BrowserTab) -> Text {
   grow_toward(tab, [90])
-  tab.name_of(css("canvas"))
+  described(tab)
 }
 
 test "one seed is saved from a pod, goes in the tin, and is sown next" {
@@ -33,8 +28,8 @@ test "one seed is saved from a pod, goes in the tin, and is sown next" {
 
   tab = open_game()
   grow_toward(tab, round_the_mug)
-  sunchaser = traits(tab, ".pod > :nth-child(1)")
-  expect pod_levels(tab) == ["6 5 5", "3 6 5", "5 4 3", "3 4 7"]
+  sunchaser = seed_levels(tab, ".pod > :nth-child(1)")
+  expect seed_levels(tab, ".pod") == ["6 5 5", "3 6 5", "5 4 3", "3 4 7"]
 
   expect lean(tab, 1, "lit") > lean(tab, 4, "lit") and lean(tab, 2, "pull") > lean(tab, 4, "pull")
 
@@ -42,13 +37,13 @@ test "one seed is saved from a pod, goes in the tin, and is sown next" {
   tab.click(css(".pod > :nth-child(4)"))
   tab.click(css(".pod > :nth-child(1)"))
   tab.reload()
-  expect traits(tab, ".pod > [aria-pressed=true]") == sunchaser
+  expect seed_levels(tab, ".pod > [aria-pressed=true]") == sunchaser
 
   tab.click("Next: A loose spanner")
   expect tab.has_text(css(".eyebrow"), "sunchaser")
   tab.click("Seed tin")
-  expect traits(tab, "dialog") == sunchaser + ["4", "4", "5"]
-  expect traits(tab, "dialog [aria-current=true]") == sunchaser
+  expect seed_levels(tab, "dialog") == sunchaser + ["4 4 5"]
+  expect seed_levels(tab, "dialog [aria-current=true]") == sunchaser
   tab.click("Close")
 
   // The other seed in the tin grows differently under the same lamp.
@@ -68,12 +63,12 @@ test "a keen breeder's pod has four different seeds, and picking one marks it al
   tab = open_game()
   tab.store(:local, logbook_key, `{"diary":{"seed":{"light":9,"pull":9,"straightening":1}}}`)
   grow_toward(tab, round_the_mug[..7])
-  pod = pod_levels(tab)
+  pod = seed_levels(tab, ".pod")
   expect Set.of(pod).size == 4 and [pod[0], pod[2], pod[3]] == ["9 9 2", "9 9 1", "9 9 3"]
 
   for i, child in pod {
     tab.click(css(".pod > :nth-child({i + 1})"))
-    expect traits(tab, ".pod > [aria-pressed=true]").join(" ") == child
+    expect seed_levels(tab, ".pod > [aria-pressed=true]") == [child]
   }
 }
 
@@ -110,7 +105,7 @@ fn sow_by(tab: BrowserTab, way: Way) {
 
 fn sown_seed(tab: BrowserTab) -> List<Text> {
   tab.click("Seed tin")
-  levels = traits(tab, "dialog [aria-current=true]")
+  levels = seed_levels(tab, "dialog [aria-current=true]")
   tab.click("Close")
   levels
 }
@@ -121,17 +116,17 @@ test "every way of sowing asks before it leaves a pod, and going back changes no
   tab = open_game()
   for way in Way.all {
     load(tab, finished_for(way))
-    (text, screen) = (tab.stored(:local, logbook_key), tab.screen())
+    (text, screen) = (stored_save(tab), tab.screen())
     for is_escape in [false, true] {
       sow_by(tab, way)
       expect tab.is_visible("Leave these seeds?")
       if is_escape { tab.press("escape") } else { tab.click("Go back") }
-      expect tab.stored(:local, logbook_key) == text and tab.screen() == screen
+      expect stored_save(tab) == text and tab.screen() == screen
     }
 
     sow_by(tab, way)
     tab.click("Leave them")
-    expect tab.texts(css(".day strong")) == ["Day 0"] and sown_seed(tab) == ["4", "4", "5"]
+    expect day_shown(tab) == "Day 0" and sown_seed(tab) == ["4 4 5"]
   }
 }
 
@@ -141,11 +136,11 @@ test "no way of sowing asks once a seed is picked" {
   tab = open_game()
   for way in Way.all {
     load(tab, finished_for(way))
-    picked = traits(tab, ".pod > :first-child")
+    picked = seed_levels(tab, ".pod > :first-child")
     tab.click(css(".pod > :first-child"))
     sow_by(tab, way)
-    expect tab.texts(css(".day strong")) == ["Day 0"] and not tab.is_visible("Leave these seeds?")
-    expect sown_seed(tab) == if way == :tin { ["4", "4", "5"] } else { picked }
+    expect day_shown(tab) == "Day 0" and not tab.is_visible("Leave these seeds?")
+    expect sown_seed(tab) == if way == :tin { ["4 4 5"] } else { picked }
   }
 }
 
@@ -154,8 +149,9 @@ test "leaving a pod keeps its plant's stars" {
   load(tab, winning_logbook())
   sow_by(tab, :next)
   tab.click("Leave them")
-  expect tab.texts(css(".day strong, .eyebrow, .briefing h2"))
-    == ["Day 0", "Mission 2 of 9 · Station stock", "A loose spanner"]
+  expect day_shown(tab) == "Day 0"
+    and tab.texts(css(".eyebrow, .briefing h2"))
+      == ["Mission 2 of 9 · Station stock", "A loose spanner"]
   tab.click("Missions")
   expect tab.texts(css(".mission .stars"))[..2] == ["★★★", "☆☆☆"]
 }

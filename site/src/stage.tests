@@ -1,7 +1,7 @@
 import test_tabs { BrowserTab, TestColor, css, open_blank_tab, wait }
 import ./helpers {
-  color_on_tray, grow_day, is_young_green, lay_out, loop_logbook, open_game, open_loop, pick_day,
-  pick_mission, readings, load, lamp_days, logbook_after, plan_result,
+  color_on_tray, described, grow_day, is_young_green, lamp_days, lay_out, load, logbook_after,
+  loop_logbook, open_game, open_loop, pick_day, pick_mission, plan_result, readings,
 }
 import ./rules/attempt { Attempt }
 import ./rules/diary { Diary }
@@ -254,7 +254,7 @@ test "a tip that swings far past the rim is described there, and the advice is t
   ].map(((lamp, spin)) => Settings { lamp, brightness: 100, spin })
   tab = open_game()
   load(tab, logbook_after(:two_at_once, days))
-  expect tab.name_of(css("canvas")).contains("The tip is 382 mm from the hub at 177°")
+  expect described(tab).contains("The tip is 382 mm from the hub at 177°")
   expect tab.texts(css(".advice"))
     == ["The tip is against the rim. Turn it inward, or prune it back."]
 }
@@ -282,7 +282,7 @@ test "random use never breaks the page" {
 // Whether the canvas's description has the tip that's being shown, going by the pull that's read
 // out for it, and just the tools that the checklist has adrift.
 fn is_described_as_shown(tab: BrowserTab) -> Bool {
-  description = tab.name_of(css("canvas"))
+  description = described(tab)
   radius = number_at_start(description.cut_text("The tip is ").1 else panic("there's no tip"))
   rpm = number_at_start(readings(tab)[2])
   pull = number_at_start(tab.texts(css(".felt .pull"))[0])
