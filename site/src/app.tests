@@ -2,12 +2,13 @@ import json
 import random
 import test_tabs { BrowserTab, css, open_blank_tab, wait }
 import ./helpers {
-  color_on_tray, grow_day, grow_toward, is_in_view, is_young_green, load, logbook_after,
-  logbook_key, open_game, open_on_phone, pick_mission, plan_in, planned, round_the_mug,
+  color_on_tray, grow_day, grow_toward, is_in_view, is_young_green, load, logbook_key, open_game,
+  open_on_phone, pick_mission, planned,
 }
 import ./rules/demonstration
 import ./rules/diary { Diary, Move }
 import ./rules/roster { Job }
+import ./rules/samples { logbook_after, plan_in, round_the_mug }
 import ./rules/tray { Settings }
 
 with test_tabs

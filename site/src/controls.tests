@@ -1,8 +1,9 @@
 import test_tabs { BrowserTab, css, wait }
 import ./helpers {
-  color_on_tray, grow_day, grow_toward, is_woody, is_young_green, lamp_days, load, logbook_after,
-  loop_logbook, open_game, open_on_phone, point_on_tray, readings, stored_save,
+  color_on_tray, grow_day, grow_toward, is_woody, is_young_green, load, open_game, open_on_phone,
+  point_on_tray, readings, stored_save,
 }
+import ./rules/samples { lamp_days, logbook_after, loop_logbook }
 
 with test_tabs
 

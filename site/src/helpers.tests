@@ -3,10 +3,7 @@ import json
 import test_tabs { BrowserTab, TestColor, css, open_blank_tab, wait }
 import ./rules/logbook { Logbook }
 import ./rules/plane { Vector }
-import ./rules/planting { Planting }
-import ./rules/roster { Job }
-import ./rules/seed
-import ./rules/tray { Settings }
+import ./rules/samples { loop_logbook }
 
 pub const logbook_key = "seedling-in-orbit"
 
@@ -128,37 +125,6 @@ pub fn notices(tab: BrowserTab) -> List<Text> {
 
 pub fn readings(tab: BrowserTab) -> List<Text> { tab.texts(css(".reading")) }
 
-// The lamp's bearing on each day, for a loop round the first mission's mug.
-pub const round_the_mug = [0, 0, 0, 60, 120, 180, 240, 300]
-
-pub fn lamp_days(lamps: [Int]) -> List<Settings> {
-  lamps.map(lamp => Settings { lamp, brightness: 100 })
-}
-
-// A new player's logbook, once station stock has grown for these days.
-pub fn logbook_after(job: Job, days: [Settings]) -> Logbook {
-  var book = Logbook()
-  expect book.sow(Planting(book.diary), job, 0, seed.station_stock)
-  grow_in(edit book, days)
-  book
-}
-
-// Each day is planned by itself, and then grown.
-pub fn grow_in(edit book: Logbook, days: [Settings]) {
-  var grown = Planting(book.diary)
-  for settings in days {
-    plan_in(edit book, [settings])
-    _ = grown.grow(settings)
-    expect book.record(:grow(settings), grown, [settings])
-  }
-}
-
-pub fn plan_in(edit book: Logbook, days: [Settings]) {
-  expect book.replan(days, book.diary, book.plan())
-}
-
-pub fn winning_logbook() -> Logbook { logbook_after(:first_light, lamp_days(round_the_mug)) }
-
 // This is quicker than playing each day.
 pub fn load(tab: BrowserTab, book: Logbook) { load_text(tab, json.encode(book)) }
 
@@ -194,13 +160,6 @@ pub fn lay_out(tab: BrowserTab, lamps: [Int]) {
     if at > 0 { tab.click("Add a day") }
     tab.type("Lamp position", "{lamp}")
   }
-}
-
-// First light on day 2, with the rest of the loop round the mug planned.
-pub fn loop_logbook() -> Logbook {
-  var book = logbook_after(:first_light, lamp_days(round_the_mug[..2]))
-  plan_in(edit book, lamp_days(round_the_mug[2..]))
-  book
 }
 
 pub const the_loop: List<Text> = [

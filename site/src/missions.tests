@@ -1,9 +1,10 @@
 import test_tabs { BrowserTab, becomes_true, css, wait }
 import ./helpers {
   bags_on_map, bags_on_tray, click_on_tray, color_on_tray, day_shown, described, grow_day,
-  grow_toward, lamp_days, lay_out, load, logbook_after, open_game, pick_mission, plan_result,
-  readings, round_the_mug, the_bags, the_mapped_bags,
+  grow_toward, lay_out, load, open_game, pick_mission, plan_result, readings, the_bags,
+  the_mapped_bags,
 }
+import ./rules/samples { lamp_days, logbook_after, round_the_mug }
 
 with test_tabs
 

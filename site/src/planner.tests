@@ -1,11 +1,11 @@
 import test_tabs { BrowserTab, becomes_true, css, wait }
 import ./helpers {
-  click_on_tray, color_on_tray, grow_day, lamp_days, lay_out, load, logbook_after, open_game,
-  open_loop, pick_day, pick_mission, picked_day, plan_in, plan_result, planned, point_on_tray,
-  readings, the_loop,
+  click_on_tray, color_on_tray, grow_day, lay_out, load, open_game, open_loop, pick_day,
+  pick_mission, picked_day, plan_result, planned, point_on_tray, readings, the_loop,
 }
 import ./rules/demonstration
 import ./rules/plane
+import ./rules/samples { lamp_days, logbook_after, plan_in }
 import ./rules/tray { Settings }
 
 with test_tabs

@@ -1,10 +1,10 @@
 import json
 import test_tabs { BrowserTab, css, wait }
 import ./helpers {
-  click_here, click_on_tray, lay_out, load, load_text, loop_logbook, notices, open_game, open_loop,
-  open_on_phone, pick_day, plan_result, planned, readings, seed_levels, stored_save, the_loop,
-  winning_logbook,
+  click_here, click_on_tray, lay_out, load, load_text, notices, open_game, open_loop, open_on_phone,
+  pick_day, plan_result, planned, readings, seed_levels, stored_save, the_loop,
 }
+import ./rules/samples { loop_logbook, winning_logbook }
 
 with test_tabs
 

@@ -1,12 +1,12 @@
 import json
 import test_tabs { BrowserTab, becomes_true, css, wait }
 import ./helpers {
-  bags_on_map, bags_on_tray, color_on_tray, day_shown, described, grow_day, grow_in, grow_toward,
-  is_in_view, is_woody, lamp_days, load, load_text, logbook_after, logbook_key, loop_logbook,
-  notices, open_game, open_loop, open_on_phone, pick_day, pick_mission, picked_day, plan_in,
-  plan_result, planned, point_on_tray, readings, seed_levels, store_unheard, stored_save, the_bags,
-  the_loop, the_mapped_bags, winning_logbook,
+  bags_on_map, bags_on_tray, color_on_tray, day_shown, described, grow_day, grow_toward, is_in_view,
+  is_woody, load, load_text, logbook_key, notices, open_game, open_loop, open_on_phone, pick_day,
+  pick_mission, picked_day, plan_result, planned, point_on_tray, readings, seed_levels,
+  store_unheard, stored_save, the_bags, the_loop, the_mapped_bags,
 }
+import ./rules/samples { grow_in, lamp_days, logbook_after, loop_logbook, plan_in, winning_logbook }
 import ./rules/salvage { Loss }
 import ./rules/seed
 import ./rules/tray { Settings }

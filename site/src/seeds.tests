@@ -1,11 +1,11 @@
 import test_tabs { BrowserTab, css }
 import ./helpers {
-  day_shown, described, grow_day, grow_toward, lamp_days, lay_out, load, logbook_after, logbook_key,
-  open_game, pick_mission, plan_result, planned, round_the_mug, seed_levels, stored_save,
-  winning_logbook,
+  day_shown, described, grow_day, grow_toward, lay_out, load, logbook_key, open_game, pick_mission,
+  plan_result, planned, seed_levels, stored_save,
 }
 import ./rules/demonstration
 import ./rules/logbook { Logbook }
+import ./rules/samples { lamp_days, logbook_after, round_the_mug, winning_logbook }
 import ./rules/tray { Settings }
 
 with test_tabs

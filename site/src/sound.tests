@@ -1,5 +1,6 @@
 import test_tabs { wait }
-import ./helpers { grow_toward, lamp_days, load, logbook_after, open_game, round_the_mug }
+import ./helpers { grow_toward, load, open_game }
+import ./rules/samples { lamp_days, logbook_after, round_the_mug }
 
 type Ear {}
 

@@ -1,7 +1,7 @@
 import test_tabs { BrowserTab, TestColor, css, open_blank_tab, wait }
 import ./helpers {
-  color_on_tray, described, grow_day, is_young_green, lamp_days, lay_out, load, logbook_after,
-  loop_logbook, open_game, open_loop, pick_day, pick_mission, plan_result, readings,
+  color_on_tray, described, grow_day, is_young_green, lay_out, load, open_game, open_loop, pick_day,
+  pick_mission, plan_result, readings,
 }
 import ./rules/attempt { Attempt }
 import ./rules/diary { Diary }
@@ -9,6 +9,7 @@ import ./rules/logbook { Logbook }
 import ./rules/plan
 import ./rules/plane { Vector }
 import ./rules/roster { Edition, Job }
+import ./rules/samples { lamp_days, logbook_after, loop_logbook }
 import ./rules/seed
 import ./rules/tray { Settings }
 

@@ -1,10 +1,6 @@
 import ./demonstration
+import ./samples { grow_in }
 import ./tray { Settings }
-
-fn grow(edit book: Logbook, settings: Settings) {
-  expect book.replan([settings], book.diary, book.plan())
-  expect try_day(edit book, settings, [settings])
-}
 
 fn try_day(edit book: Logbook, settings: Settings, seen_plan: Plan) -> Bool {
   var grown = Planting(book.diary)
@@ -27,7 +23,7 @@ test "only the first day of the latest plan is grown, and the last one's setting
 test "an edit is refused if the plan has changed, or the plant has" {
   var book = Logbook()
   (sprout, first_plan) = (book.diary, book.plan())
-  grow(edit book, first_plan[0])
+  grow_in(edit book, first_plan)
   expect book.plan() == first_plan and not book.replan([east], sprout, first_plan)
   expect book.replan([west], book.diary, first_plan)
   expect not book.replan([east], book.diary, first_plan) and book.plan() == [west]
@@ -44,8 +40,7 @@ test "a cut keeps the latest plan, even one that its tab hadn't seen" {
 
 test "a seed is saved only from the pod of the plant that's in the logbook" {
   var book = Logbook()
-  for settings in demonstration.plan(:first_light) { grow(edit book, settings) }
-
+  grow_in(edit book, demonstration.plan(:first_light))
   finished = Planting(book.diary)
   child = finished.diary.pod(finished.plant)[0]
   expect not book.save_seed(Seed { light: 9, pull: 9, straightening: 1 }, finished)
