@@ -2,8 +2,11 @@
 import json
 import test_tabs { BrowserTab, TestColor, css, open_blank_tab, wait }
 import ./rules/logbook { Logbook }
-import ./rules/plane { Vector }
-import ./rules/samples { loop_logbook }
+import ./rules/planting { Planting }
+import ./rules/salvage { Loss }
+import ./rules/samples { grow_in, loop_logbook, winning_logbook }
+import ./rules/seed { Seed }
+import ./rules/tray { Settings }
 
 pub const logbook_key = "seedling-in-orbit"
 
@@ -46,40 +49,6 @@ pub fn is_young_green(color: TestColor) -> Bool {
 pub fn is_woody(color: TestColor) -> Bool {
   165 < color.r < 200 and 120 < color.g < 155 and color.b < 100
 }
-
-// Which of Cargo day's places have a bag drawn on them. It's plain gray 33 mm from its center.
-pub fn bags_on_tray(tab: BrowserTab) -> List<Text> {
-  places: List<(Text, F64, F64)> = [
-    ("top", -40.0, -205.0),
-    ("upper left", -180.0, -125.0),
-    ("lower left", -190.0, 75.0),
-    ("right", 135.0, -45.0),
-  ]
-  places
-    .filter(((_, x, y)) => {
-      edge = plane.toward(Vector { x, y }.bearing() + 20.0) * 33.0
-      color = color_on_tray(tab, x + edge.x, y + edge.y)
-      80 < color.r < color.g < color.b < 140
-    })
-    .map(place => place.0)
-}
-
-pub const the_bags: List<Text> = ["upper left", "lower left", "right"]
-
-// The center and the radius of each bag on Cargo day's map.
-pub fn bags_on_map(tab: BrowserTab) -> List<Text> {
-  tab.click("Missions")
-  map = ".mission:nth-child(5)"
-  bags = List.filled_by(tab.count(css("{map} .bag")), i => {
-    bag = css("{map} :nth-child({i + 1} of .bag)")
-    ["cx", "cy", "r"].map(name => tab.attribute(bag, name) else "none").join(" ")
-  })
-
-  tab.click("Close")
-  bags
-}
-
-pub const the_mapped_bags: List<Text> = ["-180 -125 50", "-190 75 46", "135 -45 52"]
 
 pub fn point_on_tray(tab: BrowserTab, x: F64, y: F64) {
   tab.point_at(css("canvas"), 366.0 + x, 366.0 + y)
@@ -173,3 +142,42 @@ pub fn open_loop() -> BrowserTab {
 }
 
 pub fn plan_result(tab: BrowserTab) -> Text { tab.texts(css(".result[role=status]")).join("") }
+
+// First light is won, and the seed that was picked from it has grown for a day of the next mission.
+pub fn intact_save() -> Text {
+  var latest = winning_logbook()
+  picked = Seed { light: 6, pull: 5, straightening: 5 }
+  expect latest.save_seed(picked, Planting(latest.diary))
+  expect latest.sow(Planting(latest.diary), :loose_spanner, 7, picked)
+  grow_in(edit latest, [Settings { brightness: 100 }])
+  json.encode(latest)
+}
+
+pub fn damaged_save(loss: Loss) -> Text {
+  text = intact_save()
+  match loss {
+    :plant => text.replace(`"brightness":100`, `"brightness":"x"`)
+    :plan => text.replace(`"tin"`, `"plan":[{"lamp":"x","brightness":100,"spin":0}],"tin"`)
+    :stars => text.replace(`"days":8`, `"days":"x"`)
+    :seeds => text.replace(`"tin":[{"light":6`, `"tin":[{"light":"x"`)
+    :everything => text.first_bytes(text.size / 2)
+  }
+}
+
+// The notice of a loss.
+pub fn told(what: Str) -> Text { "Your save was damaged, and {what} lost." }
+
+// The notice of a move that was out of date.
+pub const dropped = "This plant has changed in another tab, so that wasn't done."
+
+// The day, the mission, the stars, and the levels of the seeds in the tin.
+pub fn belongings(tab: BrowserTab) -> Text {
+  plant = [day_shown(tab)] + tab.texts(css(".briefing h2"))
+  tab.click("Missions")
+  stars = tab.texts(css("dialog hgroup p"))
+  tab.click("Close")
+  tab.click("Seed tin")
+  tin = seed_levels(tab, "dialog")
+  tab.click("Close")
+  (plant + stars + tin).join(", ")
+}

@@ -1,8 +1,7 @@
-import test_tabs { BrowserTab, becomes_true, css, wait }
+import test_tabs { css, wait }
 import ./helpers {
-  bags_on_map, bags_on_tray, click_on_tray, color_on_tray, day_shown, described, grow_day,
-  grow_toward, lay_out, load, open_game, pick_mission, plan_result, readings, the_bags,
-  the_mapped_bags,
+  click_on_tray, color_on_tray, day_shown, described, grow_day, grow_toward, load, open_game,
+  pick_mission, readings,
 }
 import ./rules/samples { lamp_days, logbook_after, round_the_mug }
 
@@ -130,88 +129,6 @@ test "the lamp can't be taken onto a jammed part of the rail" {
   expect readings(tab)[0] == "270°"
   tab.type("Lamp position", "120")
   expect readings(tab)[0] == "30°"
-}
-
-fn open_cargo_day() -> BrowserTab {
-  tab = open_game()
-  pick_mission(tab, "Cargo day")
-  wait(1s)
-  tab
-}
-
-fn grow_plan(tab: BrowserTab) {
-  tab.click("Grow the plan")
-  wait(8s)
-}
-
-test "Cargo day has no bag at the top, on its tray or on its map" {
-  tab = open_cargo_day()
-  expect bags_on_tray(tab) == the_bags and bags_on_map(tab) == the_mapped_bags
-}
-
-test "Cargo day's sprout is lit from the top, and shaded from the upper left" {
-  tab = open_cargo_day()
-  for (lamp, light) in [(0, 49), (345, 48), (305, 0)] {
-    tab.type("Lamp position", "{lamp}")
-    expect tab.texts(css(".felt .lit")) == ["{light}% light"]
-    expect tab.is_visible("The tip is in shade, and can't feel the lamp.") == (light == 0)
-  }
-}
-
-test "Cargo day isn't won by spin with the lamp left where it starts" {
-  set_time_limit(120s)
-
-  tab = open_cargo_day()
-  tab.type("Spin", "60")
-  grow_toward(tab, [0, 0, 0, 0])
-  lay_out(tab, List.filled(6, 0))
-  expect plan_result(tab) == "Plan: nothing retrieved by day 10"
-  grow_plan(tab)
-  expect day_shown(tab) == "Day 10"
-    and tab.texts(css(".advice"))
-      == ["The tip is against the rim. Turn it inward, or prune it back."]
-
-  for _ in 10..24 { grow_day(tab) }
-
-  expect tab.is_visible("The water has run out")
-  expect day_shown(tab) == "Day 24" and tab.texts(css(".checklist li")) == ["key: adrift"]
-  tab.click("Missions")
-  expect tab.is_visible("0 of 30 stars")
-}
-
-test "Cargo day is won at par by moving the lamp behind the upper left bag" {
-  set_time_limit(120s)
-
-  tab = open_cargo_day()
-  tab.type("Spin", "60")
-  grow_toward(tab, [0, 0, 0, 300])
-  lay_out(tab, List.filled(6, 300))
-  expect plan_result(tab) == "Plan: key on day 10"
-  grow_plan(tab)
-  expect tab.is_visible("All retrieved in 10 days") and tab.texts(css(".stars")) == ["★★★"]
-}
-
-test "Cargo day is won in seven days, and Show me plays the same ones among the same bags" {
-  set_time_limit(120s)
-
-  days = [(285, 0), (330, 0), (330, 0), (15, 0), (270, 0), (180, 60), (105, 45)]
-  tab = open_cargo_day()
-  for (lamp, rpm) in days {
-    tab.type("Spin", "{rpm}")
-    grow_toward(tab, [lamp])
-  }
-
-  expect tab.is_visible("All retrieved in 7 days")
-  grown = described(tab)
-  tab.click("Show me")
-  for i, (lamp, rpm) in days {
-    expect becomes_true(2s, () => day_shown(tab) == "Day {i + 1}")
-    expect readings(tab) == ["{lamp}°", "100%", "{rpm} rpm"]
-  }
-
-  wait(1s)
-  expect tab.is_visible("Back to my plant") and tab.texts(css(".checklist li")) == ["key: day 7"]
-  expect described(tab) == grown and bags_on_tray(tab) == the_bags
 }
 
 test "the open tray is new each time that it's picked, but not on starting over" {

@@ -42,3 +42,10 @@ test "muting in the middle of a day silences its chime, and unmuting brings the 
   grow_toward(tab, [0])
   expect heard() == [392.0, 293.66]
 }
+
+test "muting is remembered" {
+  tab = open_game()
+  tab.click("Mute")
+  tab.reload()
+  expect tab.is_visible("Unmute")
+}
