@@ -163,7 +163,7 @@ test "a plant that grew under the top bag keeps its stem, its tray and its plan,
   expect described(tab).contains("45 mm from the hub at 141°, and heads toward 102°")
 }
 
-test "beside such a plant, Show me and the map have the bag's new place" {
+test "beside a plant that keeps the top bag, Show me and the map have the bag's new place" {
   set_time_limit(120s)
 
   tab = open_old_cargo_day(4, 1)
@@ -176,7 +176,7 @@ test "beside such a plant, Show me and the map have the bag's new place" {
   expect bags_on_tray(tab) == the_old_bags
 }
 
-test "each way of sowing moves the bag, and the stars that it earned stay" {
+test "each way of sowing moves an old plant's top bag, and the stars that it earned stay" {
   set_time_limit(120s)
 
   tab = open_old_cargo_day(10, 1)
@@ -196,7 +196,7 @@ test "each way of sowing moves the bag, and the stars that it earned stay" {
   expect belongings(tab) == "Day 0, Cargo day, 3 of 30 stars, 4 4 5"
 }
 
-test "an old sprout has the bag in its new place, and keeps its plan" {
+test "a first-edition sprout has Cargo day's bag in its new place, and keeps its plan" {
   tab = open_old_cargo_day(0, 6)
   expect bags_on_tray(tab) == the_bags and planned(tab).size == 6 and notices(tab) == []
 }

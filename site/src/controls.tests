@@ -19,7 +19,7 @@ test "a day's growth is 60 mm, and the stem hardens behind it" {
   expect not is_young_green(color_on_tray(tab, -40.0, 50.0))
 }
 
-test "a double click grows just one day" {
+test "a double click on Grow a day grows just one day" {
   tab = open_game()
   tab.type("Brightness", "0")
   tab.double_click("Grow a day")

@@ -91,7 +91,7 @@ fn open_with_cut(keep: Int) -> BrowserTab {
   tab
 }
 
-test "a cut that the player couldn't have made loses the plant, and keeps the stars and the tin" {
+test "a saved cut that no player could have made loses the plant, and keeps the stars and the tin" {
   set_time_limit(120s)
 
   tab = open_with_cut(each(-25, 0, 55, 2500))
@@ -99,7 +99,7 @@ test "a cut that the player couldn't have made loses the plant, and keeps the st
   expect belongings(tab) == "Day 0, First light, 3 of 30 stars, 6 5 5, 4 4 5"
 }
 
-test "one that they could have made gets no notice" {
+test "a saved cut that the player could have made gets no notice" {
   set_time_limit(120s)
 
   (keep, reach) = each((25, 49), (54, 219))

@@ -24,7 +24,7 @@ test "the ground crew's run earns nothing, and leaves the player's plant alone" 
   expect tab.is_visible("0 of 30 stars")
 }
 
-test "a run can be left partway, by its button or for another mission" {
+test "a demonstration can be left partway, by its button or for another mission" {
   tab = open_game()
   tab.click("Show me")
   wait(2s)
@@ -40,7 +40,7 @@ test "a run can be left partway, by its button or for another mission" {
   expect tab.is_disabled("Show me")
 }
 
-test "a double click on the way back doesn't spend a day" {
+test "a double click on Back to my plant doesn't spend a day" {
   tab = open_game()
   tab.click("Show me")
   tab.double_click("Back to my plant")
@@ -48,8 +48,8 @@ test "a double click on the way back doesn't spend a day" {
   expect day_shown(tab) == "Day 0"
 }
 
-// The middle of that button is the gap between the two that take its place.
-test "nor does one that lands on either way to grow" {
+// The middle of Back to my plant is the gap between the two that take its place.
+test "a double click on Back to my plant doesn't press the button to grow that takes its place" {
   tab = open_game()
   tab.click("Show me")
   tab.point_at("Back to my plant", each(60.0, 270.0), 20.0)

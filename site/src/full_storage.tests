@@ -61,7 +61,7 @@ test "overwriting damage that there's no room to copy says so, until dismissed o
   }
 }
 
-test "it isn't said if there's room, or if the save fails too" {
+test "there's no notice of a lost copy if there's room for one, or if the save fails too" {
   set_time_limit(120s)
 
   is_refused = each(false, true)
@@ -101,7 +101,7 @@ test "whatever is saved, and however little room there is, damaged text is kept 
   }
 }
 
-test "a copy that's already been set aside needs no more room" {
+test "damaged text that has already been set aside needs no more room" {
   tab = open_game()
   aside = "{logbook_key}.unread"
   load_with_room(tab, cut_short_save(), aside.size + cut_short_save().size)

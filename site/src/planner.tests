@@ -96,7 +96,7 @@ test "growing a day takes the first off the plan, and the picked day stays picke
   expect planned(tab) == the_loop[2..] and picked_day(tab) == "Day 5"
 }
 
-test "with one day, the next can be set while this one plays" {
+test "with a plan of one day, the next day can be set while that one plays" {
   tab = open_game()
   tab.click("Grow a day")
   tab.type("Lamp position", "90")
@@ -150,7 +150,7 @@ test "a day looks the same as it plays, whatever is done to the plan meanwhile" 
   expect day_as_seen(tab, () => { click_on_tray(tab, -200.0, -140.0) }) == left_alone
 }
 
-test "the result follows each edit" {
+test "the plan's result follows each edit" {
   tab = open_loop()
   pick_day(tab, 4)
   tab.type("Lamp position", "0")
@@ -172,7 +172,7 @@ test "the result follows each edit" {
   expect plan_result(tab) == ""
 }
 
-test "the result names each catch until it's made, and the advice just the first day's" {
+test "the plan's result names each catch until it's made, and the advice just the first day's" {
   days = demonstration.plan(:two_at_once)
   var book = logbook_after(:two_at_once, days[..6])
   plan_in(edit book, days[6..])

@@ -157,7 +157,7 @@ test "a double press on whatever closes a question does no more than a single on
   expect strays(each(Hand.all), start, "Start over", closer) == []
 }
 
-test "nor does one on whatever closes a list or Help" {
+test "a double press on whatever closes a list or Help does no more than a single one" {
   set_time_limit(120s)
 
   (opener, closer) = each(
@@ -169,14 +169,14 @@ test "nor does one on whatever closes a list or Help" {
   expect strays(each(Hand.all), :sprout, opener, closer) == []
 }
 
-test "nor does one on whatever puts the shears away" {
+test "a double press on whatever puts the shears away does no more than a single one" {
   set_time_limit(120s)
 
   closer = each("Cancel", "Cut off 60 mm", "Start over", "Show me")
   expect strays(each(Hand.all), :sprout, "Prune", closer) == []
 }
 
-test "nor does one on whatever closes a notice, a demonstration or an outcome" {
+test "a double press that closes a notice, a demonstration or an outcome acts just once" {
   set_time_limit(120s)
 
   (start, opener, closer) = each<(Start, Text?, Text)>(

@@ -32,7 +32,7 @@ test "a cut takes the stem back to where it was touched, and it grows on from th
   expect is_young_green(color_on_tray(tab, -40.0, 110.0))
 }
 
-test "cancelling cuts nothing" {
+test "cancelling the shears cuts nothing" {
   tab = two_days_straight()
   tab.click("Prune")
   tab.type("Stem to keep", "3")

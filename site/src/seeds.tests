@@ -156,7 +156,7 @@ test "leaving a pod keeps its plant's stars" {
   expect tab.texts(css(".mission .stars"))[..2] == ["★★★", "☆☆☆"]
 }
 
-test "escaping from the question doesn't stop a demonstration" {
+test "escaping from the question about a pod doesn't stop a demonstration" {
   tab = open_game()
   load(tab, winning_logbook())
   tab.click("Show me")

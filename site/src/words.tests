@@ -19,7 +19,7 @@ fn said(plant: Attempt, settings: Settings) -> Text {
 
 const lit = Settings { brightness: 100 }
 
-test "she foretells each catch, and gives thanks for it just once" {
+test "the advice foretells each catch, and gives thanks for it just once" {
   plan = demonstration.plan(:two_at_once)
   lines = List.filled_by(plan.size, day => said(after(sown(:two_at_once), plan[..day]), plan[day]))
   expect lines.filter(line => not line.starts_with("The dotted line")) == [
@@ -29,21 +29,21 @@ test "she foretells each catch, and gives thanks for it just once" {
   ]
 }
 
-test "she says why a shoot isn't turning or growing" {
+test "the advice says why a shoot isn't turning or growing" {
   expect said(sown(:cargo_day), Settings { lamp: 45, brightness: 100 }).contains("in shade")
   expect said(sown(:cargo_day), Settings { lamp: 180, brightness: 100 }).contains("dotted line")
   expect said(sown(:cargo_day), Settings {}).contains("just straightens")
   expect said(after(sown(:first_light), List.filled(9, lit)), lit).contains("against the rim")
 }
 
-test "the shade that she speaks of is the picked day's, at its start" {
+test "the shade that the advice speaks of is the picked day's, at its start" {
   side = Settings { lamp: 45, brightness: 100 }
   stages = planning.preview(sown(:cargo_day), [lit, lit, lit, side])
   expect said(stages[0], side).contains("in shade")
   expect advice(:cargo_day, stages, 3, side).contains("the stem that the plan would grow")
 }
 
-test "in the first mission she teaches planning, and says when a plan will do" {
+test "the first mission's advice teaches planning, and says when a plan will do" {
   days = demonstration.plan(:first_light)
   lines = [(0, 1), (2, 3), (4, 5), (2, 7), (2, 8), (7, 8)].map(((grown, planned)) => {
     stages = planning.preview(after(sown(:first_light), days[..grown]), days[grown..planned])
@@ -61,7 +61,7 @@ test "in the first mission she teaches planning, and says when a plan will do" {
   for i, line in lines { expect line.contains(phrases[i]) }
 }
 
-test "she explains a loop that closes across a handle" {
+test "the advice explains a loop that closes across a handle" {
   var layout = Job.first_light.mission(0)
   layout.tools[0].center = Vector { x: -10.0 }
   plan = demonstration.plan(:first_light) + [Settings { lamp: 270, brightness: 100 }]

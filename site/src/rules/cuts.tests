@@ -32,7 +32,7 @@ test "any cut that keeps some stem and cuts some off is intact, and any other lo
   }
 }
 
-test "a cut after the plant has finished loses it, whether it won or ran dry" {
+test "a saved cut after the plant has finished loses it, whether it won or ran dry" {
   (job, days) =
     each((Job.cargo_day, demonstration.plan(:cargo_day)), (Job.first_light, List.filled(20, dark)))
   moves = days.map(day => Move.grow(day))

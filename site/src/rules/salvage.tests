@@ -2,7 +2,7 @@ import ./sample_saves { best_texts, parts, save_of, spoilings, with_part, withou
 import ./samples { tended }
 import ./tray
 
-test "any damage to one part loses that part alone, and says so" {
+test "any damage to one part of a save loses that part alone, and says so" {
   for at, part in parts {
     for bad in spoilings(json.parse(part).root()) + ["null"] {
       expect read(with_part(at, bad)) == without_part(at)
@@ -10,7 +10,7 @@ test "any damage to one part loses that part alone, and says so" {
   }
 }
 
-test "any number of parts can be lost at once" (is_damaged: [Bool; 5]) {
+test "any number of a save's parts can be lost at once" (is_damaged: [Bool; 5]) {
   damaged = List.filled_by(5, at => if is_damaged[at] { "0" } else { copy parts[at] })
   left = List.filled_by(5, at => if is_damaged[at] { "" } else { copy parts[at] })
   found = read(save_of(damaged))

@@ -55,7 +55,7 @@ fn pointing(bearing: Int, x: F64, y: F64, curl: Curl) -> Segment {
   Segment(start.spot(), bearing * degree, curl)
 }
 
-test "the three terms add up, whichever way a segment points and however often it has turned" {
+test "light, pull and straightening add up, however a segment points or has turned" {
   // At (-124, 0) the lamp gives half light and the pull is 0.4992 g. The lamp and the hub are both
   // at 90°, so square on they'd turn it by 0.42° × (0.5 × 7 + 0.4992 × 2) = 1.8893°. Of a curl of
   // 5°, 1 - 0.022 × 3 is kept, which is 4.67°.
