@@ -51,7 +51,7 @@ fn advice() -> Text {
   }
 
   if not game.can_grow { return "Growing…" }
-  words.advice(game.job, game.stages, game.picked, game.settings)
+  words.advice(game.job, game.stages, game.picked_index, game.settings)
 }
 
 pub view Advice() {

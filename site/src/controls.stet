@@ -56,10 +56,12 @@ pub view Controls() {
 // The second half of a double click mustn't take back the first.
 fn grow_or_stop(event: PointerEvent) {
   if event.click_count == 2 { return }
-  if game.is_growing_plan { game.stop_plan() } else { game.grow_plan() }
+  if game.activity == :growing_plan { game.stop_plan() } else { game.grow_plan() }
 }
 
 view GrowButtons() {
+  live is_growing_plan = game.activity == :growing_plan
+
   <div class="choices growing">
     <button
       class="primary grow"
@@ -74,12 +76,12 @@ view GrowButtons() {
     // It's one button, so that it keeps the focus as the plan starts and ends.
     <button
       class="grow"
-      autofocus={game.is_growing_plan}
-      aria-disabled={if game.is_growing_plan { game.is_stopping } else { not game.can_grow }}
+      autofocus={@is_growing_plan}
+      aria-disabled={if @is_growing_plan { game.is_stopping } else { not game.can_grow }}
       on.click={grow_or_stop(event)}
     >
-      <Icon name={if game.is_growing_plan { icons.square } else { icons.fast_forward }}/>
-      if game.is_growing_plan { "Stop" } else { "Grow the plan" }
+      <Icon name={if @is_growing_plan { icons.square } else { icons.fast_forward }}/>
+      if @is_growing_plan { "Stop" } else { "Grow the plan" }
     </button>
   </div>
 }
@@ -136,7 +138,7 @@ pub view Slider(
       min={least}
       max={most}
       step={step}
-      disabled={most <= least or game.is_locked}
+      disabled={most <= least or not game.activity.can_edit_plan}
       value={level}
       on.input={slide(value)}
       on.pointerdown={land(event)}

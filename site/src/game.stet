@@ -32,11 +32,11 @@ pub live first_day = @plant.days_used() + (if @plant.status() == :growing { 1 } 
 // Each tab has its own pick. It's kept as a day's number, which growing the days before can't
 // change.
 var wanted_day = 0
-pub live picked = (@wanted_day - @first_day).clamp(0, @days.size - 1)
-pub live picked_day = @first_day + @picked
+pub live picked_index = (@wanted_day - @first_day).clamp(0, @days.size - 1)
+pub live picked_day = @first_day + @picked_index
 
 // The settings of the day that's playing, which has already left the plan.
-var playing: Settings? = none
+var playing_settings: Settings? = none
 
 // While the shears are out, this is how many segments their cut would keep.
 pub var shears: Int? = none
@@ -46,43 +46,62 @@ tested claim if @shears is some(keep) { @plant.can_prune(keep) }
 
 // A day takes effect at once, but the screen catches up with it a step at a time.
 pub live shown = reel.current else demo.plant else @plant
-pub live settings = if demo.is_on { demo.settings } else { @days[@picked] }
-pub live tray_settings = @playing else @settings
+pub live settings = if demo.is_on { demo.settings } else { @days[@picked_index] }
+pub live tray_settings = @playing_settings else @settings
 
 // While the player's day plays, the tray is set as it was for the latest day in the diary.
 tested claim if reel.is_playing and not demo.is_on { @tray_settings == saved.book.diary.settings() }
 
 // The plant that feels the tray's settings.
-pub live lit_plant = if @can_grow { @stages[@picked] } else { @shown }
+pub live lit_plant = if @can_grow { @stages[@picked_index] } else { @shown }
 
 // Once it's asked to stop, a plan still counts as growing until the day that's playing ends.
-pub live is_growing_plan = grow_each_day.running
 pub var is_stopping = false
 
-pub live is_busy = reel.is_playing or demo.is_on or @is_growing_plan
-pub live is_locked = demo.is_on or @is_growing_plan
-pub live is_idle = @plant.status() == :growing and not @is_busy
-pub live is_over = @plant.status() != :growing and not @is_busy
-pub live can_grow = @is_idle and @shears is none
-pub live can_prune = @is_idle and @plant.can_prune(1)
-live can_pick = @plant.status() == :growing and not demo.is_on and @shears is none
-pub live can_add_day = @can_pick and not @is_locked and @days.size < plan.room(@planting.diary)
-pub live can_remove_day = @can_pick and not @is_locked and @days.size > 1
-pub live can_watch = @job != :open_tray and not @is_busy
+// What the page is doing. Controls go by this, and not by the reel, which plays a demonstration's
+// days as well as the player's, and is empty between two of them.
+pub table Activity | can_edit_plan: Bool | can_pick_day: Bool {
+  waiting          | true                | true
+  playing_day      | true                | true
+  growing_plan     | false               | true
+  demonstrating    | false               | false
+}
+
+pub live activity: Activity = if demo.is_on {
+  :demonstrating
+} else if grow_each_day.running {
+  :growing_plan
+} else if reel.is_playing {
+  :playing_day
+} else {
+  :waiting
+}
+
+pub live awaits_move = @activity == :waiting and @plant.status() == :growing
+pub live is_over = @activity == :waiting and @plant.status() != :growing
+pub live can_grow = @awaits_move and @shears is none
+pub live can_prune = @awaits_move and @plant.can_prune(1)
+live can_pick = @plant.status() == :growing and @activity.can_pick_day and @shears is none
+
+pub live can_add_day =
+  @can_pick and @activity.can_edit_plan and @days.size < plan.room(@planting.diary)
+
+pub live can_remove_day = @can_pick and @activity.can_edit_plan and @days.size > 1
+pub live can_watch = @job != :open_tray and @activity == :waiting
 pub live pod = saved.book.diary.pod(@plant)
 pub live forecast = @stages[1]
 pub live planned_plant = @stages[@days.size]
 
 // Takes any numbers, and gets as near to them as the gear allows.
 pub fn adjust(lamp: Int? = none, brightness: Int? = none, spin: Int? = none) {
-  if @is_locked { return }
+  if not @activity.can_edit_plan { return }
   wanted = @plant.mission.gear.limit(Settings {
     lamp: (lamp else @settings.lamp).floor_mod(360),
     brightness: (brightness else @settings.brightness).clamp(0, 100),
     spin: (spin else @settings.spin).clamp(0, tray.top_rpm),
   })
 
-  if wanted != @settings { _ = replan(plan.with_settings(@days, @picked, wanted)) }
+  if wanted != @settings { _ = replan(plan.with_settings(@days, @picked_index, wanted)) }
 }
 
 pub fn pick(day: Int) {
@@ -96,7 +115,7 @@ pub fn add_day() {
 }
 
 pub fn remove_day() {
-  if @can_remove_day and replan(plan.without_day(@days, @picked)) { pick(@picked_day) }
+  if @can_remove_day and replan(plan.without_day(@days, @picked_index)) { pick(@picked_day) }
 }
 
 // Returns false if the plant or its plan had moved on in another tab.
@@ -131,14 +150,16 @@ fn grow_first_day() -> Bool {
   steps = grown.grow(today)
   if not log(:grow(today), grown) { return false }
   sound.day(@plant.days_used())
-  @playing = today
+  @playing_settings = today
   await reel.play(steps, day_length)
-  @playing = none
+  @playing_settings = none
   if @plant.retrieved() > steps[0].retrieved() { sound.chime() }
   true
 }
 
-pub fn is_showing_day() -> Bool { grow.running or grow_each_day.running }
+// This is a function so that the claims in app.stet can ask what it returned, which they can't of a
+// live value.
+fn is_showing_day() -> Bool { @activity is :playing_day | :growing_plan }
 
 // The shears start a day's growth back from the tip.
 pub fn pick_up_shears() {
@@ -233,7 +254,7 @@ fn resume() {
   grow_each_day.stop()
   demo.stop()
   reel.clear()
-  @playing = none
+  @playing_settings = none
   @shears = none
   @remembered = @planting
   @wanted_day = @picked_day

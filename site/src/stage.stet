@@ -55,7 +55,7 @@ fn current_scene() -> Scene {
     blend: reel.blend,
     settings: game.tray_settings,
     shears: game.shears,
-    plan: if game.can_grow { Preview { stages: game.stages, picked: game.picked } } else { none },
+    plan: if game.can_grow { Preview { stages: game.stages, picked: game.picked_index } } else { none },
   }
 }
 
