@@ -5,6 +5,8 @@ import widgets/toasts
 import ./briefing { Advice, Briefing }
 import ./controls { Controls }
 import ./game
+import ./game/shears
+import ./game/sowing
 import ./help { Help }
 import ./keys
 import ./missions { Missions }
@@ -42,7 +44,7 @@ claim before saved.sow(given_up, _, _, _, _) {
 
 // A day is saved before it's shown, so until then even a finished plant looks unfinished.
 claim before saved.sow(_, _, _, _, _) {
-  game.is_showing_day returned false or dialog.confirm returned true
+  sowing.is_showing_day returned false or dialog.confirm returned true
 }
 
 // A pod with no seed picked is only thrown away if the player agrees to leave it, or to pull up its
@@ -51,7 +53,7 @@ claim before saved.sow(given_up, _, _, _, _) {
   Planting.has_unpicked_pod(given_up) returned false
     or Planting.is_under_way(given_up) returned true
     or dialog.confirm("Leave these seeds?") returned true
-    or (game.is_showing_day returned true and dialog.confirm("Pull up this plant?") returned true)
+    or (sowing.is_showing_day returned true and dialog.confirm("Pull up this plant?") returned true)
 }
 
 // A tone is only played by way of `ring`, which heeds the mute switch.
@@ -101,17 +103,17 @@ view Panel() {
     <Outcome/>
   } else {
     <Advice/>
-    if game.shears is some(keep) { <Pruning keep={keep}/> } else { <Controls/> }
+    if shears.keep is some(keep) { <Pruning keep={keep}/> } else { <Controls/> }
   }
 }
 
 view Actions() {
   <div class="choices actions">
-    <button class="ghost" aria-disabled={not game.can_prune} on.click={game.pick_up_shears()}>
+    <button class="ghost" aria-disabled={not shears.can_pick_up} on.click={shears.pick_up()}>
       <Icon name={icons.scissors}/>
       "Prune"
     </button>
-    <button class="ghost" on.click={game.start_over()}>
+    <button class="ghost" on.click={sowing.start_over()}>
       <Icon name={icons.rotate_ccw}/>
       "Start over"
     </button>

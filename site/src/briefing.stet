@@ -1,6 +1,10 @@
 // The mission, its checklist, and the astronaut's advice.
 import ./demo
 import ./game
+import ./game/current
+import ./game/growing
+import ./game/planning
+import ./game/shears
 import ./rules/attempt
 import ./rules/roster { Job }
 import ./rules/tool { Kind }
@@ -8,17 +12,17 @@ import ./tool_picture { ToolPicture }
 import ./words
 
 pub view Briefing() {
-  <section class="briefing" class.unbegun={game.plant.days_used() == 0} aria-label="Mission">
+  <section class="briefing" class.unbegun={current.plant.days_used() == 0} aria-label="Mission">
     <p class="eyebrow">
-      if game.job == :open_tray {
+      if current.job == :open_tray {
         "Free play"
       } else {
-        "Mission {Int(game.job) + 1} of {Job.all.size - 1}"
+        "Mission {Int(current.job) + 1} of {Job.all.size - 1}"
       }
       " · {game.shown.seed.name()}"
     </p>
-    <h2>{game.job.title}</h2>
-    if not game.is_over { <p>{words.briefing(game.job)}</p> }
+    <h2>{current.job.title}</h2>
+    if not game.is_over { <p>{words.briefing(current.job)}</p> }
     <ul class="checklist">
       for i, tool in game.shown.mission.tools key i {
         day = game.shown.catches.get(i)?.map(caught => caught.step.ceil_div(attempt.steps_a_day))
@@ -42,7 +46,7 @@ view ToolIcon(kind: Kind) {
 }
 
 fn advice() -> Text {
-  if game.shears is not none {
+  if shears.are_out {
     return "Touch the stem where you want to cut. It will grow on from there, but the days that you've spent are gone."
   }
 
@@ -50,12 +54,12 @@ fn advice() -> Text {
     return "This is how the ground crew did it, on their own tray. Your plant is as you left it."
   }
 
-  if not game.can_grow { return "Growing…" }
-  words.advice(game.job, game.stages, game.picked_index, game.settings)
+  if not growing.can_grow { return "Growing…" }
+  words.advice(current.job, planning.stages, planning.picked_index, game.slider_settings)
 }
 
 pub view Advice() {
-  live is_promising = game.can_grow and game.forecast.retrieved() > game.plant.retrieved()
+  live is_promising = growing.can_grow and planning.forecast.retrieved() > current.plant.retrieved()
 
   <p class="advice" role="status" class.promising={@is_promising}>{advice()}</p>
 }

@@ -3,6 +3,8 @@ import icons { Icon }
 import widgets/tabs
 import ./demo
 import ./game
+import ./game/growing
+import ./game/planning
 import ./planner { PlanResult, PlanRow }
 
 // The sliders and the pointer all move in steps of this many degrees, percent or rpm.
@@ -19,25 +21,25 @@ pub view Controls() {
     <tabs.Panel id="plan">
       <Slider
         label="Lamp position"
-        reading={if @gear.brightest == 0 { "Blown" } else { "{game.settings.lamp}°" }}
-        level={(game.settings.lamp - @gear.rail_start).floor_mod(360)}
+        reading={if @gear.brightest == 0 { "Blown" } else { "{game.slider_settings.lamp}°" }}
+        level={(game.slider_settings.lamp - @gear.rail_start).floor_mod(360)}
         most={@gear.rail_span}
-        on.slide={game.adjust(lamp: @gear.rail_start + value)}
+        on.slide={planning.adjust(lamp: @gear.rail_start + value)}
       />
       <Slider
         label="Brightness"
-        reading="{game.settings.brightness}%"
-        level={game.settings.brightness}
+        reading="{game.slider_settings.brightness}%"
+        level={game.slider_settings.brightness}
         most={@gear.brightest}
-        on.slide={game.adjust(brightness: value)}
+        on.slide={planning.adjust(brightness: value)}
       />
       <Slider
         class="spin"
         label="Spin"
-        reading={if @gear.fastest == 0 { "Locked" } else { "{game.settings.spin} rpm" }}
-        level={game.settings.spin}
+        reading={if @gear.fastest == 0 { "Locked" } else { "{game.slider_settings.spin} rpm" }}
+        level={game.slider_settings.spin}
         most={@gear.fastest}
-        on.slide={game.adjust(spin: value)}
+        on.slide={planning.adjust(spin: value)}
       />
       <p class="felt">
         "The tip feels " <b class="lit">"{@light}% light"</b> " and "
@@ -56,7 +58,7 @@ pub view Controls() {
 // The second half of a double click mustn't take back the first.
 fn grow_or_stop(event: PointerEvent) {
   if event.click_count == 2 { return }
-  if game.activity == :growing_plan { game.stop_plan() } else { game.grow_plan() }
+  if game.activity == :growing_plan { growing.stop_plan() } else { growing.grow_plan() }
 }
 
 view GrowButtons() {
@@ -66,8 +68,8 @@ view GrowButtons() {
     <button
       class="primary grow"
       aria-label="Grow a day"
-      aria-disabled={not game.can_grow}
-      on.click={game.grow()}
+      aria-disabled={not growing.can_grow}
+      on.click={growing.grow_day()}
     >
       <Icon name={icons.sprout}/>
       "Grow a day"
@@ -77,7 +79,7 @@ view GrowButtons() {
     <button
       class="grow"
       autofocus={@is_growing_plan}
-      aria-disabled={if @is_growing_plan { game.is_stopping } else { not game.can_grow }}
+      aria-disabled={if @is_growing_plan { growing.is_stopping } else { not growing.can_grow }}
       on.click={grow_or_stop(event)}
     >
       <Icon name={if @is_growing_plan { icons.square } else { icons.fast_forward }}/>

@@ -2,7 +2,9 @@
 import widgets/shortcuts { Command }
 import ./controls { notch }
 import ./demo
-import ./game
+import ./game/growing
+import ./game/planning
+import ./game/shears
 
 pub type Order =
   | grow
@@ -41,18 +43,18 @@ pub fn press(event: KeyEvent) {
   order = @listener.press(event, @commands) else return
   match order {
     // A key that's held down would use up all the water, or remove the whole plan.
-    :grow => if not event.repeat { game.grow() }
-    :grow_plan => if not event.repeat { game.grow_plan() }
-    :lamp(change) => game.adjust(lamp: game.settings.lamp + change)
-    :brightness(change) => game.adjust(brightness: game.settings.brightness + change)
-    :spin(change) => game.adjust(spin: game.settings.spin + change)
-    :pick(change) => game.pick(game.picked_day + change)
-    :add_day => game.add_day()
-    :remove_day => if not event.repeat { game.remove_day() }
-    :prune => game.pick_up_shears()
+    :grow => if not event.repeat { growing.grow_day() }
+    :grow_plan => if not event.repeat { growing.grow_plan() }
+    :lamp(change) => planning.adjust(lamp: planning.picked_settings.lamp + change)
+    :brightness(change) => planning.adjust(brightness: planning.picked_settings.brightness + change)
+    :spin(change) => planning.adjust(spin: planning.picked_settings.spin + change)
+    :pick(change) => planning.pick(planning.picked_day + change)
+    :add_day => planning.add_day()
+    :remove_day => if not event.repeat { planning.remove_day() }
+    :prune => shears.pick_up()
     :cancel => {
-      game.stop_plan()
-      game.put_down_shears()
+      growing.stop_plan()
+      shears.put_down()
       demo.stop()
     }
   }

@@ -1,6 +1,7 @@
 // The list of missions, with a pressing of the plant that did each one best.
 import widgets/dialog
-import ./game
+import ./game/current
+import ./game/sowing
 import ./rules/plane { Spot }
 import ./rules/roster { Job }
 import ./rules/stem { Stem }
@@ -20,9 +21,9 @@ pub view Missions(on.close) {
         best = copy saved.book.bests.get(job)
         <button
           class="plain tile mission"
-          aria-current={job == game.job}
+          aria-current={job == current.job}
           on.click={
-            game.sow(job)
+            sowing.sow(job)
             on.close()
           }
         >

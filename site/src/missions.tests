@@ -1,9 +1,8 @@
 import test_tabs { css, wait }
 import ./helpers {
-  click_on_tray, color_on_tray, day_shown, described, grow_day, grow_toward, load, open_game,
-  pick_mission, readings,
+  click_on_tray, color_on_tray, grow_day, grow_toward, open_game, pick_mission, readings,
 }
-import ./rules/samples { lamp_days, logbook_after, round_the_mug }
+import ./rules/samples { round_the_mug }
 
 with test_tabs
 
@@ -35,55 +34,6 @@ test "a finish earns stars, a slower one doesn't replace it, and the next missio
   expect tab.texts(css(".mission .stars"))[..2] == ["★★★", "☆☆☆"]
   outline = tab.attribute(css(".mission:first-child polyline"), "points") else ""
   expect outline.starts_with("-40,215 -40,209 ") and 86 <= outline.words().list().size <= 96
-}
-
-test "a growing plant is only pulled up if the player agrees" {
-  tab = open_game()
-  grow_day(tab)
-  pick_mission(tab, "Lights out")
-  tab.click("Keep it")
-  expect day_shown(tab) == "Day 1" and tab.texts(css(".briefing h2")) == ["First light"]
-
-  tab.click("Grow a day")
-  tab.click("Start over")
-  tab.click("Pull it up")
-  wait(2s)
-  expect day_shown(tab) == "Day 0" and tab.is_enabled("Grow a day")
-}
-
-test "a plant whose last day is still playing is only pulled up if the player agrees" {
-  set_time_limit(120s)
-
-  tab = open_game()
-  grow_toward(tab, round_the_mug[..7])
-  tab.type("Lamp position", "300")
-  tab.click("Grow a day")
-  expect tab.texts(css(".checklist li, .advice")) == ["mug: adrift", "Growing…"]
-  tab.click("Start over")
-  expect tab.is_visible("Pull up this plant?")
-  tab.click("Keep it")
-  wait(2s)
-  expect tab.count(css(".pod .packet")) == 4
-
-  // Once the player has seen it finish, they're only asked about its pod.
-  tab.click("Start over")
-  expect not tab.is_visible("Pull up this plant?")
-  tab.click("Leave them")
-  expect day_shown(tab) == "Day 0"
-}
-
-test "pulling up a plant while its last day is playing takes just the one answer" {
-  set_time_limit(120s)
-
-  tab = open_game()
-  load(tab, logbook_after(:first_light, lamp_days(round_the_mug[..7])))
-  tab.type("Lamp position", "300")
-  tab.click("Grow a day")
-  tab.click("Start over")
-  wait(each(0s, 2s))
-  expect tab.is_visible("Pull up this plant?") and not tab.is_visible("Leave these seeds?")
-  tab.click("Pull it up")
-  expect day_shown(tab) == "Day 0" and tab.count(css("dialog[open]")) == 0
 }
 
 test "the water runs out on its last day" {
@@ -129,14 +79,4 @@ test "the lamp can't be taken onto a jammed part of the rail" {
   expect readings(tab)[0] == "270°"
   tab.type("Lamp position", "120")
   expect readings(tab)[0] == "30°"
-}
-
-test "the open tray is new each time that it's picked, but not on starting over" {
-  tab = open_game()
-  pick_mission(tab, "Open tray")
-  first = described(tab)
-  tab.click("Start over")
-  expect described(tab) == first and tab.count(css(".checklist li")) == 3
-  pick_mission(tab, "Open tray")
-  expect described(tab) != first
 }

@@ -1,39 +1,42 @@
 // The row of planned days, and the line that gives their result.
 import widgets/tabs
 import ./demo
-import ./game
+import ./game/current
+import ./game/planning
 import ./words
 
 // Its tabs go with the sliders, which are in the panel of the same id.
 pub view PlanRow() {
-  live numbers = List.filled_by(game.days.size, at => game.first_day + at)
+  live numbers = List.filled_by(planning.days.size, at => planning.first_day + at)
 
   <div class="plan" class.put-away={demo.is_on}>
     <tabs.Tabs
       id="plan"
       aria-label="Planned days"
       items={@numbers}
-      selected={game.picked_day}
-      on.select={game.pick(value)}
+      selected={planning.picked_day}
+      on.select={planning.pick(value)}
     >
       view label(number) { <DayLabel number={number}/> }
     </tabs.Tabs>
-    <button aria-disabled={not game.can_remove_day} on.click={game.remove_day()}>
+    <button aria-disabled={not planning.can_remove_day} on.click={planning.remove_day()}>
       "Remove this day"
     </button>
-    <button aria-disabled={not game.can_add_day} on.click={game.add_day()}>"Add a day"</button>
+    <button aria-disabled={not planning.can_add_day} on.click={planning.add_day()}>
+      "Add a day"
+    </button>
   </div>
 }
 
 view DayLabel(number: Int) {
-  at = number - game.first_day
-  day = game.days.get(at) else return
+  at = number - planning.first_day
+  day = planning.days.get(at) else return
 
   <b>"Day {number}"</b>
   " "
-  if at > 0 and game.stages[at].status() != :growing {
+  if at > 0 and planning.stages[at].status() != :growing {
     <small class="needless">"not needed"</small>
-  } else if game.plant.mission.gear.brightest == 0 {
+  } else if current.plant.mission.gear.brightest == 0 {
     <small class="pull">"{day.spin} rpm"</small>
   } else {
     <small class="lit">"{day.lamp}°"</small>
@@ -42,10 +45,10 @@ view DayLabel(number: Int) {
 
 // It's there even when it's empty, since a screen reader only announces a change to one that is.
 pub view PlanResult() {
-  live is_shown = game.days.size > 1 and not demo.is_on
-  live is_promising = game.planned_plant.retrieved() > game.plant.retrieved()
+  live is_shown = planning.days.size > 1 and not demo.is_on
+  live is_promising = planning.planned_plant.retrieved() > current.plant.retrieved()
 
   <p class="result" class.promising={@is_promising} class.sr-only={not @is_shown} role="status">
-    if @is_shown { {words.plan_result(game.plant, game.planned_plant)} }
+    if @is_shown { {words.plan_result(current.plant, planning.planned_plant)} }
   </p>
 }

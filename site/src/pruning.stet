@@ -1,13 +1,14 @@
 // The controls that take the sliders' place while the player chooses where to cut.
 import icons { Icon }
 import ./controls { Slider }
-import ./game
+import ./game/current
+import ./game/shears
 import ./rules/segment
 
 fn millimeters(segments: Int) -> Text { "{(F64(segments) * segment.length).to_fixed(0)} mm" }
 
 pub view Pruning(keep: Int) {
-  live size = game.plant.stem.segments.size
+  live size = current.plant.stem.segments.size
 
   <section class="controls" aria-label="Pruning">
     <Slider
@@ -18,17 +19,17 @@ pub view Pruning(keep: Int) {
       least={1}
       most={@size - 1}
       step={1}
-      on.slide={game.aim_shears(value)}
+      on.slide={shears.aim(value)}
     />
     <div class="choices">
       <CutButton segments={@size - keep}/>
-      <button on.click={game.put_down_shears()}>"Cancel"</button>
+      <button on.click={shears.put_down()}>"Cancel"</button>
     </div>
   </section>
 }
 
 view CutButton(segments: Int) {
-  <button class="danger" autofocus on.click={game.prune()}>
+  <button class="danger" autofocus on.click={shears.cut()}>
     <Icon name={icons.scissors}/>
     "Cut off {millimeters(segments)}"
   </button>

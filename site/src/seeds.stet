@@ -1,20 +1,22 @@
 // Seed packets, the pod that a finished plant offers, and the tin that keeps them.
 import widgets/dialog
 import ./game
+import ./game/current
+import ./game/sowing
 import ./missions { points }
 import ./rules/seed { Seed }
 import ./rules/trial
 import ./saved
 
 pub view Pod() {
-  if not game.pod.is_empty() {
+  if not sowing.pod.is_empty() {
     <p>"It has set seed. Save one, and you'll sow that next."</p>
     <div class="pod">
-      for i, child in game.pod key i {
+      for i, child in sowing.pod key i {
         <Packet
           kind={child}
           aria-pressed={saved.book.diary.saved_seed == child}
-          on.click={game.save_seed(child)}
+          on.click={sowing.save_seed(child)}
         />
       }
     </div>
@@ -40,9 +42,9 @@ pub view Tin(on.close) {
       for i, kind in saved.book.seeds() key i {
         <Packet
           kind={kind}
-          aria-current={kind == game.plant.seed}
+          aria-current={kind == current.plant.seed}
           on.click={
-            game.start_over(kind: kind)
+            sowing.start_over(kind: kind)
             on.close()
           }
         />

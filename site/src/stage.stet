@@ -2,6 +2,10 @@
 import browser
 import ./controls { notch }
 import ./game
+import ./game/current
+import ./game/growing
+import ./game/planning
+import ./game/shears
 import ./paint/camera { Camera }
 import ./paint/preview { Preview }
 import ./paint/scene { Ambience, Scene }
@@ -20,18 +24,18 @@ fn place_of(event: PointerEvent) -> Vector {
 }
 
 fn aim(place: Vector) {
-  if game.shears is none { aim_lamp(place) } else { aim_shears(place) }
+  if shears.are_out { aim_shears(place) } else { aim_lamp(place) }
 }
 
 fn aim_shears(place: Vector) {
-  joints = game.plant.stem.joints()
+  joints = current.plant.stem.joints()
   nearest = joints.min_by(joint => (joint.vector() - place).length()) else return
-  game.aim_shears(joints.find(nearest) else return)
+  shears.aim(joints.find(nearest) else return)
 }
 
 fn aim_lamp(place: Vector) {
   if place.length() < dead_zone { return }
-  game.adjust(lamp: (place.bearing() / F64(notch)).round().to_int_clamped(0, 360) * notch)
+  planning.adjust(lamp: (place.bearing() / F64(notch)).round().to_int_clamped(0, 360) * notch)
 }
 
 fn press(event: PointerEvent) {
@@ -54,8 +58,12 @@ fn current_scene() -> Scene {
     upcoming: reel.upcoming,
     blend: reel.blend,
     settings: game.tray_settings,
-    shears: game.shears,
-    plan: if game.can_grow { Preview { stages: game.stages, picked: game.picked_index } } else { none },
+    shears: shears.keep,
+    plan: if growing.can_grow {
+      Preview { stages: planning.stages, picked: planning.picked_index }
+    } else {
+      none
+    },
   }
 }
 
@@ -93,7 +101,7 @@ pub view Stage() {
       role="img"
       aria-label={words.description(game.shown)}
       class.dragging={@dragging is not none}
-      class.pruning={game.shears is not none}
+      class.pruning={shears.are_out}
       on.mount={await animate(element)}
       on.pointerdown={press(event)}
       on.pointermove={move(event)}

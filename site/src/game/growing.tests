@@ -1,10 +1,10 @@
 import json
 import test_tabs { BrowserTab, becomes_true, css, wait }
-import ./helpers {
+import ../helpers {
   click_on_tray, day_shown, grow_day, grow_toward, lay_out, load, open_game, open_loop, pick_day,
   picked_day, plan_result, planned, seed_levels, stored_save, the_loop,
 }
-import ./rules/samples { lamp_days, logbook_after, round_the_mug, winning_logbook }
+import ../rules/samples { lamp_days, logbook_after, round_the_mug, winning_logbook }
 
 with test_tabs
 
