@@ -90,7 +90,7 @@ test "a phone's first screen has the goal, the advice and the button that grows 
 }
 
 test "a phone shows the tray, a full plan and its result, the sliders and both ways to grow" {
-  days = demonstration.plan(:spring_cleaning)
+  days = demonstration.days(:spring_cleaning)
   var book = logbook_after(:spring_cleaning, days[..22])
   plan_in(edit book, days[22..] + days[22..])
   tab = open_on_phone()

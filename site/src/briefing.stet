@@ -5,7 +5,6 @@ import ./game/current
 import ./game/growing
 import ./game/planning
 import ./game/shears
-import ./rules/attempt
 import ./rules/roster { Job }
 import ./rules/tool { Kind }
 import ./tool_picture { ToolPicture }
@@ -25,7 +24,7 @@ pub view Briefing() {
     if not game.is_over { <p>{words.briefing(current.job)}</p> }
     <ul class="checklist">
       for i, tool in game.shown.mission.tools key i {
-        day = game.shown.catches.get(i)?.map(caught => caught.step.ceil_div(attempt.steps_a_day))
+        day = game.shown.catches.get(i)?.map(caught => caught.day())
         <li class.retrieved={day is not none}>
           <ToolIcon kind={tool.kind}/>
           if day is some(number) {
@@ -55,11 +54,12 @@ fn advice() -> Text {
   }
 
   if not growing.can_grow { return "Growing…" }
-  words.advice(current.job, planning.stages, planning.picked_index, game.slider_settings)
+  words.advice(current.job, planning.preview, planning.picked_index, game.slider_settings)
 }
 
 pub view Advice() {
-  live is_promising = growing.can_grow and planning.forecast.retrieved() > current.plant.retrieved()
+  live is_promising =
+    growing.can_grow and planning.preview.tomorrow().retrieved() > current.plant.retrieved()
 
   <p class="advice" role="status" class.promising={@is_promising}>{advice()}</p>
 }

@@ -15,11 +15,11 @@ pub live is_on = @plant is not none
 pub action watch(job: Job) {
   skip if running
 
-  plan = demonstration.plan(job)
-  @settings = plan.first() else return
+  days = demonstration.days(job)
+  @settings = days.first() else return
   var grown = Attempt(job.mission(0), demonstration.seed_for(job))
   @plant = grown
-  for today in plan {
+  for today in days {
     await glide_to(today)
     steps = attempt.day_ahead(grown, today)
     grown = steps[steps.size - 1]

@@ -42,7 +42,11 @@ pub live tray_settings = growing.playing_settings else @slider_settings
 tested claim if reel.is_playing and not demo.is_on { @tray_settings == saved.book.diary.settings() }
 
 // The plant that feels the tray's settings.
-pub live lit_plant = if growing.can_grow { planning.stages[planning.picked_index] } else { @shown }
+pub live lit_plant = if growing.can_grow {
+  planning.preview.start_of(planning.picked_index)
+} else {
+  @shown
+}
 
 pub fn watch() {
   if not @can_watch { return }

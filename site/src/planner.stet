@@ -34,7 +34,7 @@ view DayLabel(number: Int) {
 
   <b>"Day {number}"</b>
   " "
-  if at > 0 and planning.stages[at].status() != :growing {
+  if at > 0 and not planning.preview.needs(at) {
     <small class="needless">"not needed"</small>
   } else if current.plant.mission.gear.brightest == 0 {
     <small class="pull">"{day.spin} rpm"</small>
@@ -45,10 +45,10 @@ view DayLabel(number: Int) {
 
 // It's there even when it's empty, since a screen reader only announces a change to one that is.
 pub view PlanResult() {
-  live is_shown = planning.days.size > 1 and not demo.is_on
-  live is_promising = planning.planned_plant.retrieved() > current.plant.retrieved()
+  live is_shown = planning.preview.has_several_days() and not demo.is_on
+  live is_promising = planning.preview.outcome().retrieved() > current.plant.retrieved()
 
   <p class="result" class.promising={@is_promising} class.sr-only={not @is_shown} role="status">
-    if @is_shown { {words.plan_result(current.plant, planning.planned_plant)} }
+    if @is_shown { {words.plan_result(planning.preview)} }
   </p>
 }

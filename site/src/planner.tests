@@ -173,7 +173,7 @@ test "the plan's result follows each edit" {
 }
 
 test "the plan's result names each catch until it's made, and the advice just the first day's" {
-  days = demonstration.plan(:two_at_once)
+  days = demonstration.days(:two_at_once)
   var book = logbook_after(:two_at_once, days[..6])
   plan_in(edit book, days[6..])
   tab = open_game()

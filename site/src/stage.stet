@@ -7,7 +7,6 @@ import ./game/growing
 import ./game/planning
 import ./game/shears
 import ./paint/camera { Camera }
-import ./paint/preview { Preview }
 import ./paint/scene { Ambience, Scene }
 import ./reel
 import ./rules/plane { Vector }
@@ -59,11 +58,8 @@ fn current_scene() -> Scene {
     blend: reel.blend,
     settings: game.tray_settings,
     shears: shears.keep,
-    plan: if growing.can_grow {
-      Preview { stages: planning.stages, picked: planning.picked_index }
-    } else {
-      none
-    },
+    preview: if growing.can_grow { planning.preview } else { none },
+    picked_index: planning.picked_index,
   }
 }
 

@@ -60,7 +60,7 @@ test "the picked day's growth and its number stand out, where the whole plan wou
   set_time_limit(120s)
 
   book = loop_logbook()
-  stem = plan.preview(book.diary.replay(), book.plan())[6].stem
+  stem = plan.preview(book.diary.replay(), book.plan()).outcome().stem
   joints = stem.joints().map(joint => joint.vector())
   tab = open_loop()
   for day in [4, 7] {

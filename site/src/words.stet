@@ -1,5 +1,6 @@
 // What the astronaut has to say.
 import ./rules/attempt { Attempt }
+import ./rules/plan { Preview }
 import ./rules/plane
 import ./rules/roster { Job }
 import ./rules/salvage { Loss }
@@ -20,10 +21,11 @@ pub table briefing(job: Job) -> Str {
   :open_tray       => "Three things have got loose, in new places each time that you pick this mission. Grow whatever you like."
 }
 
-// `stages` has the plant as it is now and after each planned day. `settings` are the picked day's.
-pub fn advice(job: Job, stages: [Attempt], picked: Int, settings: Settings) -> Text {
-  (plant, forecast) = (stages[0], stages[1])
-  coming = names_where(plant, i => plant.catches[i] is none and forecast.catches[i] is not none)
+// `settings` are the picked day's.
+pub fn advice(job: Job, preview: Preview, picked_index: Int, settings: Settings) -> Text {
+  plant = preview.now()
+  tomorrow = preview.tomorrow()
+  coming = names_where(plant, i => plant.catches[i] is none and tomorrow.catches[i] is not none)
   if not coming.is_empty() {
     return "That's it! Grow now, and the stem encloses {coming}."
   }
@@ -44,7 +46,7 @@ pub fn advice(job: Job, stages: [Attempt], picked: Int, settings: Settings) -> T
     return "So close. The handle of {snagged} is lying across the stem, and has to be wholly inside."
   }
 
-  light = plant.conditions(settings).light_at(stages[picked].stem.tip().middle())
+  light = plant.conditions(settings).light_at(preview.start_of(picked_index).stem.tip().middle())
   if settings.brightness > 0 and light.length() == 0.0 {
     return "The tip is in shade, and can't feel the lamp."
   }
@@ -53,10 +55,9 @@ pub fn advice(job: Job, stages: [Attempt], picked: Int, settings: Settings) -> T
     return "With no light and no spin, the young stem just straightens."
   }
 
-  has_several_days = stages.size > 2
   if job == :first_light {
-    lesson(plant.days_used(), has_several_days, stages[stages.size - 1].retrieved() > 0)
-  } else if has_several_days {
+    lesson(plant.days_used(), preview.has_several_days(), preview.outcome().retrieved() > 0)
+  } else if preview.has_several_days() {
     "The dotted line is the stem that the plan would grow. Pick a day to change it."
   } else {
     "The dotted line is tomorrow's stem. Only the green part can still bend."
@@ -87,14 +88,14 @@ fn names_where(plant: Attempt, is_meant: fn(Int) -> Bool) -> Text {
   names.join(" and ")
 }
 
-// What a plan retrieves, which takes the plant to `outcome`.
-pub fn plan_result(plant: Attempt, outcome: Attempt) -> Text {
+// What a plan would retrieve.
+pub fn plan_result(preview: Preview) -> Text {
+  plant = preview.now()
+  outcome = preview.outcome()
   var coming = List<(Int, Text)>()
   for i, tool in plant.mission.tools {
     if plant.catches[i] is none and outcome.catches[i] is some(caught) {
-      coming.push(
-        (caught.step, "{tool.kind.name} on day {caught.step.ceil_div(attempt.steps_a_day)}")
-      )
+      coming.push((caught.step, "{tool.kind.name} on day {caught.day()}"))
     }
   }
 

@@ -1,5 +1,4 @@
 import ./rules/demonstration
-import ./rules/plan as planning
 import ./rules/plane { Vector }
 import ./rules/seed
 import ./rules/tool { Kind }
@@ -14,14 +13,14 @@ fn after(start: Attempt, days: [Settings]) -> Attempt {
 fn sown(job: Job) -> Attempt { Attempt(job.mission(0), seed.station_stock) }
 
 fn said(plant: Attempt, settings: Settings) -> Text {
-  advice(:cargo_day, [plant, attempt.after_day(plant, settings)], 0, settings)
+  advice(:cargo_day, plan.preview(plant, [settings]), 0, settings)
 }
 
 const lit = Settings { brightness: 100 }
 
 test "the advice foretells each catch, and gives thanks for it just once" {
-  plan = demonstration.plan(:two_at_once)
-  lines = List.filled_by(plan.size, day => said(after(sown(:two_at_once), plan[..day]), plan[day]))
+  days = demonstration.days(:two_at_once)
+  lines = List.filled_by(days.size, day => said(after(sown(:two_at_once), days[..day]), days[day]))
   expect lines.filter(line => not line.starts_with("The dotted line")) == [
     "That's it! Grow now, and the stem encloses the scissors.",
     "I've got the scissors, thank you! On to the next.",
@@ -38,16 +37,16 @@ test "the advice says why a shoot isn't turning or growing" {
 
 test "the shade that the advice speaks of is the picked day's, at its start" {
   side = Settings { lamp: 45, brightness: 100 }
-  stages = planning.preview(sown(:cargo_day), [lit, lit, lit, side])
-  expect said(stages[0], side).contains("in shade")
-  expect advice(:cargo_day, stages, 3, side).contains("the stem that the plan would grow")
+  preview = plan.preview(sown(:cargo_day), [lit, lit, lit, side])
+  expect said(preview.now(), side).contains("in shade")
+  expect advice(:cargo_day, preview, 3, side).contains("the stem that the plan would grow")
 }
 
 test "the first mission's advice teaches planning, and says when a plan will do" {
-  days = demonstration.plan(:first_light)
+  days = demonstration.days(:first_light)
   lines = [(0, 1), (2, 3), (4, 5), (2, 7), (2, 8), (7, 8)].map(((grown, planned)) => {
-    stages = planning.preview(after(sown(:first_light), days[..grown]), days[grown..planned])
-    advice(:first_light, stages, 0, days[grown])
+    preview = plan.preview(after(sown(:first_light), days[..grown]), days[grown..planned])
+    advice(:first_light, preview, 0, days[grown])
   })
 
   phrases = [
@@ -64,19 +63,20 @@ test "the first mission's advice teaches planning, and says when a plan will do"
 test "the advice explains a loop that closes across a handle" {
   var layout = Job.first_light.mission(0)
   layout.tools[0].center = Vector { x: -10.0 }
-  plan = demonstration.plan(:first_light) + [Settings { lamp: 270, brightness: 100 }]
-  plant = after(Attempt(layout, seed.station_stock), plan)
+  days = demonstration.days(:first_light) + [Settings { lamp: 270, brightness: 100 }]
+  plant = after(Attempt(layout, seed.station_stock), days)
   expect plant.retrieved() == 0 and said(plant, lit).starts_with("So close. The handle of the mug")
 }
 
 test "a plan's catches are in the order that they'd happen, without those already made" {
-  days = demonstration.plan(:two_at_once)
+  days = demonstration.days(:two_at_once)
   var layout = Job.two_at_once.mission(0)
   if each(false, true) { layout.tools.reverse() }
-  on_day = List.filled_by(13, day => after(Attempt(layout, seed.station_stock), days[..day]))
-  expect plan_result(on_day[6], on_day[12]) == "Plan: scissors on day 7, mug on day 12"
-  expect plan_result(on_day[7], on_day[12]) == "Plan: mug on day 12"
-  expect plan_result(on_day[7], on_day[11]) == "Plan: nothing retrieved by day 11"
+  on_day = List.filled_by(8, day => after(Attempt(layout, seed.station_stock), days[..day]))
+  expect plan_result(plan.preview(on_day[6], days[6..12]))
+    == "Plan: scissors on day 7, mug on day 12"
+  expect plan_result(plan.preview(on_day[7], days[7..12])) == "Plan: mug on day 12"
+  expect plan_result(plan.preview(on_day[7], days[7..11])) == "Plan: nothing retrieved by day 11"
 }
 
 test "the tray is described" {

@@ -7,9 +7,7 @@ import ./current
 import ./shears
 
 pub live days = saved.book.plan()
-pub live stages = plan.preview(current.plant, @days)
-pub live forecast = @stages[1]
-pub live planned_plant = @stages[@days.size]
+pub live preview = plan.preview(current.plant, @days)
 
 // A finished plant has no coming day, so its plan stands for the one that it finished on.
 pub live first_day =

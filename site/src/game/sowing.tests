@@ -78,7 +78,7 @@ const round_the_open_tray = [
 
 // A finished plant with a pod, whose screen offers this way of sowing.
 fn finished_for(way: Way) -> Logbook {
-  one_catch = demonstration.plan(:two_at_once)[..9]
+  one_catch = demonstration.days(:two_at_once)[..9]
   match way {
     :another_tray => logbook_after(:open_tray, lamp_days(round_the_open_tray))
     :sow_another => logbook_after(:two_at_once, one_catch + List.filled(21, Settings {}))

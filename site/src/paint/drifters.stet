@@ -29,7 +29,8 @@ pub fn paint_adrift(pen: Pen, tool: Tool, days: F64, seconds: F64) {
   paint_tool(pen, tool.kind, place, tumble(tool, days, seconds), 1.0)
 }
 
-pub fn paint_tomorrow(pen: Pen, tool: Tool, days: F64) {
+// These two show where a tool will be on a later day.
+pub fn paint_dashed_handle(pen: Pen, tool: Tool, days: F64) {
   pen.save()
   pen.set_line_dash([2.0, 4.0])
   ink.circle(pen, tool.position(days), F64(tool.kind.handle_radius), "rgb(255 255 255 / 0.7)", 1.2)

@@ -7,19 +7,6 @@ import ./deck
 import ./foliage { Shape }
 import ./ink { Pen }
 
-// Where the stem will lie tomorrow. The part that will have hardened by then is solid.
-pub fn paint_forecast(pen: Pen, plant: Attempt, forecast: Attempt, seconds: F64) {
-  joints = forecast.stem.joints().map(joint => joint.vector())
-  ink.line(pen, joints[plant.stem.hardened..=forecast.stem.hardened], "rgb(240 255 235 / 0.6)", 2.4)
-
-  pen.save()
-  pen.set_line_dash([1.0, 6.0])
-  pen.line_dash_offset = -seconds * 8.0
-  ink.line(pen, joints[forecast.stem.hardened..], "rgb(240 255 235 / 0.9)", 2.6)
-  pen.restore()
-  ink.circle(pen, joints[joints.size - 1], 4.0, "rgb(240 255 235 / 0.9)", 1.5)
-}
-
 // Arrows along the young stem show which way each cue draws it there, and how strongly.
 pub fn paint_cues(pen: Pen, shape: Shape, conditions: Conditions) {
   for at in shape.hardened + 2..shape.joints.size by 4 {

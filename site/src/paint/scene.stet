@@ -1,15 +1,16 @@
 // Puts one frame together.
 import browser
 import ../rules/attempt { Attempt }
+import ../rules/plan { Preview }
 import ../rules/tray { Settings }
 import ./astronaut { Astronaut }
 import ./camera { Camera }
+import ./chalk
 import ./deck
 import ./drifters
 import ./foliage { Shape }
 import ./guides
 import ./ink { Pen }
-import ./preview { Preview }
 import ./space
 
 const haul_seconds = 2.4
@@ -20,7 +21,9 @@ pub data Scene {
   upcoming: Attempt?,
   blend: F64,
   settings: Settings,
-  plan: Preview?,
+  // There's no preview unless the player can grow a day.
+  preview: Preview?,
+  picked_index: Int,
   shears: Int?,
 }
 
@@ -70,22 +73,22 @@ pub fn paint(pen: Pen, camera: Camera, scene: Scene, ambience: Ambience) {
   }
 
   deck.paint_lamp(pen, scene.settings)
-  if scene.plan is some(plan) and plan.has_several_days() {
-    preview.paint_numbers(pen, camera, plan)
+  if scene.preview is some(preview) and preview.has_several_days() {
+    chalk.paint_labels(pen, camera, preview, scene.picked_index)
   }
 }
 
 fn paint_guides(pen: Pen, scene: Scene, shape: Shape, seconds: F64) {
   conditions = scene.plant.conditions(scene.settings)
-  if scene.plan is some(plan) {
-    if plan.has_several_days() {
-      preview.paint_stem(pen, plan, seconds)
+  if scene.preview is some(preview) {
+    if preview.has_several_days() {
+      chalk.paint_several_days(pen, preview, scene.picked_index, seconds)
     } else {
-      guides.paint_forecast(pen, scene.plant, plan.outcome(), seconds)
+      chalk.paint_one_day(pen, preview, seconds)
     }
 
-    if plan.picked > 0 {
-      guides.paint_later_cues(pen, plan.picked_start(), conditions)
+    if scene.picked_index > 0 {
+      guides.paint_later_cues(pen, preview.start_of(scene.picked_index), conditions)
       return
     }
   }
@@ -98,7 +101,7 @@ fn paint_loops(pen: Pen, scene: Scene, ambience: Ambience) {
   for i, outcome in scene.plant.catches {
     if outcome is some(caught) {
       drifters.paint_loop(pen, caught, 0.5 * (1.0 - ambience.hauls[i]))
-    } else if scene.plan is some(plan) and plan.outcome().catches[i] is some(coming) {
+    } else if scene.preview is some(preview) and preview.outcome().catches[i] is some(coming) {
       drifters.paint_loop(pen, coming, 0.3 + 0.06 * (ambience.seconds * 4.0).sin())
     }
   }
@@ -120,17 +123,18 @@ fn paint_tools(pen: Pen, scene: Scene, ambience: Ambience, keeper: Astronaut) {
     }
 
     drifters.paint_track(pen, tool, days)
-    if scene.plan is some(plan) {
+    if scene.preview is some(preview) {
       // A tool drifts no further once it's caught.
-      later = attempt.days_in(plan.picked_end().catches[i]?.step else plan.picked_end().step)
-      if plan.has_several_days() { drifters.paint_faintly(pen, tool, later, ambience.seconds) }
-      drifters.paint_tomorrow(pen, tool, later)
+      picked_end = preview.end_of(scene.picked_index)
+      later = attempt.days_in(picked_end.catches[i]?.step else picked_end.step)
+      if preview.has_several_days() { drifters.paint_faintly(pen, tool, later, ambience.seconds) }
+      drifters.paint_dashed_handle(pen, tool, later)
     }
 
     drifters.paint_adrift(pen, tool, days, ambience.seconds)
-    if scene.plan is some(plan)
-        and plan.has_several_days()
-        and plan.outcome().catches[i] is some(coming) {
+    if scene.preview is some(preview)
+        and preview.has_several_days()
+        and preview.outcome().catches[i] is some(coming) {
       drifters.paint_coming_catch(pen, tool, coming)
     }
   }

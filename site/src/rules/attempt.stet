@@ -55,6 +55,7 @@ pub fn Attempt.new(mission: Mission, seed: Seed) -> Attempt {
   Attempt { mission, seed, stem: sprout, step: 0, catches: List.filled(mission.tools.size, none) }
 }
 
+pub fn Catch.day(self) -> Int { @step.ceil_div(steps_a_day) }
 pub fn Catch.ring(self) -> [Spot] { @joints[@stretch.first..=@stretch.last] }
 
 pub fn days_in(steps: Int) -> F64 { F64(steps) / F64(steps_a_day) }

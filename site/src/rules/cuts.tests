@@ -34,7 +34,7 @@ test "any cut that keeps some stem and cuts some off is intact, and any other lo
 
 test "a saved cut after the plant has finished loses it, whether it won or ran dry" {
   (job, days) =
-    each((Job.cargo_day, demonstration.plan(:cargo_day)), (Job.first_light, List.filled(20, dark)))
+    each((Job.cargo_day, demonstration.days(:cargo_day)), (Job.first_light, List.filled(20, dark)))
   moves = days.map(day => Move.grow(day))
   expect read(save_with(Diary { job, moves: moves + [:prune(5)] })) == without_part(0)
   expect read(save_with(Diary { job, moves: moves[..moves.size - 1] + [:prune(5)] })).lost == []

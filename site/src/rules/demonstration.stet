@@ -8,8 +8,8 @@ pub fn seed_for(job: Job) -> Seed {
 }
 
 // The settings for each day. The open tray has none, since it's different every time.
-pub fn plan(job: Job) -> List<Settings> {
-  days: List<(Int, Int, Int)> = match job {
+pub fn days(job: Job) -> List<Settings> {
+  settings: List<(Int, Int, Int)> = match job {
     :first_light => [
       (0, 100, 0), (0, 100, 0), (0, 100, 0), (60, 100, 0), (120, 100, 0), (180, 100, 0),
       (240, 100, 0), (300, 100, 0),
@@ -52,5 +52,5 @@ pub fn plan(job: Job) -> List<Settings> {
     :open_tray => []
   }
 
-  days.map(((lamp, brightness, spin)) => Settings { lamp, brightness, spin })
+  settings.map(((lamp, brightness, spin)) => Settings { lamp, brightness, spin })
 }

@@ -35,7 +35,7 @@ test "a plant that retrieved nothing sets no seed, and nor does one that's still
   expect dry.replay().status() == :out_of_water and dry.pod(dry.replay()).is_empty()
 
   var half_done = Diary { job: :two_at_once }
-  half_done.moves = demonstration.plan(:two_at_once)[..9].map(settings => Move.grow(settings))
+  half_done.moves = demonstration.days(:two_at_once)[..9].map(settings => Move.grow(settings))
   expect half_done.replay().retrieved() == 1 and half_done.pod(half_done.replay()).is_empty()
 
   half_done.moves += List.filled(21, Move.grow(Settings {}))

@@ -40,7 +40,7 @@ test "a cut keeps the latest plan, even one that its tab hadn't seen" {
 
 test "a seed is saved only from the pod of the plant that's in the logbook" {
   var book = Logbook()
-  grow_in(edit book, demonstration.plan(:first_light))
+  grow_in(edit book, demonstration.days(:first_light))
   finished = Planting(book.diary)
   child = finished.diary.pod(finished.plant)[0]
   expect not book.save_seed(Seed { light: 9, pull: 9, straightening: 1 }, finished)

@@ -46,15 +46,29 @@ pub fn without_day(days: Plan, at: Int) -> Plan {
   days[..at] + days[at + 1..]
 }
 
-// The plant as it is now, and as each planned day would leave it.
-pub fn preview(start: Attempt, days: [Settings]) -> List<Attempt> {
-  claim is_preview(result, start, days)
+// The plant as it is now, and as each planned day would leave it. An index counts those days
+// from 0.
+pub type Preview { stages: List<Attempt> }
+
+pub fn preview(start: Attempt, days: [Settings]) -> Preview {
+  claim is_preview(result.stages, start, days)
 
   var stages: List<Attempt> = [start]
   for at, day in days { stages.push(diary.after_move(stages[at], :grow(day))) }
 
-  stages
+  Preview { stages }
 }
+
+pub fn Preview.day_count(self) -> Int { @stages.size - 1 }
+pub fn Preview.has_several_days(self) -> Bool { @day_count() > 1 }
+pub fn Preview.now(self) -> read Attempt { @stages[0] }
+pub fn Preview.tomorrow(self) -> read Attempt { @stages[1] }
+pub fn Preview.outcome(self) -> read Attempt { @stages[@day_count()] }
+pub fn Preview.start_of(self, index: Int) -> read Attempt { @stages[index] }
+pub fn Preview.end_of(self, index: Int) -> read Attempt { @stages[index + 1] }
+
+// A day isn't needed if the plant would have finished before it.
+pub fn Preview.needs(self, index: Int) -> Bool { @start_of(index).status() == :growing }
 
 pub spec fn is_preview(stages: [Attempt], start: Attempt, days: [Settings]) -> Bool {
   stages.size == days.size + 1 and identical(stages[0], start) and every i, day in days {

@@ -28,7 +28,7 @@ test "a plan that's grown unchanged gives the plant that its preview showed, day
   set_time_limit(120s)
 
   var grown = Planting(Diary { job, luck, seed: kind })
-  stages = preview(grown.plant, days)
+  stages = preview(grown.plant, days).stages
   for at, day in days {
     _ = grown.grow(day)
     expect grown.plant == stages[at + 1]
@@ -36,8 +36,8 @@ test "a plan that's grown unchanged gives the plant that its preview showed, day
 }
 
 test "a preview has the catch, and nothing grows on the days after it" {
-  days = demonstration.plan(:first_light)
+  days = demonstration.days(:first_light)
   start = Diary { moves: days[..4].map(day => Move.grow(day)) }.replay()
-  stages = preview(start, days[4..] + [Settings {}, Settings {}])
+  stages = preview(start, days[4..] + [Settings {}, Settings {}]).stages
   expect stages.map(stage => stage.retrieved()) == [0, 0, 0, 0, 1, 1, 1] and stages[6] == stages[4]
 }

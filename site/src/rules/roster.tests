@@ -3,10 +3,10 @@ import ./demonstration
 import ./tray { Settings }
 import ./seed
 
-test "the ground crew's plan finishes each mission within par, on its last day" {
+test "the ground crew's run finishes each mission within par, on its last day" {
   job = each(Job.all.filter(it => it != :open_tray))
   var plant = Attempt(job.mission(0), demonstration.seed_for(job))
-  for settings in demonstration.plan(job) {
+  for settings in demonstration.days(job) {
     expect plant.status() == :growing and plant.mission.gear.allows(settings)
     plant = attempt.after_day(plant, settings)
   }

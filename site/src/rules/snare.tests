@@ -197,7 +197,7 @@ test "each of the ground crew's tools is trapped when it's retrieved, and wasn't
   var held = 0, were_on_stem = List<Job>()
   for job in Job.all {
     var history: List<Attempt> = [Attempt(job.mission(0), demonstration.seed_for(job))]
-    for settings in demonstration.plan(job) {
+    for settings in demonstration.days(job) {
       day = attempt.day_ahead(history[history.size - 1], settings)
       history.extend(day[1..])
     }
