@@ -5,9 +5,9 @@ import ./game/current
 import ./game/growing
 import ./game/planning
 import ./game/shears
+import ./parts/tool_picture { ToolPicture }
 import ./rules/roster { Job }
 import ./rules/tool { Kind }
-import ./tool_picture { ToolPicture }
 import ./words
 
 pub view Briefing() {

@@ -1,14 +1,10 @@
 // How to play, and the keys.
-import widgets/dialog
 import widgets/shortcuts
 import ./keys
+import ./parts/roomy_dialog { RoomyDialog }
 
 pub view Help(on.close) {
-  <dialog.Dialog class="roomy" aria-label="How to play" on.close={on.close()}>
-    <header>
-      <h2>"How to play"</h2>
-      <button on.click={on.close()}>"Close"</button>
-    </header>
+  <RoomyDialog title="How to play" on.close={on.close()}>
     <div class="help">
       <div>
         <h3>"Steer"</h3>
@@ -46,5 +42,5 @@ pub view Help(on.close) {
         <shortcuts.Sheet commands={keys.commands}/>
       </div>
     </div>
-  </dialog.Dialog>
+  </RoomyDialog>
 }

@@ -1,21 +1,20 @@
 // The list of missions, with a pressing of the plant that did each one best.
-import widgets/dialog
 import ./game/current
 import ./game/sowing
+import ./parts/roomy_dialog { RoomyDialog }
+import ./parts/stars { Stars }
+import ./parts/stem_picture { StemPicture }
+import ./parts/tool_picture { ToolPicture }
 import ./rules/plane { Spot }
 import ./rules/roster { Job }
 import ./rules/stem { Stem }
 import ./saved
-import ./tool_picture { ToolPicture }
 
 pub view Missions(on.close) {
   live stars = Job.all.sum(job => saved.book.stars(job))
 
-  <dialog.Dialog class="roomy" aria-label="Missions" on.close={on.close()}>
-    <header>
-      <hgroup><h2>"Missions"</h2><p>"{@stars} of {Job.all.size * 3} stars"</p></hgroup>
-      <button on.click={on.close()}>"Close"</button>
-    </header>
+  <RoomyDialog title="Missions" on.close={on.close()}>
+    view subtitle() { <p>"{@stars} of {Job.all.size * 3} stars"</p> }
     <div class="tiles">
       for job in Job.all {
         best = copy saved.book.bests.get(job)
@@ -40,13 +39,7 @@ pub view Missions(on.close) {
         </button>
       }
     </div>
-  </dialog.Dialog>
-}
-
-pub view Stars(count: Int) {
-  <span class="stars" role="img" aria-label="{count} of 3 stars">
-    "{"★".repeat(count)}" <span>"{"☆".repeat(3 - count)}"</span>
-  </span>
+  </RoomyDialog>
 }
 
 // Until there's a plant to show, this is a map of the mission.
@@ -66,10 +59,6 @@ view Pressing(job: Job, outline: [Spot]) {
         </g>
       }
     }
-    <polyline points={points(if outline.is_empty() { @sprout.joints() } else { outline })}/>
+    <StemPicture joints={if outline.is_empty() { @sprout.joints() } else { outline }}/>
   </svg>
-}
-
-pub fn points(joints: [Spot]) -> Text {
-  joints.map(joint => "{joint.vector().x},{joint.vector().y}").join(" ")
 }

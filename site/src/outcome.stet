@@ -2,7 +2,7 @@
 import icons { Icon }
 import ./game/current
 import ./game/sowing
-import ./missions { Stars }
+import ./parts/stars { Stars }
 import ./seeds { Pod }
 
 pub view Outcome() {

@@ -1,9 +1,9 @@
 // Seed packets, the pod that a finished plant offers, and the tin that keeps them.
-import widgets/dialog
 import ./game
 import ./game/current
 import ./game/sowing
-import ./missions { points }
+import ./parts/roomy_dialog { RoomyDialog }
+import ./parts/stem_picture { StemPicture }
 import ./rules/seed { Seed }
 import ./rules/trial
 import ./saved
@@ -24,20 +24,16 @@ pub view Pod() {
 }
 
 pub view Tin(on.close) {
-  <dialog.Dialog class="roomy" aria-label="Seed tin" on.close={on.close()}>
-    <header>
-      <hgroup>
-        <h2>"Seed tin"</h2>
-        <p>
-          "Pick a seed to start this mission again with it. On day 0 you keep your plan. A plant that has retrieved a tool sets new seed when it finishes. "
-          "Each packet shows how far its sprout leans to a "
-          <span class="lit">"dim lamp"</span>
-          " and in a "
-          <span class="pull">"gentle spin"</span> "."
-        </p>
-      </hgroup>
-      <button on.click={on.close()}>"Close"</button>
-    </header>
+  <RoomyDialog title="Seed tin" on.close={on.close()}>
+    view subtitle() {
+      <p>
+        "Pick a seed to start this mission again with it. On day 0 you keep your plan. A plant that has retrieved a tool sets new seed when it finishes. "
+        "Each packet shows how far its sprout leans to a "
+        <span class="lit">"dim lamp"</span>
+        " and in a "
+        <span class="pull">"gentle spin"</span> "."
+      </p>
+    }
     <div class="tiles">
       for i, kind in saved.book.seeds() key i {
         <Packet
@@ -50,7 +46,7 @@ pub view Tin(on.close) {
         />
       }
     </div>
-  </dialog.Dialog>
+  </RoomyDialog>
 }
 
 pub view Sown() {
@@ -67,8 +63,8 @@ view Label(kind: Seed) {
     viewBox="{trial.root.x - 80.0} {trial.root.y - 92.0} 160 96"
     aria-hidden="true"
   >
-    <polyline class="lit" points={points(trial.in_light(kind))}/>
-    <polyline class="pull" points={points(trial.in_spin(kind))}/>
+    <StemPicture class="lit" joints={trial.in_light(kind)}/>
+    <StemPicture class="pull" joints={trial.in_spin(kind)}/>
   </svg>
   <strong>{kind.name()}</strong>
   <Trait class="lit" label="Light" level={kind.light}/>

@@ -1,6 +1,6 @@
 // A tool, for use inside an <svg>. Its handle is at the origin.
-import ./paint/artwork
-import ./rules/tool { Kind }
+import ../paint/artwork
+import ../rules/tool { Kind }
 
 pub view ToolPicture(kind: Kind) {
   for i, layer in artwork.layers(kind) key i {
