@@ -5,10 +5,9 @@ import ./demo
 import ./game
 import ./game/growing
 import ./game/planning
+import ./parts/slider { Slider }
 import ./planner { PlanResult, PlanRow }
-
-// The sliders and the pointer all move in steps of this many degrees, percent or rpm.
-pub const notch = 5
+import ./presses
 
 pub view Controls() {
   live gear = game.shown.mission.gear
@@ -55,9 +54,8 @@ pub view Controls() {
   </section>
 }
 
-// The second half of a double click mustn't take back the first.
 fn grow_or_stop(event: PointerEvent) {
-  if event.click_count == 2 { return }
+  if presses.is_second_click(event) { return }
   if game.activity == :growing_plan { growing.stop_plan() } else { growing.grow_plan() }
 }
 
@@ -85,71 +83,5 @@ view GrowButtons() {
       <Icon name={if @is_growing_plan { icons.square } else { icons.fast_forward }}/>
       if @is_growing_plan { "Stop" } else { "Grow the plan" }
     </button>
-  </div>
-}
-
-// A browser sets a slider as soon as a finger lands on it, though the finger may go on to scroll.
-// So the level is held back until the finger lifts or moves sideways.
-type Finger = free | undecided(x: F64, y: F64, held: Int?) | scrolling
-
-// This is further than a finger can go before the browser has chosen whether to scroll.
-const sideways_pixels = 16.0
-
-pub view Slider(
-  label: Str,
-  reading: Str,
-  level: Int,
-  most: Int,
-  on.slide: Int,
-  least: Int = 0,
-  step: Int = notch,
-  ...div,
-) {
-  var finger = Finger.free
-
-  fn land(event: PointerEvent) {
-    can_scroll = event.touch or event.pen
-    @finger = if can_scroll { :undecided(event.client_x, event.client_y, none) } else { :free }
-  }
-
-  fn move(event: PointerEvent) {
-    :undecided(x, y, _) = @finger else return
-    if (event.client_x - x).abs() - (event.client_y - y).abs() >= sideways_pixels { accept() }
-  }
-
-  fn accept() {
-    :undecided(_, _, held) = @finger else return
-    @finger = :free
-    if held is some(wanted) { on.slide(wanted) }
-  }
-
-  fn slide(wanted: Int) {
-    match @finger {
-      :free => on.slide(wanted)
-      :undecided(x, y, _) => @finger = :undecided(x, y, wanted)
-      :scrolling => {}
-    }
-  }
-
-  <div class="slider" ...>
-    <span aria-hidden="true">{label}</span>
-    <input
-      type="range"
-      aria-label={label}
-      aria-valuetext={reading}
-      min={least}
-      max={most}
-      step={step}
-      disabled={most <= least or not game.activity.can_edit_plan}
-      value={level}
-      on.input={slide(value)}
-      on.pointerdown={land(event)}
-      on.pointermove={move(event)}
-      on.pointerup={accept()}
-      on.pointercancel={if @finger is :undecided(_, _, _) { @finger = :scrolling }}
-      on.touchend={@finger = :free}
-      on.touchcancel={@finger = :free}
-    />
-    <span class="reading" aria-hidden="true">{reading}</span>
   </div>
 }

@@ -1,10 +1,10 @@
 // The keyboard. Each command checks for itself whether it's possible just now.
 import widgets/shortcuts { Command }
-import ./controls { notch }
 import ./demo
 import ./game/growing
 import ./game/planning
 import ./game/shears
+import ./rules/tray { notch }
 
 pub type Order =
   | grow

@@ -1,6 +1,12 @@
-// Drops the rest of a double click or tap whose first press put something else under the pointer,
-// as closing a dialog does. Stet only drops such a click, but the tray and the sliders act on the
-// press itself.
+// Guards against presses that the player didn't mean. There are three, since each misses what the
+// others catch.
+//
+// - `drop_strays` is for a double press whose first half put something else under the pointer, as
+//   closing a dialog does. Stet drops the second click, but the tray and the sliders act on the
+//   press itself.
+// - `is_second_click` is for a button that stays where it is and changes its meaning, as Grow the
+//   plan becomes Stop. `drop_strays` lets that through, so that Add a day can be pressed quickly.
+// - `Finger`, in parts/slider.stet, is for a single touch that lands on a slider and then scrolls.
 import browser
 
 // The two presses of a double one are at most this long, and this many pixels, apart.
@@ -59,3 +65,5 @@ fn control_at(x: F64, y: F64) -> Element? {
   element = try document.element_from_point(x, y)
   element.closest("button") else element
 }
+
+pub fn is_second_click(event: PointerEvent) -> Bool { event.click_count == 2 }

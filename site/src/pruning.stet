@@ -1,8 +1,8 @@
 // The controls that take the sliders' place while the player chooses where to cut.
 import icons { Icon }
-import ./controls { Slider }
 import ./game/current
 import ./game/shears
+import ./parts/slider { Slider }
 import ./rules/segment
 
 fn millimeters(segments: Int) -> Text { "{(F64(segments) * segment.length).to_fixed(0)} mm" }

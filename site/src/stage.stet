@@ -1,6 +1,5 @@
 // The canvas, and what the pointer does on it.
 import browser
-import ./controls { notch }
 import ./game
 import ./game/current
 import ./game/growing
@@ -10,6 +9,7 @@ import ./paint/camera { Camera }
 import ./paint/scene { Ambience, Scene }
 import ./reel
 import ./rules/plane { Vector }
+import ./rules/tray { notch }
 import ./words
 
 // So near the hub, a tiny slip of the hand would throw the lamp across the tray.

@@ -15,6 +15,10 @@ pub type Bearing = Int where 0 <= it < 360
 pub type Percent = Int where 0 <= it <= 100
 pub type Rpm = Int where 0 <= it <= top_rpm
 
+// The sliders, the keys and the pointer all move a setting in steps of this many degrees, percent
+// or rpm.
+pub const notch = 5
+
 // What the player chooses for a day.
 pub data Settings { lamp: Bearing = 0, brightness: Percent = 0, spin: Rpm = 0 }
 pub Settings is Json
